@@ -1,0 +1,81 @@
+// The questions that are asked on the spot, and what each answer means for a class.
+import json { Json }
+import ./pace { Children, Pace, Turn }
+
+pub const max_count = 999
+
+pub type Count = Int where 0 <= it <= max_count
+pub type Answer = yes | no | count(Count)
+pub Answer is Json
+
+// A question that has a `least` is answered with a count, and the others with yes or no.
+pub table Question | least: Count? | text: Str {
+  curb             | none          | "Can they get off the bus without crossing a road?"
+  gate             | 1             | "How many can go through the entrance at once?"
+  stalls           | 1             | "How many stalls are working?"
+  sinks            | 1             | "How many sinks can a child reach?"
+  narrows          | none          | "Is there a bridge or a gap to take in single file?"
+  step_free        | none          | "Could a wheelchair manage the path?"
+  viewers          | 1             | "How many children can see at once?"
+  hazard           | none          | "Is there open water or a steep drop?"
+  shelter          | none          | "Is there shelter from rain?"
+  seats            | 0             | "How many children can sit down?"
+  in_sight         | none          | "Can you watch everyone from one spot?"
+  waiting          | none          | "Is there a place to wait away from traffic?"
+}
+
+pub Question is Json
+
+pub fn Question.accepts(self, answer: Answer) -> Bool {
+  match answer {
+    :count(count) => @least is some(least) and count >= least
+    :yes | :no => @least is none
+  }
+}
+
+// What's assumed until she answers, so that a queue that she hasn't reached yet isn't taken to be
+// free.
+pub fn Question.likely_answer(self) -> Answer? {
+  match self {
+    :gate | :sinks => :count(2)
+    :stalls => :count(4)
+    :viewers => :count(10)
+    else => none
+  }
+}
+
+pub type AtOnce = Int where 1 <= it <= max_count
+pub data Queue { label: Text, turn: Turn, at_once: AtOnce = 1 }
+
+pub fn Queue.minutes(self, pace: Pace) -> Size { pace.turn_minutes(@turn, @at_once) }
+
+// The queue that this answer brings to light, if any.
+pub fn Question.queue(self, answer: Answer) -> Queue? {
+  match (self, answer) {
+    (:curb, :no) => Queue { label: "Crossing the road", turn: :single_file }
+    (:narrows, :yes) => Queue { label: "Going in single file", turn: :single_file }
+    (:gate, :count(count)) => shared_by(count, "Getting in", :single_file)
+    (:stalls, :count(count)) => shared_by(count, "Waiting for a stall", :stall)
+    (:sinks, :count(count)) => shared_by(count, "Washing hands", :sink)
+    (:viewers, :count(count)) => shared_by(count, "Taking turns to look", :look)
+    else => none
+  }
+}
+
+fn shared_by(count: Count, label: Str, turn: Turn) -> Queue? {
+  Queue { label, turn, at_once: try AtOnce.of(count) }
+}
+
+// What this answer leaves her to sort out before the day, if anything.
+pub fn Question.advice(self, answer: Answer, children: Children) -> Text? {
+  match (self, answer) {
+    (:curb, :no) => "Post an adult on each side of the road."
+    (:step_free, :no) => "Ask about a path with no steps."
+    (:hazard, :yes) => "Keep an adult between the children and the edge."
+    (:shelter, :no) => "There's no shelter, so have a plan for rain."
+    (:seats, :count(seats)) if seats < children => "Bring mats for {children - seats} to sit on."
+    (:in_sight, :no) => "Agree on boundaries, and spread the adults out."
+    (:waiting, :no) => "Ask the driver to be there before you are."
+    else => none
+  }
+}

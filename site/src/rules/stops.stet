@@ -1,0 +1,129 @@
+// One stop on the route, and all that the teacher has found out about it.
+import json { Json }
+import ./checks { Answer, Question, Queue }
+import ./pace { Children, WalkSeconds }
+
+pub const longest_stay = 240
+
+pub type StopId = Size
+pub type StayMinutes = Int where 0 <= it <= longest_stay
+
+pub table Kind | label: Str         | usual_stay: StayMinutes {
+  drop_off     | "Drop-off"         | 5
+  toilets      | "Toilets"          | 0
+  trail        | "Trail"            | 10
+  sight        | "Something to see" | 15
+  lunch        | "Lunch or snack"   | 30
+  play         | "Play or activity" | 20
+  bus_home     | "Bus home"         | 0
+}
+
+pub Kind is Json
+
+pub fn Kind.questions(self) -> List<Question> {
+  claim 1 <= result.size <= 2
+
+  match self {
+    :drop_off => [:curb, :gate]
+    :toilets => [:stalls, :sinks]
+    :trail => [:narrows, :step_free]
+    :sight => [:viewers, :hazard]
+    :lunch => [:shelter, :seats]
+    :play => [:in_sight]
+    :bus_home => [:waiting]
+  }
+}
+
+// Every trip begins and ends at the bus.
+pub fn Kind.is_at_bus(self) -> Bool { self is :drop_off | :bus_home }
+
+// How long her walk to a stop took, and which stop it began at. The first begins at none.
+pub data Timing { seconds: WalkSeconds, from: StopId? }
+
+// `guess` stands in for her walk until she has timed it.
+pub data Stop is Json {
+  key id: StopId,
+  name: Text,
+  kind: Kind,
+  guess: WalkSeconds,
+  stay: StayMinutes,
+  timing: Timing? = none,
+  answers: Map<Question, Answer> = Map(),
+  note: Text = "",
+  is_dropped: Bool = false,
+}
+
+pub fn Stop.her_seconds(self) -> WalkSeconds { @timing?.seconds else @guess }
+
+pub fn Stop.has_answered(self, question: Question) -> Bool {
+  @answers.get(question) is some(answer) and question.accepts(answer)
+}
+
+pub fn Stop.questions_left(self) -> Size {
+  @kind.questions().count(question => not @has_answered(question))
+}
+
+// This is worked out and never stored, so it can't go out of date.
+pub fn Stop.is_complete(self) -> Bool {
+  spec is_checked = every question in @kind.questions() {
+    @answers.get(question) is some(answer) and question.accepts(answer)
+  }
+
+  claim result == (@timing is not none and is_checked)
+
+  @timing is not none and @kind.questions().all(question => @has_answered(question))
+}
+
+pub fn Stop.queue_for(self, question: Question) -> Queue? {
+  if @answers.get(question) is some(answer) { return question.queue(answer) }
+  question.queue(try question.likely_answer())
+}
+
+pub fn Stop.queues(self) -> List<Queue> {
+  found = @kind.questions().filter_map(question => @queue_for(question))
+  match @kind {
+    :drop_off => [Queue { label: "Getting off the bus", turn: :single_file }] + found
+    :bus_home => found + [Queue { label: "Getting on the bus", turn: :single_file }]
+    else => found
+  }
+}
+
+pub fn Stop.advice(self, children: Children) -> List<Text> {
+  @kind.questions().filter_map(question => question.advice(try @answers.get(question), children))
+}
+
+pub type Change =
+  | time(Timing)
+  | answer(Question, Answer)
+  | unanswer(Question)
+  | stay(StayMinutes)
+  | note(Text)
+  | rename(Text)
+  | drop
+  | restore
+
+pub fn Stop.apply(edit self, change: Change) {
+  claim @id == old @id and @kind == old @kind
+
+  // Retiming changes the timing alone, and dropping forgets nothing.
+  claim if change is :time(timing) { identical(self, Stop { ..old self, timing }) }
+  claim if change is :drop | :restore {
+    identical(self, Stop { ..old self, is_dropped: @is_dropped })
+  }
+
+  claim if change is not :time(_) { @timing == old @timing }
+  claim if @kind.is_at_bus() and not old @is_dropped { not @is_dropped }
+  claim if change is :drop and not @kind.is_at_bus() { @is_dropped }
+  claim if change is :restore { not @is_dropped }
+
+  match change {
+    :time(timing) => @timing = timing
+    :answer(question, answer) => if question.accepts(answer) { @answers[question] = answer }
+    :unanswer(question) => _ = @answers.swap_remove(question)
+    :stay(minutes) => @stay = minutes
+    :note(note) => @note = note
+    :rename(name) => if not name.is_blank() { @name = name.trim() }
+    :drop => @is_dropped = not @kind.is_at_bus()
+    :restore => @is_dropped = false
+  }
+}
