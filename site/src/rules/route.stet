@@ -1,0 +1,101 @@
+// The stops in the order that they're walked. A dropped stop keeps its place and its measurements,
+// so that it can be put back.
+import json { Json }
+import ./pace { WalkSeconds }
+import ./stops { Change, Kind, Stop, StopId }
+
+pub const drop_off_id = 0
+pub const bus_home_id = 1
+
+pub type Route { pub readonly stops: List<Stop>, next_id: StopId }
+  // The route always runs from the drop-off to the bus home.
+  claim @stops.size >= 2
+  claim @stops[0].kind == :drop_off and @stops[@stops.size - 1].kind == :bus_home
+  claim every stop in @stops { not (stop.kind.is_at_bus() and stop.is_dropped) }
+  // No two stops share an id, and a deleted stop's is never used again.
+  // allow(slow-guard): a day out has a dozen stops or so.
+  claim every later in 0..@stops.size {
+    every earlier in 0..later { @stops[earlier].id != @stops[later].id }
+  }
+  claim every stop in @stops { stop.id < @next_id }
+
+pub Route is Json
+
+pub fn Route.new() -> Route {
+  Route {
+    stops: [
+      Stop { id: drop_off_id, name: "Drop-off", kind: :drop_off, guess: 60, stay: 5 },
+      Stop { id: bus_home_id, name: "Bus home", kind: :bus_home, guess: 360, stay: 0 },
+    ],
+    next_id: 2,
+  }
+}
+
+// The stops that the class will make.
+pub fn Route.kept(self) -> List<Stop> { @stops.filter(stop => not stop.is_dropped) }
+
+pub fn Route.find(self, id: StopId) -> Stop? { @stops.first_where(stop => stop.id == id) }
+
+// The stop that the walk to this one begins at.
+pub fn Route.before(self, id: StopId) -> Stop? {
+  position = try @stops.find_where(stop => stop.id == id)
+  @stops[..position].last_where(stop => not stop.is_dropped)
+}
+
+// Whether the route has changed, so that this stop's walk no longer begins where she timed it from.
+pub fn Route.was_timed_from_elsewhere(self, stop: Stop) -> Bool {
+  stop.timing is some(timing) and timing.from != @before(stop.id)?.id
+}
+
+// The first stop after this one that isn't complete, or else the first that she skipped.
+pub fn Route.next_to_do(self, id: StopId) -> Stop? {
+  position = try @stops.find_where(stop => stop.id == id)
+  others = @stops[position + 1..] + @stops[..position]
+  others.first_where(stop => not stop.is_dropped and not stop.is_complete())
+}
+
+// This does nothing if the stop has gone, as it may have in another tab.
+pub fn Route.change(edit self, id: StopId, change: Change) {
+  // Whatever is done to one stop, the others stay just as they were, and where they were.
+  claim @stops.size == old @stops.size
+  claim every i in 0..@stops.size {
+    (old @stops)[i].id == id or identical(@stops[i], (old @stops)[i])
+  }
+
+  claim if change is :time(timing) {
+    every stop in @stops { stop.id != id or stop.timing == timing }
+  }
+
+  position = @stops.find_where(stop => stop.id == id) else return
+  @stops[position].apply(change)
+}
+
+// Adds a stop just before the bus home.
+pub fn Route.add(edit self, name: Str, kind: Kind, guess: WalkSeconds) {
+  require not kind.is_at_bus()
+  claim @stops.size == old @stops.size + 1
+  claim every stop in old @stops { @stops.has(stop) }
+
+  @stops.insert(@stops.size - 1, Stop { id: @next_id, name, kind, guess, stay: kind.usual_stay })
+  @next_id += 1
+}
+
+// Puts a stop just before another. Neither end moves, and nothing comes before the drop-off.
+pub fn Route.move(edit self, id: StopId, before: StopId) {
+  claim is_permutation(@stops, old @stops)
+
+  from = @stops.find_where(stop => stop.id == id) else return
+  to = @stops.find_where(stop => stop.id == before) else return
+  if @stops[from].kind.is_at_bus() or to == 0 { return }
+
+  moved = @stops.remove(from)
+  @stops.insert(if from < to { to - 1 } else { to }, moved)
+}
+
+// Only a stop that has been dropped can be deleted.
+pub fn Route.delete(edit self, id: StopId) {
+  claim every stop in old @stops { (stop.id == id and stop.is_dropped) or @stops.has(stop) }
+
+  position = @stops.find_where(stop => stop.id == id and stop.is_dropped) else return
+  _ = @stops.remove(position)
+}
