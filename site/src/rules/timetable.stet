@@ -1,0 +1,105 @@
+// The class's day, worked out from the stops. It's never stored, so it can't disagree with them.
+// Times are in minutes after the midnight that begins the day of the trip.
+import ./pace { Pace }
+import ./stops { Stop, StopId }
+
+// With less than this to spare, one lost shoe would miss the bus.
+pub const comfortable_minutes = 10
+
+// The minutes that a stop takes a class, in the order that they're spent.
+pub data Cost { walk: Size, queues: Size, stay: Size, head_count: Size }
+
+pub fn Cost.total(self) -> Int { @walk + @queues + @stay + @head_count }
+
+pub fn cost_of(stop: Stop, pace: Pace) -> Cost {
+  // No stop goes without a head count, and the class is never quicker than she was.
+  claim result.head_count >= 1
+  claim if stop.timing is some(timing) { result.walk * 60 >= timing.seconds }
+
+  Cost {
+    walk: pace.walk_minutes(stop.her_seconds()),
+    queues: stop.queues().sum(queue => queue.minutes(pace)),
+    stay: stop.stay,
+    head_count: pace.head_count_minutes(),
+  }
+}
+
+// `latest` is the last time at which the class can leave this stop and still catch the bus.
+pub data Row { stop: Stop, cost: Cost, set_off: Size, latest: Int }
+
+pub fn Row.arrive(self) -> Int { @set_off + @cost.walk }
+
+pub fn Row.leave(self) -> Int {
+  claim result == @arrive() + @cost.queues + @cost.stay + @cost.head_count
+
+  @set_off + @cost.total()
+}
+
+pub data Timetable { rows: List<Row>, start: Int, finish: Int, bus: Int }
+
+pub fn plan(stops: [Stop], pace: Pace, start: Size, bus: Int) -> Timetable {
+  spec all = result.rows
+  claim result.start == start and result.bus == bus and all.size == stops.size
+  claim every i in 0..all.size {
+    identical(all[i].stop, stops[i]) and all[i].cost == cost_of(stops[i], pace)
+  }
+
+  // It adds up: each leg begins as the last stop is left, and the day is the sum of its parts.
+  claim all.is_empty() or (all[0].set_off == start and all[all.size - 1].leave() == result.finish)
+  claim every i in 1..all.size { all[i].set_off == all[i - 1].leave() }
+  claim result.finish == start + all.sum(row => row.cost.total())
+
+  // A class that leaves at the latest time, and does all the rest, is aboard just as the bus goes.
+  claim every i in 0..all.size {
+    all[i].latest + all[i + 1..].sum(row => row.cost.total()) == bus
+  }
+
+  costs = stops.map(stop => cost_of(stop, pace))
+  finish = start + costs.sum(cost => cost.total())
+  var rows = List<Row>(), now = start
+  for i, cost in costs {
+    invariant rows.size == i and now == start + costs[..i].sum(it => it.total())
+    invariant now == start + rows.sum(row => row.cost.total())
+    invariant every j in 0..i {
+      identical(rows[j].stop, stops[j]) and rows[j].cost == costs[j]
+    }
+
+    invariant i == 0 or (rows[0].set_off == start and rows[i - 1].leave() == now)
+    invariant every j in 1..i { rows[j].set_off == rows[j - 1].leave() }
+    invariant every j in 0..i {
+      rows[j].latest + rows[j + 1..].sum(row => row.cost.total()) == bus - (finish - now)
+    }
+
+    leave = now + cost.total()
+    rows.push(Row { stop: stops[i], cost, set_off: now, latest: bus - (finish - leave) })
+    now = leave
+  }
+
+  Timetable { rows, start, finish, bus }
+}
+
+pub fn Timetable.row_for(self, id: StopId) -> Row? { @rows.first_where(row => row.stop.id == id) }
+
+// The whole day's minutes, by what they're spent on.
+pub fn Timetable.totals(self) -> Cost {
+  claim result.total() == @rows.sum(row => row.cost.total())
+
+  Cost {
+    walk: @rows.sum(row => row.cost.walk),
+    queues: @rows.sum(row => row.cost.queues),
+    stay: @rows.sum(row => row.cost.stay),
+    head_count: @rows.sum(row => row.cost.head_count),
+  }
+}
+
+// This is negative if the class is late.
+pub fn Timetable.spare_minutes(self) -> Int { @bus - @finish }
+
+pub type Verdict = comfortable | tight | missed
+
+pub fn Timetable.verdict(self) -> Verdict {
+  claim (result == :missed) == (@finish > @bus)
+
+  if @spare_minutes() < 0 { return :missed }
+  if @spare_minutes() < comfortable_minutes { :tight } else { :comfortable }
+}
