@@ -1,0 +1,89 @@
+// All that's saved about a dry run, and the steps of walking it. The ids that come here may be out
+// of date, since another tab can change the trip, so a step that no longer applies does nothing.
+import json { Json }
+import ./pace { Pace, WalkSeconds }
+import ./route { Route, drop_off_id }
+import ./stops { Stop, StopId, Timing }
+import ./stopwatch { Stopwatch }
+import ./timetable { Timetable, plan }
+
+pub type MinuteOfDay = Int where 0 <= it < 24 * 60
+
+// `opened` is the stop that she's looking at, which needn't be the one that she's walking to.
+pub data Trip is Json {
+  place: Text,
+  start: MinuteOfDay,
+  bus: MinuteOfDay,
+  route: Route,
+  pace: Pace = Pace {},
+  opened: StopId = drop_off_id,
+  stopwatch: Stopwatch? = none,
+}
+
+pub fn Trip.open_stop(self) -> Stop { @route.find(@opened) else @route.stops[0] }
+
+pub fn Trip.is_timing(self, id: StopId) -> Bool { @stopwatch?.to == id }
+
+// An earlier timing of this leg stands until the new one is finished.
+pub fn Trip.set_off(edit self, id: StopId, now: Moment) {
+  claim identical(@route, old @route)
+  claim if old @stopwatch is not none { identical(self, old self) }
+
+  stop = @route.find(id) else return
+  if stop.is_dropped or @stopwatch is not none { return }
+  @stopwatch = Stopwatch { from: @route.before(id)?.id, to: id, since: now }
+  @opened = id
+}
+
+// Carries on from a timing that was ended too soon.
+pub fn Trip.keep_timing(edit self, id: StopId, now: Moment) {
+  claim identical(@route, old @route)
+
+  stop = @route.find(id) else return
+  timing = stop.timing else return
+  if stop.is_dropped or @stopwatch is not none { return }
+  @stopwatch = Stopwatch { from: timing.from, to: id, banked: timing.seconds * 1000, since: now }
+}
+
+pub fn Trip.arrive(edit self, id: StopId, now: Moment) {
+  claim every stop in old @route.stops { stop.id == id or @route.stops.has(stop) }
+
+  watch = @stopwatch else return
+  seconds = watch.seconds(now)
+
+  // A walk of under a second is a double tap on the button.
+  if watch.to != id or seconds == 0 { return }
+  @route.change(id, :time(Timing { seconds, from: watch.from }))
+  @stopwatch = none
+}
+
+// Records a walk that she timed some other way.
+pub fn Trip.enter_time(edit self, id: StopId, seconds: WalkSeconds) {
+  claim every stop in old @route.stops { stop.id == id or @route.stops.has(stop) }
+
+  timing = Timing { seconds, from: @route.before(id)?.id }
+  @route.change(id, :time(timing))
+  if @is_timing(id) { @stopwatch = none }
+}
+
+// The stop that she's walking to can't be dropped, since that would lose the walk so far.
+pub fn Trip.drop_stop(edit self, id: StopId) {
+  claim every stop in old @route.stops { stop.id == id or @route.stops.has(stop) }
+  claim @stopwatch == old @stopwatch
+
+  if not @is_timing(id) { @route.change(id, :drop) }
+}
+
+// A leg that's under way counts for as long as it was expected to take, or has taken if that's
+// longer. So she hears of a missed bus while she's still walking.
+pub fn Trip.timetable(self, now: Moment) -> Timetable {
+  claim if @stopwatch is none { result == plan(@route.kept(), @pace, @start, @bus) }
+
+  var kept = @route.kept()
+  if @stopwatch is some(watch) and edit kept.first_where(it => it.id == watch.to) is some(stop) {
+    so_far = max(stop.her_seconds(), watch.seconds(now))
+    if edit stop.timing is some(timing) { timing.seconds = so_far } else { stop.guess = so_far }
+  }
+
+  plan(kept, @pace, @start, @bus)
+}

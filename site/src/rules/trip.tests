@@ -1,0 +1,57 @@
+import ./sample
+
+const toilets = 2
+const trail = 3
+
+fn at(seconds: Int) -> Moment { Moment.from_ms(1_000_000_000 + seconds * 1000) }
+
+fn timed_seconds(trip: Trip, id: StopId) -> Int? { (try (try trip.route.find(id)).timing).seconds }
+
+test "a pause isn't counted, however often it's pressed" {
+  var watch = Stopwatch { from: none, to: toilets, since: at(0) }
+  watch.pause(at(40))
+  watch.pause(at(50))
+  watch.resume(at(100))
+  watch.resume(at(110))
+  expect watch.seconds(at(125)) == 65
+}
+
+test "a stopwatch survives a clock that's put back, and being left on for a week" {
+  watch = Stopwatch { from: none, to: toilets, since: at(0) }
+  expect watch.seconds(at(-3600)) == 0
+  expect watch.seconds(at(7 * 86_400)) == 86_400
+}
+
+test "a double tap records nothing, and the walk goes on" {
+  var trip = sample.unwalked()
+  trip.set_off(toilets, at(0))
+  trip.arrive(toilets, at(0) + 300ms)
+  expect timed_seconds(trip, toilets) is none and trip.is_timing(toilets)
+}
+
+test "only one leg is timed at once" {
+  var trip = sample.unwalked()
+  trip.set_off(toilets, at(0))
+  trip.set_off(trail, at(10))
+  trip.arrive(trail, at(20))
+  trip.drop_stop(toilets)
+  trip.arrive(toilets, at(30))
+  expect timed_seconds(trip, toilets) == 30 and timed_seconds(trip, trail) is none
+  expect trip.route.kept().size == 6
+}
+
+test "a timing that was ended too soon can be carried on" {
+  var trip = sample.unwalked()
+  trip.enter_time(toilets, 30)
+  trip.keep_timing(toilets, at(0))
+  trip.arrive(toilets, at(45))
+  expect timed_seconds(trip, toilets) == 75
+}
+
+test "the forecast grows once a leg runs over" {
+  var trip = sample.unwalked()
+  if each(false, true) { trip.enter_time(trail, 12 * 60) }
+  trip.set_off(trail, at(0))
+  expect trip.timetable(at(60)).spare_minutes() == 24
+  expect trip.timetable(at(20 * 60)).spare_minutes() == 24 - (36 - 22)
+}
