@@ -1,4 +1,4 @@
-// How much slower a class is than its teacher. Each answer is rounded up to a whole minute, so that
+// How much slower a class is than its teacher. Minutes are always rounded up, so that
 // the timetable adds up just as it's printed, and rounding never flatters it.
 import json { Json }
 
@@ -41,6 +41,13 @@ pub fn Pace.walk_minutes(self, her_seconds: WalkSeconds) -> Size {
   claim result * 60 >= her_seconds
 
   (her_seconds * @stretch_percent).ceil_div(60 * 100)
+}
+
+// The same to the second, for a clock that's running.
+pub fn Pace.walk_seconds(self, her_seconds: WalkSeconds) -> Size {
+  claim her_seconds <= result <= @walk_minutes(her_seconds) * 60
+
+  her_seconds * @stretch_percent / 100
 }
 
 // How many rounds it takes for everyone to have a turn.

@@ -1,0 +1,58 @@
+// The page's state: the trip, which is saved in the browser at each change, and the time.
+import storage
+import ./rules/pace { WalkSeconds }
+import ./rules/sample
+import ./rules/stops { Change, StopId }
+
+// A phone may kill the browser at any moment, and only this area is safe from that.
+live saved = storage.slot("trip", sample.unwalked(), area: :unsent)
+pub var now = Clock.now()
+
+pub live trip = @saved.value
+pub live is_unreadable = @saved.is_unreadable
+pub live day = @trip.timetable(@now)
+pub live is_walking = @trip.stopwatch is some(watch) and not watch.is_paused()
+
+task keep_time {
+  run while @is_walking
+
+  loop {
+    @now = Clock.now()
+    await sleep(500ms)
+  }
+}
+
+pub fn open(id: StopId) { @saved.change(it => it.opened = id) }
+
+pub fn change_stop(id: StopId, change: Change) { @saved.change(it => it.route.change(id, change)) }
+
+pub fn set_off(id: StopId) {
+  moment = Clock.now()
+  @saved.change(it => it.set_off(id, moment))
+}
+
+pub fn keep_timing(id: StopId) {
+  moment = Clock.now()
+  @saved.change(it => it.keep_timing(id, moment))
+}
+
+pub fn pause() {
+  moment = Clock.now()
+  @saved.change(it => if edit it.stopwatch is some(watch) { watch.pause(moment) })
+}
+
+pub fn resume() {
+  moment = Clock.now()
+  @saved.change(it => if edit it.stopwatch is some(watch) { watch.resume(moment) })
+}
+
+pub fn arrive(id: StopId) {
+  moment = Clock.now()
+  @saved.change(it => it.arrive(id, moment))
+}
+
+pub fn cancel_timing() { @saved.change(it => it.stopwatch = none) }
+
+pub fn enter_time(id: StopId, seconds: WalkSeconds) {
+  @saved.change(it => it.enter_time(id, seconds))
+}

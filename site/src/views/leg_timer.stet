@@ -1,0 +1,98 @@
+// Times the walk to one stop.
+import icons { Icon }
+import widgets/dialog
+import ../dry_run
+import ../rules/stops { Stop, Timing }
+import ../rules/stopwatch { Stopwatch }
+import ../words
+import ./time_entry { TimeEntry }
+
+pub view LegTimer(stop: Stop) {
+  var is_typing = false
+
+  <div class="leg" tabindex="-1">
+    if dry_run.trip.stopwatch is some(watch) {
+      <Running stop={stop} watch={watch}/>
+    } else if stop.timing is some(timing) {
+      <Timed stop={stop} timing={timing} on.type={@is_typing = true}/>
+    } else {
+      <Ready stop={stop} on.type={@is_typing = true}/>
+    }
+    if @is_typing { <TimeEntry stop={stop} on.close={@is_typing = false}/> }
+  </div>
+}
+
+view Ready(stop: Stop, on.type) {
+  <p class="directions">
+    if dry_run.trip.route.before(stop.id) is some(previous) {
+      "Start at {previous.name}, and walk to {stop.name} at your usual pace."
+      if stop.kind == :trail { " Keep timing to the end of the trail." }
+    } else {
+      "Stand where the bus will stop, and walk to the entrance at your usual pace."
+    }
+  </p>
+  <button class="primary big" on.click={dry_run.set_off(stop.id)}>
+    <Icon name={icons.footprints}/>"Start walking"
+  </button>
+  <div class="extras">
+    <button class="ghost" on.click={on.type()}><Icon name={icons.pencil}/>"Type a time"</button>
+  </div>
+}
+
+view Running(stop: Stop, watch: Stopwatch) {
+  action cancel() {
+    skip if running
+
+    is_sure = await dialog.confirm(
+      "Throw away this timing?",
+      accept: "Throw it away",
+      decline: "Keep timing",
+    )
+    if is_sure { dry_run.cancel_timing() }
+  }
+
+  seconds = watch.seconds(dry_run.now)
+
+  <Comparison
+    hers={words.stopwatch(seconds)}
+    theirs={words.stopwatch(dry_run.trip.pace.walk_seconds(seconds))}
+  />
+  <button class="big arrive" on.click={dry_run.arrive(stop.id)}>
+    <Icon name={icons.map_pin}/>"I'm here"
+  </button>
+  <div class="extras">
+    <button
+      class={if watch.is_paused() { "primary" } else { "ghost" }}
+      on.click={if watch.is_paused() { dry_run.resume() } else { dry_run.pause() }}
+    >
+      if watch.is_paused() {
+        <Icon name={icons.play}/> "Resume"
+      } else {
+        <Icon name={icons.pause}/> "Pause"
+      }
+    </button>
+    <button class="ghost" on.click={cancel()}><Icon name={icons.x}/>"Cancel timing"</button>
+  </div>
+}
+
+// Nothing here can be pressed where "I'm here" just was, so a double tap does no harm.
+view Timed(stop: Stop, timing: Timing, on.type) {
+  pace = dry_run.trip.pace
+
+  <div class="extras">
+    <button class="ghost" on.click={dry_run.keep_timing(stop.id)}>"Not there yet"</button>
+    <button class="ghost" on.click={dry_run.set_off(stop.id)}>"Retime"</button>
+    <button class="ghost" on.click={on.type()}>"Type a time"</button>
+  </div>
+  <Comparison
+    hers={words.stopwatch(timing.seconds)}
+    theirs={words.minutes(pace.walk_minutes(timing.seconds))}
+  />
+}
+
+view Comparison(hers: Str, theirs: Str) {
+  <dl class="comparison">
+    <div class="hers"><dt>"Your walk"</dt><dd>{hers}</dd></div>
+    <div class="theirs"><dt>"Their walk"</dt><dd>{theirs}</dd></div>
+  </dl>
+}
