@@ -44,6 +44,17 @@ button.big {
   white-space: normal;
 }
 
+/* Rows that each have some words and then a control. */
+.settings { margin: 0; padding: 0; list-style: none; }
+.settings > li { display: flex; align-items: center; gap: 0.75rem; margin: 0; padding-block: 0.7rem; border-top: 1px solid var(--edge); }
+.settings > li:last-child { padding-bottom: 0; }
+.settings > li > div:first-child { display: grid; flex: 1; gap: 0.15rem; line-height: 1.25; overflow-wrap: anywhere; }
+.settings > li > div:first-child small:not(.warning) { color: var(--muted-foreground); }
+
+.choices { display: flex; gap: 0.3rem; }
+.choices button { flex: 1; min-height: 2.75rem; padding-inline: 0.3rem; }
+.choices [aria-pressed="true"] { background: var(--primary); color: var(--primary-foreground); }
+
 .kind-drop_off, .kind-bus_home { --kind: var(--bus); }
 .kind-toilets { --kind: #7fd0f7; }
 .kind-trail { --kind: #7fdc8e; }

@@ -1,6 +1,6 @@
 import widgets/dialog
 import ./dry_run
-import ./views/stop_card { StopCard }
+import ./views/walk_screen { WalkScreen }
 
 view Page() {
   <div class="page">
@@ -13,7 +13,7 @@ view Page() {
       </p>
     }
     <main>
-      <StopCard stop={dry_run.trip.open_stop()}/>
+      <WalkScreen/>
     </main>
     <dialog.ConfirmDialog/>
   </div>

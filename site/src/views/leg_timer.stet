@@ -12,7 +12,11 @@ pub view LegTimer(stop: Stop) {
 
   <div class="leg" tabindex="-1">
     if dry_run.trip.stopwatch is some(watch) {
-      <Running stop={stop} watch={watch}/>
+      if watch.to == stop.id {
+        <Running stop={stop} watch={watch}/>
+      } else {
+        <Elsewhere watch={watch}/>
+      }
     } else if stop.timing is some(timing) {
       <Timed stop={stop} timing={timing} on.type={@is_typing = true}/>
     } else {
@@ -73,6 +77,13 @@ view Running(stop: Stop, watch: Stopwatch) {
     </button>
     <button class="ghost" on.click={cancel()}><Icon name={icons.x}/>"Cancel timing"</button>
   </div>
+}
+
+view Elsewhere(watch: Stopwatch) {
+  target = dry_run.trip.route.find(watch.to) else return
+
+  <p class="directions">"You're still timing the walk to {target.name}."</p>
+  <button class="primary big" on.click={dry_run.open(target.id)}>"Back to the stopwatch"</button>
 }
 
 // Nothing here can be pressed where "I'm here" just was, so a double tap does no harm.

@@ -1,23 +1,47 @@
 // The stop that she's at, or is on her way to.
+import icons { Icon }
 import ../dry_run
 import ../rules/stops { Stop }
+import ./checklist { Checklist }
 import ./leg_timer { LegTimer }
 import ./stop_badge { StopBadge }
 
 pub view StopCard(stop: Stop) {
-  <section class="panel stop-card" id="stop-card" aria-label="This stop">
+  <section class="panel stop-card" aria-label="This stop">
     <header>
       <StopBadge kind={stop.kind}/>
       <div>
         if dry_run.day.rows.find_where(row => row.stop.id == stop.id) is some(position) {
           <p class="muted">"Stop {position + 1} of {dry_run.day.rows.size}"</p>
         }
-        <h2>{stop.name}</h2>
+        <h2 id="stop-name" tabindex="-1">{stop.name}</h2>
       </div>
       <span class="badge" class.success={stop.is_complete()}>{progress(stop)}</span>
     </header>
     <LegTimer stop={stop} key={stop.id}/>
+    <Checklist stop={stop} key={stop.id}/>
+    if stop.timing is not none and dry_run.trip.stopwatch is none { <Onward stop={stop}/> }
   </section>
+}
+
+// She may move on with a check unanswered, and is led back to it at the end.
+view Onward(stop: Stop) {
+  route = dry_run.trip.route
+  next = route.next_to_do(stop.id) else return
+  starts_here = next.timing is none and route.before(next.id)?.id == stop.id
+
+  <button
+    class="big"
+    class.primary={stop.is_complete()}
+    on.click={
+      if starts_here { dry_run.set_off(next.id) } else { dry_run.open(next.id) }
+      Window.focus("stop-name")
+      Window.scroll("html", 0, 0)
+    }
+  >
+    if starts_here { "Start walking to {next.name}" } else { "Still to do: {next.name}" }
+    <Icon name={icons.arrow_right}/>
+  </button>
 }
 
 pub fn progress(stop: Stop) -> Text {

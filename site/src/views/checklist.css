@@ -1,0 +1,2 @@
+.choices { flex: none; width: 8.8rem; }
+textarea { min-height: 2.75rem; }

@@ -1,0 +1,62 @@
+import test_tabs { css, open_tab, wait }
+import ../helpers { answer, shown, type_time }
+
+with test_tabs
+
+test "a stop is complete only when it's timed and checked" {
+  tab = open_tab("/")
+  answer(tab, :curb, "Yes")
+  answer(tab, :gate, "3")
+  expect shown(tab, ".stop-card .badge") == ["Not timed"] and tab.count(css(".tick")) == 0
+  type_time(tab, 1, 0)
+  expect shown(tab, ".stop-card .badge") == ["Complete"] and tab.count(css(".tick")) == 1
+  answer(tab, :gate, "")
+  expect shown(tab, ".stop-card .badge") == ["1 check left"] and tab.count(css(".tick")) == 0
+}
+
+test "a count replaces the guess, and shows its queue" {
+  tab = open_tab("/")
+  tab.click("Toilets: Not timed")
+  tab.click("More: How many stalls are working?")
+  tab.click("More: How many stalls are working?")
+  expect shown(tab, ".check small")
+    == ["Waiting for a stall: 23 min", "Washing hands: 5 min, guessing 2"]
+}
+
+test "an impossible count is turned down, and the last one stands" {
+  tab = open_tab("/")
+  answer(tab, :gate, "3")
+  answer(tab, :gate, each("0", "-2", "1000", "lots"))
+  tab.reload()
+  expect tab.value("How many can go through the entrance at once?") == "3"
+}
+
+test "what's half typed stays with its own stop" {
+  tab = open_tab("/")
+  tab.type("Notes", "Gate code 1234")
+  tab.type("Minutes to spend here", "12")
+  tab.click("Lunch: Not timed")
+  expect tab.value("Notes") == "" and tab.value("Minutes to spend here") == "30"
+  tab.click("Drop-off: Not timed")
+  expect tab.value("Notes") == "Gate code 1234" and tab.value("Minutes to spend here") == "12"
+}
+
+test "she can look at another stop while the stopwatch runs" {
+  tab = open_tab("/")
+  type_time(tab, 1, 0)
+  tab.click("Start walking to Toilets")
+  tab.click("Lunch: Not timed")
+  expect tab.is_visible("You're still timing the walk to Toilets.")
+  wait(30s)
+  tab.click("Back to the stopwatch")
+  tab.click("I'm here")
+  expect shown(tab, ".stop-card h2, .comparison dd") == ["Toilets", "0:30", "1 min"]
+}
+
+test "at the end she's led back to what she skipped" {
+  tab = open_tab("/")
+  tab.click("Bus home: Not timed")
+  type_time(tab, 5, 0)
+  tab.click("Still to do: Drop-off")
+  expect shown(tab, ".stop-card h2") == ["Drop-off"] and tab.is_visible("Start walking")
+}
