@@ -18,9 +18,17 @@
   --hers-soft: light-dark(#ffe9e5, #472a31);
   --theirs: light-dark(#6636c4, #c7adff);
   --theirs-soft: light-dark(#f0e8ff, #352c55);
+
+  --sky: light-dark(#b5e4fb, #27365f);
+  --cloud: light-dark(#fff, #41527f);
+  --far-hill: light-dark(#b3e39a, #2a5548);
+  --near-hill: light-dark(#86d07c, #204639);
+  --tree: light-dark(#3f9f63, #16352b);
+  --footpath: light-dark(#c4a96d, #70759a);
 }
 
-body { background: var(--paper); }
+html, body { background: var(--paper); }
+h1, h2, h3, p, dl { margin: 0; }
 h1, h2, h3 { font-weight: 800; }
 button { font-weight: 700; touch-action: manipulation; }
 
@@ -61,6 +69,11 @@ button.big {
 .kind-sight { --kind: #c7adff; }
 .kind-lunch { --kind: #ffab73; }
 .kind-play { --kind: #ffa3c9; }
+
+.part-walk { --part: #c7adff; }
+.part-queues { --part: #ffab73; }
+.part-stay { --part: #8fe09c; }
+.part-head_count { --part: #7fd0f7; }
 
 @media (prefers-reduced-motion: reduce) {
   * { animation: none !important; transition: none !important; }

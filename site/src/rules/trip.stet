@@ -20,7 +20,12 @@ pub data Trip is Json {
   stopwatch: Stopwatch? = none,
 }
 
-pub fn Trip.open_stop(self) -> Stop { @route.find(@opened) else @route.stops[0] }
+// If the stop that she opened has been dropped, this is the one that comes next.
+pub fn Trip.open_stop(self) -> Stop {
+  position = @route.stops.find_where(stop => stop.id == @opened) else 0
+  @route.stops[position..].first_where(stop => not stop.is_dropped)
+    else panic("the bus home is never dropped")
+}
 
 pub fn Trip.is_timing(self, id: StopId) -> Bool { @stopwatch?.to == id }
 

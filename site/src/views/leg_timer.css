@@ -1,6 +1,7 @@
 .leg { display: grid; gap: 0.5rem; outline: none; }
 .directions { align-content: center; min-height: 4.6rem; font-size: 1.05rem; overflow-wrap: anywhere; }
-.extras { display: flex; flex-wrap: wrap; justify-content: center; gap: 0 0.25rem; }
+.leave { font-size: 0.9rem; text-align: center; }
+.extras { display: flex; flex-wrap: wrap; justify-content: center; gap: 0.4rem; }
 .extras button { min-height: 2.75rem; padding-inline: 0.6rem; font-size: 0.9rem; }
 
 .arrive { border: 2px solid var(--outline); background: var(--bus); color: var(--outline); }

@@ -5,6 +5,7 @@ import ../dry_run
 import ../rules/stops { Stop, Timing }
 import ../rules/stopwatch { Stopwatch }
 import ../words
+import ./cost_sum { CostSum }
 import ./time_entry { TimeEntry }
 
 pub view LegTimer(stop: Stop) {
@@ -88,17 +89,21 @@ view Elsewhere(watch: Stopwatch) {
 
 // Nothing here can be pressed where "I'm here" just was, so a double tap does no harm.
 view Timed(stop: Stop, timing: Timing, on.type) {
-  pace = dry_run.trip.pace
+  row = dry_run.day.row_for(stop.id) else return
 
+  <Comparison hers={words.stopwatch(timing.seconds)} theirs={words.minutes(row.cost.walk)}/>
+  <CostSum cost={row.cost}/>
+  <p class="leave">
+    "They'd leave at "
+    <b>{words.clock(row.leave())}</b>
+    ". The latest they can is "
+    <b>{words.clock(row.latest)}</b> "."
+  </p>
   <div class="extras">
-    <button class="ghost" on.click={dry_run.keep_timing(stop.id)}>"Not there yet"</button>
-    <button class="ghost" on.click={dry_run.set_off(stop.id)}>"Retime"</button>
-    <button class="ghost" on.click={on.type()}>"Type a time"</button>
+    <button on.click={dry_run.keep_timing(stop.id)}>"Not there yet"</button>
+    <button on.click={dry_run.set_off(stop.id)}>"Retime"</button>
+    <button on.click={on.type()}>"Type a time"</button>
   </div>
-  <Comparison
-    hers={words.stopwatch(timing.seconds)}
-    theirs={words.minutes(pace.walk_minutes(timing.seconds))}
-  />
 }
 
 view Comparison(hers: Str, theirs: Str) {

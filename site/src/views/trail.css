@@ -4,7 +4,7 @@ li { position: relative; flex: 1; min-width: 3.6rem; margin: 0; }
 /* Each stop draws the stretch of path that leads to it. */
 .path { position: absolute; top: calc(var(--badge-size) / 2 - 10px); right: 50%; width: 100%; height: 20px; overflow: visible; }
 li:first-child .path { width: 45%; }
-path { fill: none; stroke: light-dark(#c4a96d, #70759a); stroke-width: 4; stroke-dasharray: 1 8; stroke-linecap: round; vector-effect: non-scaling-stroke; }
+path { fill: none; stroke: var(--footpath); stroke-width: 4; stroke-dasharray: 1 8; stroke-linecap: round; vector-effect: non-scaling-stroke; }
 .walked path { stroke: var(--success-mark); stroke-dasharray: none; }
 .walking path { stroke: var(--hers); stroke-dasharray: 1 8; animation: march 0.6s linear infinite; }
 @keyframes march { to { stroke-dashoffset: -9; } }

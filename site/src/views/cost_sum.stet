@@ -1,0 +1,27 @@
+import ../rules/timetable { Cost }
+
+// The minutes of a stop or of the whole day, written out as a sum.
+pub view CostSum(cost: Cost) {
+  <dl class="cost-sum">
+    for part in Part.all {
+      <div class="part-{part.name}"><dt>{part.label}</dt><dd>"{part.minutes_in(cost)}"</dd></div>
+    }
+    <div class="total"><dt>"Minutes"</dt><dd>"{cost.total()}"</dd></div>
+  </dl>
+}
+
+pub table Part | label: Str {
+  walk         | "Walking"
+  queues       | "Queues"
+  stay         | "Time there"
+  head_count   | "Head count"
+}
+
+pub fn Part.minutes_in(self, cost: Cost) -> Size {
+  match self {
+    :walk => cost.walk
+    :queues => cost.queues
+    :stay => cost.stay
+    :head_count => cost.head_count
+  }
+}

@@ -1,0 +1,44 @@
+// Whether the class would make the bus, and how much of that is still a guess.
+import icons { Icon }
+import ../dry_run
+import ../rules/timetable { Timetable }
+import ../rules/trip { Trip }
+import ../words
+
+pub view Forecast() {
+  day = dry_run.day
+
+  <section class="forecast verdict-{day.verdict().name}" aria-label="The bus home">
+    <span class="bus"><Icon name={icons.bus}/></span>
+    <div>
+      <p role="status">{headline(day)}</p>
+      <p>"All aboard at {words.clock(day.finish)}, for the bus at {words.clock(day.bus)}."</p>
+      <p class="muted">{certainty(dry_run.trip)}</p>
+    </div>
+  </section>
+}
+
+pub fn headline(day: Timetable) -> Text {
+  gap = words.minutes(day.spare_minutes().abs())
+  match day.verdict() {
+    :comfortable => "They'd make it, with {gap} to spare"
+    :tight => "It's tight, with {gap} to spare"
+    :missed => "They'd miss the bus by {gap}"
+  }
+}
+
+pub fn certainty(trip: Trip) -> Text {
+  stops = trip.route.kept()
+  complete = stops.count(stop => stop.is_complete())
+  doubtful = stops.count(stop => trip.route.was_timed_from_elsewhere(stop))
+
+  if complete < stops.size {
+    return "A guess so far: {complete} of {stops.size} stops complete."
+  }
+
+  if doubtful > 0 {
+    return "The route has changed: {doubtful.with_noun("walk", "walks")} to retime."
+  }
+
+  "All {stops.size} stops are timed and checked."
+}
