@@ -43,6 +43,10 @@ button { font-weight: 700; touch-action: manipulation; }
   background: var(--panel);
 }
 
+.panel > h2, .panel > header > h2 { font-size: 1.3rem; }
+
+.side-by-side { display: grid; grid-template-columns: repeat(auto-fit, minmax(min(100%, 24rem), 1fr)); align-items: start; gap: 1rem; }
+
 /* These are pressed with a thumb, on the move. */
 button.big {
   width: 100%;

@@ -1,11 +1,25 @@
+import icons { Icon }
 import widgets/dialog
+import widgets/tabs
 import ./dry_run
+import ./screens { Screen }
+import ./views/timetable_screen { TimetableScreen }
 import ./views/walk_screen { WalkScreen }
 
 view Page() {
   <div class="page">
     <header>
       <hgroup><h1>"Field Trip Dry Run"</h1><p>{dry_run.trip.place}</p></hgroup>
+      <tabs.Tabs
+        id="screens"
+        class="screens"
+        aria-label="Screens"
+        items={Screen.all}
+        selected={screens.current}
+        on.select={screens.show(value)}
+      >
+        view label(screen) { <Icon name={screen.icon}/> {screen.label} }
+      </tabs.Tabs>
     </header>
     if dry_run.is_unreadable {
       <p class="alert warning" role="alert">
@@ -13,7 +27,12 @@ view Page() {
       </p>
     }
     <main>
-      <WalkScreen/>
+      <tabs.Panel id="screens" class="screen">
+        match screens.current {
+          :walk => <WalkScreen/>
+          :timetable => <TimetableScreen/>
+        }
+      </tabs.Panel>
     </main>
     <dialog.ConfirmDialog/>
   </div>

@@ -22,3 +22,25 @@ pub fn answer(tab: BrowserTab, question: Question, reply: Str) {
     enter(tab, question.text, reply)
   }
 }
+
+// What a column of the timetable says, counting from 1.
+pub fn column(tab: BrowserTab, number: Int) -> Text {
+  shown(tab, ".times tbody tr > :nth-child({number})")
+    .filter(text => not text.is_empty())
+    .join(", ")
+}
+
+pub fn walk_whole_route(tab: BrowserTab) {
+  survey(tab, "Drop-off", 80, [(:curb, "Yes"), (:gate, "2")])
+  survey(tab, "Toilets", 150, [(:stalls, "3"), (:sinks, "2")])
+  survey(tab, "Woodland trail", 900, [(:narrows, "Yes"), (:step_free, "Yes")])
+  survey(tab, "Frog pond", 340, [(:viewers, "8"), (:hazard, "Yes")])
+  survey(tab, "Lunch", 250, [(:shelter, "No"), (:seats, "24")])
+  survey(tab, "Bus home", 420, [(:waiting, "Yes")])
+}
+
+fn survey(tab: BrowserTab, stop: Str, seconds: Int, replies: [(Question, Str)]) {
+  tab.click("{stop}: Not timed")
+  type_time(tab, seconds / 60, seconds % 60)
+  for (question, reply) in replies { answer(tab, question, reply) }
+}

@@ -2,6 +2,7 @@
 import icons { Icon }
 import ../dry_run
 import ../rules/stops { Stop }
+import ../screens
 import ./checklist { Checklist }
 import ./leg_timer { LegTimer }
 import ./stop_badge { StopBadge }
@@ -27,21 +28,24 @@ pub view StopCard(stop: Stop) {
 // She may move on with a check unanswered, and is led back to it at the end.
 view Onward(stop: Stop) {
   route = dry_run.trip.route
-  next = route.next_to_do(stop.id) else return
-  starts_here = next.timing is none and route.before(next.id)?.id == stop.id
 
-  <button
-    class="big"
-    class.primary={stop.is_complete()}
-    on.click={
-      if starts_here { dry_run.set_off(next.id) } else { dry_run.open(next.id) }
-      Window.focus("stop-name")
-      Window.scroll("html", 0, 0)
-    }
-  >
-    if starts_here { "Start walking to {next.name}" } else { "Still to do: {next.name}" }
-    <Icon name={icons.arrow_right}/>
-  </button>
+  if route.next_to_do(stop.id) is some(next) {
+    starts_here = next.timing is none and route.before(next.id)?.id == stop.id
+    <button class="big" class.primary={stop.is_complete()} on.click={move_on(next, starts_here)}>
+      if starts_here { "Start walking to {next.name}" } else { "Still to do: {next.name}" }
+      <Icon name={icons.arrow_right}/>
+    </button>
+  } else if stop.is_complete() {
+    <button class="primary big" on.click={screens.show(:timetable)}>
+      <Icon name={icons.party_popper}/>"See the timetable"
+    </button>
+  }
+}
+
+fn move_on(next: Stop, starts_here: Bool) {
+  if starts_here { dry_run.set_off(next.id) } else { dry_run.open(next.id) }
+  Window.focus("stop-name")
+  Window.scroll("html", 0, 0)
 }
 
 pub fn progress(stop: Stop) -> Text {

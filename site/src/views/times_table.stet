@@ -1,0 +1,77 @@
+// The timetable itself. Each row reads from left to right as a sum.
+import fields
+import extra/data_table
+import ../dry_run
+import ../rules/stops { Stop, StopId }
+import ../rules/timetable { Row, Timetable }
+import ../words
+import ./stop_badge { StopBadge }
+import ./stop_card { progress }
+
+data Line {
+  id: StopId,
+  stop: Text,
+  walk: Text,
+  arrive: Text,
+  queues: Text,
+  stay: Text,
+  head_count: Text,
+  leave: Text,
+  latest: Text,
+}
+
+Line is fields.Fields
+
+const columns: List<data_table.Column> = [
+  data_table.column("stop", "Stop", sortable: false),
+  data_table.column("walk", "Walk there", sortable: false),
+  data_table.column("arrive", "Arrive", sortable: false, cell_class: "time-of-day"),
+  data_table.column("queues", "Queues", sortable: false),
+  data_table.column("stay", "Time there", sortable: false),
+  data_table.column("head_count", "Head count", sortable: false),
+  data_table.column("leave", "Leave", sortable: false, cell_class: "time-of-day"),
+  data_table.column("latest", "Latest to leave", sortable: false, cell_class: "time-of-day"),
+]
+
+fn line_for(row: Row) -> Line {
+  Line {
+    id: row.stop.id,
+    stop: row.stop.name,
+    walk: words.minutes(row.cost.walk),
+    arrive: words.clock(row.arrive()),
+    queues: words.minutes(row.cost.queues),
+    stay: words.minutes(row.cost.stay),
+    head_count: words.minutes(row.cost.head_count),
+    leave: words.clock(row.leave()),
+    latest: words.clock(row.latest),
+  }
+}
+
+pub view TimesTable(day: Timetable) {
+  live lines =
+    data_table.table(day.rows.map(line_for), line => "{line.id}", columns, is_paged: false)
+
+  <data_table.Table table={@lines} label="Timetable" class="times">
+    view cell(line, field) {
+      match field {
+        "stop" => if day.row_for(line.id) is some(row) { <StopName stop={row.stop}/> }
+        "latest" => <b class="latest" class.too-late={day.verdict() == :missed}>{line.latest}</b>
+        else => "{@lines.cell_text(line, field)}"
+      }
+    }
+  </data_table.Table>
+}
+
+view StopName(stop: Stop) {
+  <div class="stop">
+    <StopBadge kind={stop.kind}/>
+    <div>
+      <b>{stop.name}</b>
+      if not stop.is_complete() {
+        <small class="warning">{progress(stop)}</small>
+      } else if dry_run.trip.route.was_timed_from_elsewhere(stop) {
+        <small class="warning">"Needs retiming"</small>
+      }
+    </div>
+  </div>
+}
