@@ -3,6 +3,7 @@ import widgets/dialog
 import widgets/tabs
 import ./dry_run
 import ./screens { Screen }
+import ./views/class_screen { ClassScreen }
 import ./views/timetable_screen { TimetableScreen }
 import ./views/walk_screen { WalkScreen }
 
@@ -31,6 +32,7 @@ view Page() {
         match screens.current {
           :walk => <WalkScreen/>
           :timetable => <TimetableScreen/>
+          :class => <ClassScreen/>
         }
       </tabs.Panel>
     </main>

@@ -1,8 +1,9 @@
 // The page's state: the trip, which is saved in the browser at each change, and the time.
 import storage
-import ./rules/pace { WalkSeconds }
+import ./rules/pace { Children, StretchPercent, Turn, TurnSeconds, WalkSeconds }
 import ./rules/sample
 import ./rules/stops { Change, StopId }
+import ./rules/trip { MinuteOfDay }
 
 // A phone may kill the browser at any moment, and only this area is safe from that.
 live saved = storage.slot("trip", sample.unwalked(), area: :unsent)
@@ -56,3 +57,13 @@ pub fn cancel_timing() { @saved.change(it => it.stopwatch = none) }
 pub fn enter_time(id: StopId, seconds: WalkSeconds) {
   @saved.change(it => it.enter_time(id, seconds))
 }
+
+pub fn set_start(minute: MinuteOfDay) { @saved.change(it => it.start = minute) }
+pub fn set_bus(minute: MinuteOfDay) { @saved.change(it => it.bus = minute) }
+pub fn set_children(count: Children) { @saved.change(it => it.pace.children = count) }
+
+pub fn set_stretch(percent: StretchPercent) {
+  @saved.change(it => it.pace.stretch_percent = percent)
+}
+
+pub fn allow(turn: Turn, seconds: TurnSeconds) { @saved.change(it => it.pace.allow(turn, seconds)) }

@@ -4,6 +4,7 @@ import icons
 pub table Screen | label: Str  | icon: icons.Drawing {
   walk           | "Walk"      | icons.footprints
   timetable      | "Timetable" | icons.clipboard_list
+  class          | "Class"     | icons.users
 }
 
 pub var current = Screen.walk

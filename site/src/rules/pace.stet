@@ -3,11 +3,14 @@
 import json { Json }
 
 pub const longest_walk = 24 * 60 * 60
+pub const longest_turn = 10 * 60
+pub const most_children = 200
+pub const slowest_percent = 400
 
 pub type WalkSeconds = Int where 0 <= it <= longest_walk
-pub type Children = Int where 1 <= it <= 200
-pub type StretchPercent = Int where 100 <= it <= 400
-pub type TurnSeconds = Int where 1 <= it <= 600
+pub type Children = Int where 1 <= it <= most_children
+pub type StretchPercent = Int where 100 <= it <= slowest_percent
+pub type TurnSeconds = Int where 1 <= it <= longest_turn
 
 // Something that the children have to take turns at.
 pub type Turn = head_count | single_file | stall | sink | look
@@ -30,6 +33,18 @@ pub fn Pace.seconds_for(self, turn: Turn) -> TurnSeconds {
     :stall => @stall
     :sink => @sink
     :look => @look
+  }
+}
+
+pub fn Pace.allow(edit self, turn: Turn, seconds: TurnSeconds) {
+  claim @seconds_for(turn) == seconds
+
+  match turn {
+    :head_count => @head_count = seconds
+    :single_file => @single_file = seconds
+    :stall => @stall = seconds
+    :sink => @sink = seconds
+    :look => @look = seconds
   }
 }
 

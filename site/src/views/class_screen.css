@@ -1,0 +1,5 @@
+/* The forecast stays in sight, so that she can see what each change does. */
+.pinned { position: sticky; z-index: 2; top: 0.3rem; }
+input[type="time"] { width: 8.8rem; height: 2.75rem; font-weight: 700; }
+input[type="range"] { width: 100%; }
+.stretch b { color: var(--theirs); }
