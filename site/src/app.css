@@ -20,6 +20,7 @@ header { display: flex; align-items: center; justify-content: space-between; gap
 /* On a phone, the tabs go along the bottom, where a thumb can reach them. */
 @media screen and (max-width: 48rem) {
   .page { padding-bottom: 5rem; }
+  .page :global(.toasts) { --toasts-inset: auto 0.6rem 4.5rem auto; }
   hgroup { display: flex; flex-wrap: wrap; align-items: baseline; gap: 0 0.5rem; }
   h1 { font-size: 1.15rem; }
   hgroup p { font-size: 0.8rem; }

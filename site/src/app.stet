@@ -1,9 +1,11 @@
 import icons { Icon }
 import widgets/dialog
 import widgets/tabs
+import widgets/toasts
 import ./dry_run
 import ./screens { Screen }
 import ./views/class_screen { ClassScreen }
+import ./views/route_screen { RouteScreen }
 import ./views/timetable_screen { TimetableScreen }
 import ./views/walk_screen { WalkScreen }
 
@@ -32,10 +34,12 @@ view Page() {
         match screens.current {
           :walk => <WalkScreen/>
           :timetable => <TimetableScreen/>
+          :route => <RouteScreen/>
           :class => <ClassScreen/>
         }
       </tabs.Panel>
     </main>
+    <toasts.ToastList/>
     <dialog.ConfirmDialog/>
   </div>
 }

@@ -2,7 +2,7 @@
 import storage
 import ./rules/pace { Children, StretchPercent, Turn, TurnSeconds, WalkSeconds }
 import ./rules/sample
-import ./rules/stops { Change, StopId }
+import ./rules/stops { Change, Kind, StopId }
 import ./rules/trip { MinuteOfDay }
 
 // A phone may kill the browser at any moment, and only this area is safe from that.
@@ -67,3 +67,13 @@ pub fn set_stretch(percent: StretchPercent) {
 }
 
 pub fn allow(turn: Turn, seconds: TurnSeconds) { @saved.change(it => it.pace.allow(turn, seconds)) }
+
+pub fn set_place(place: Str) { @saved.change(it => it.place = place) }
+
+pub fn add_stop(name: Str, kind: Kind, guess: WalkSeconds) {
+  @saved.change(it => it.route.add(name, kind, guess))
+}
+
+pub fn move_stop(id: StopId, before: StopId) { @saved.change(it => it.route.move(id, before)) }
+pub fn drop_stop(id: StopId) { @saved.change(it => it.drop_stop(id)) }
+pub fn delete_stop(id: StopId) { @saved.change(it => it.route.delete(id)) }

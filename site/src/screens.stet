@@ -4,6 +4,7 @@ import icons
 pub table Screen | label: Str  | icon: icons.Drawing {
   walk           | "Walk"      | icons.footprints
   timetable      | "Timetable" | icons.clipboard_list
+  route          | "Route"     | icons.route
   class          | "Class"     | icons.users
 }
 

@@ -47,11 +47,15 @@ pub fn Route.was_timed_from_elsewhere(self, stop: Stop) -> Bool {
   stop.timing is some(timing) and timing.from != @before(stop.id)?.id
 }
 
-// The first stop after this one that isn't complete, or else the first that she skipped.
+fn Route.needs_work(self, stop: Stop) -> Bool {
+  not stop.is_dropped and (not stop.is_complete() or @was_timed_from_elsewhere(stop))
+}
+
+// The first stop after this one that needs work, or else the first that she skipped.
 pub fn Route.next_to_do(self, id: StopId) -> Stop? {
   position = try @stops.find_where(stop => stop.id == id)
   others = @stops[position + 1..] + @stops[..position]
-  others.first_where(stop => not stop.is_dropped and not stop.is_complete())
+  others.first_where(stop => @needs_work(stop))
 }
 
 // This does nothing if the stop has gone, as it may have in another tab.

@@ -1,4 +1,4 @@
-import test_tabs { browser_only, open_tab }
+import test_tabs { open_tab }
 import ../helpers { enter, shown, type_time }
 
 with test_tabs
@@ -50,9 +50,11 @@ test "a class can't be left with no children" {
 }
 
 test "a bus time can be typed a key at a time" {
-  browser_only()
   tab = open_tab("/")
   tab.click("Class")
+
+  // Asking about layout moves the test to Chromium, which has a real time field.
+  expect not tab.overflows_horizontally("The bus leaves for home")
   tab.focus("The bus leaves for home")
   for key in ["0", "1", "4", "5", "p", "enter"] { tab.press(key) }
   tab.click("Walk")

@@ -12,3 +12,5 @@
 .comparison dd { margin: 0; font-size: 1.9rem; font-weight: 800; font-variant-numeric: tabular-nums; line-height: 1.15; }
 .hers { background: var(--hers-soft); color: var(--hers); }
 .theirs { background: var(--theirs-soft); color: var(--theirs); }
+
+.alert { display: grid; justify-items: start; gap: 0.5rem; }

@@ -104,6 +104,20 @@ view Timed(stop: Stop, timing: Timing, on.type) {
     <button on.click={dry_run.set_off(stop.id)}>"Retime"</button>
     <button on.click={on.type()}>"Type a time"</button>
   </div>
+  if dry_run.trip.route.was_timed_from_elsewhere(stop) {
+    <RouteChanged stop={stop} timing={timing}/>
+  }
+}
+
+view RouteChanged(stop: Stop, timing: Timing) {
+  previous = dry_run.trip.route.before(stop.id) else return
+
+  <div class="alert warning">
+    <p>
+      "This walk now begins at {previous.name}, which isn't where you timed it from. Retime it if it's changed."
+    </p>
+    <button on.click={dry_run.enter_time(stop.id, timing.seconds)}>"It's about the same"</button>
+  </div>
 }
 
 view Comparison(hers: Str, theirs: Str) {

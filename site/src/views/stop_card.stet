@@ -1,5 +1,6 @@
 // The stop that she's at, or is on her way to.
 import icons { Icon }
+import widgets/toasts
 import ../dry_run
 import ../rules/stops { Stop }
 import ../screens
@@ -22,7 +23,21 @@ pub view StopCard(stop: Stop) {
     <LegTimer stop={stop} key={stop.id}/>
     <Checklist stop={stop} key={stop.id}/>
     if stop.timing is not none and dry_run.trip.stopwatch is none { <Onward stop={stop}/> }
+    if not stop.kind.is_at_bus() and not dry_run.trip.is_timing(stop.id) {
+      <button class="ghost drop" on.click={drop_with_undo(stop)}>"Drop this stop"</button>
+    }
   </section>
+}
+
+action drop_with_undo(stop: Stop) {
+  overlap if running
+
+  dry_run.drop_stop(stop.id)
+  show_top_of_card()
+  if await toasts.show_with_button("Dropped {stop.name}.", "Undo") {
+    dry_run.change_stop(stop.id, :restore)
+    dry_run.open(stop.id)
+  }
 }
 
 // She may move on with a check unanswered, and is led back to it at the end.
@@ -44,6 +59,10 @@ view Onward(stop: Stop) {
 
 fn move_on(next: Stop, starts_here: Bool) {
   if starts_here { dry_run.set_off(next.id) } else { dry_run.open(next.id) }
+  show_top_of_card()
+}
+
+fn show_top_of_card() {
   Window.focus("stop-name")
   Window.scroll("html", 0, 0)
 }

@@ -1,0 +1,100 @@
+// Where she renames, reorders, drops and adds stops.
+import icons { Icon }
+import extra/sortable { Sortable }
+import widgets/dialog
+import ../dry_run
+import ../rules/stops { Stop }
+import ../words
+import ./forecast { Forecast }
+import ./new_stop { NewStop }
+import ./stop_badge { StopBadge }
+import ./stop_card { progress }
+
+pub view RouteScreen() {
+  <div class="stack">
+    <Forecast/>
+    <div class="side-by-side">
+      <section class="panel">
+        <h2>"The route"</h2>
+        <label>
+          "Where you're going"
+          <input value={dry_run.trip.place} on.input={dry_run.set_place(value)}/>
+        </label>
+        <StopList all={dry_run.trip.route.stops}/>
+        <p class="muted">
+          "Tap a name to change it, or drag a handle to move the stop. A dropped stop keeps its time and its answers, in case you put it back."
+        </p>
+      </section>
+      <div class="stack"><NewStop/></div>
+    </div>
+  </div>
+}
+
+// The two ends stay where they are.
+view StopList(all: [Stop]) {
+  bus_home = all[all.size - 1]
+
+  <div class="stops">
+    <div class="fixed"><StopRow stop={all[0]}/></div>
+    <Sortable
+      items={all[1..all.size - 1]}
+      id={stop => stop.id}
+      name={stop => stop.name}
+      label="Stops on the way"
+      by_handle_only
+      on.move={dry_run.move_stop(value.id, value.before else bus_home.id)}
+    >
+      view row(stop) { <StopRow stop={stop}/> }
+    </Sortable>
+    <div class="fixed"><StopRow stop={bus_home}/></div>
+  </div>
+}
+
+view StopRow(stop: Stop) {
+  <div class="stop-row" class.dropped={stop.is_dropped} tabindex="-1">
+    <StopBadge kind={stop.kind}/>
+    <div class="about">
+      <input
+        aria-label="Name of {stop.name}"
+        value={stop.name}
+        on.change={dry_run.change_stop(stop.id, :rename(value))}
+      />
+      <small class="muted">{summary(stop)}</small>
+    </div>
+    if stop.is_dropped {
+      <button aria-label="Put back {stop.name}" on.click={dry_run.change_stop(stop.id, :restore)}>
+        "Put back"
+      </button>
+      <button class="ghost icon" aria-label="Delete {stop.name}" on.click={delete(stop)}>
+        <Icon name={icons.trash_2}/>
+      </button>
+    } else if not stop.kind.is_at_bus() {
+      <button
+        aria-label="Drop {stop.name}"
+        disabled={dry_run.trip.is_timing(stop.id)}
+        on.click={dry_run.drop_stop(stop.id)}
+      >
+        "Drop"
+      </button>
+    }
+  </div>
+}
+
+fn summary(stop: Stop) -> Text {
+  if dry_run.trip.is_timing(stop.id) { return "Being timed" }
+  timing = stop.timing else return "{progress(stop)} · guessing {words.stopwatch(stop.guess)}"
+  is_doubtful = not stop.is_dropped and dry_run.trip.route.was_timed_from_elsewhere(stop)
+  "{if is_doubtful { "Needs retiming" } else { progress(stop) }} · {words.stopwatch(timing.seconds)}"
+}
+
+action delete(stop: Stop) {
+  skip if running
+
+  is_sure = await dialog.confirm(
+    "Delete {stop.name}?",
+    detail: "Its time, answers and notes will be lost.",
+    accept: "Delete",
+    is_destructive: true,
+  )
+  if is_sure { dry_run.delete_stop(stop.id) }
+}

@@ -1,0 +1,97 @@
+import test_tabs { css, open_tab, wait }
+import ../helpers { answer, enter, shown, type_time, walk_whole_route }
+
+with test_tabs
+
+test "retiming one stop and dropping another leaves the rest of her times alone" {
+  tab = open_tab("/")
+  walk_whole_route(tab)
+  tab.click("Toilets: Complete")
+  tab.click("Retime")
+  wait(30s)
+  tab.click("I'm here")
+  tab.click("Route")
+  tab.click("Drop Frog pond")
+
+  expect shown(tab, ".stop-row small") == [
+    "Complete · 1:20",
+    "Complete · 0:30",
+    "Complete · 15:00",
+    "Dropped · 5:40",
+    "Needs retiming · 4:10",
+    "Complete · 7:00",
+  ]
+  expect tab.is_visible("They'd make it, with 42 min to spare")
+  expect tab.is_visible("The route has changed: 1 walk to retime.")
+
+  tab.click("Put back Frog pond")
+  expect tab.is_visible("They'd make it, with 10 min to spare")
+  expect tab.is_visible("All 6 stops are timed and checked.")
+}
+
+test "a stop can be dropped on the walk, and she can vouch for the next one's time" {
+  tab = open_tab("/")
+  walk_whole_route(tab)
+  tab.click("Frog pond: Complete")
+  tab.click("Drop this stop")
+  expect shown(tab, ".stop-card h2, .stop-card .alert p") == [
+    "Lunch",
+    "This walk now begins at Woodland trail, which isn't where you timed it from. Retime it if it's changed.",
+  ]
+  tab.click("Bus home: Complete")
+  tab.click("Still to do: Lunch")
+  tab.click("It's about the same")
+  expect shown(tab, ".comparison dd") == ["4:10", "8 min"]
+  expect tab.is_visible("All 5 stops are timed and checked.")
+}
+
+test "a drop can be undone" {
+  tab = open_tab("/")
+  tab.click("Toilets: Not timed")
+  tab.click("Drop this stop")
+  expect tab.count(css(".trail li")) == 5
+  tab.click("Undo")
+  expect tab.count(css(".trail li")) == 6 and shown(tab, ".stop-card h2") == ["Toilets"]
+}
+
+test "a stop that's added and renamed is asked its own checks, and counts in the day" {
+  tab = open_tab("/")
+  tab.click("Route")
+  tab.type("Kind of stop", "Play or activity")
+  tab.click("Add to the route")
+  enter(tab, "Name of Play or activity", " Swings ")
+  enter(tab, "Name of Swings", "  ")
+  tab.click("Walk")
+  tab.click("Swings: Not timed")
+  expect shown(tab, ".check b") == ["Can you watch everyone from one spot?"]
+  expect tab.is_visible("Stop 6 of 7") and tab.is_visible("They'd miss the bus by 6 min")
+}
+
+test "a stop can be moved to the end, and another deleted" {
+  tab = open_tab("/")
+  tab.click("Route")
+  tab.focus(css(".stops li:first-child > button"))
+  for key in ["space", "down", "down", "down", "space"] { tab.press(key) }
+  tab.click("Drop Frog pond")
+  tab.click("Delete Frog pond")
+  tab.click("Delete")
+  expect tab.count(css(".stop-row")) == 5
+  tab.click("Walk")
+  expect shown(tab, ".trail .name")
+    == ["Drop-off", "Woodland trail", "Lunch", "Toilets", "Bus home"]
+}
+
+test "two tabs that work on the trip at once lose nothing" {
+  (first, second) = (open_tab("/"), open_tab("/"))
+  second.click("Route")
+  type_time(first, 1, 0)
+  first.click("Start walking to Toilets")
+  second.click("Drop Lunch")
+  expect second.is_disabled("Drop Toilets")
+  answer(first, :stalls, "3")
+  enter(second, "Name of Toilets", "Restrooms")
+  wait(20s)
+  first.click("I'm here")
+  expect first.is_visible("Restrooms: 1 check left") and first.is_visible("Stop 2 of 5")
+  expect second.is_visible("1 check left · 0:20")
+}
