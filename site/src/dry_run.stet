@@ -1,6 +1,7 @@
 // The page's state: the trip, which is saved in the browser at each change, and the time.
 import storage
 import ./rules/pace { Children, StretchPercent, Turn, TurnSeconds, WalkSeconds }
+import ./rules/rescues { Remedy }
 import ./rules/sample
 import ./rules/stops { Change, Kind, StopId }
 import ./rules/trip { MinuteOfDay }
@@ -77,3 +78,4 @@ pub fn add_stop(name: Str, kind: Kind, guess: WalkSeconds) {
 pub fn move_stop(id: StopId, before: StopId) { @saved.change(it => it.route.move(id, before)) }
 pub fn drop_stop(id: StopId) { @saved.change(it => it.drop_stop(id)) }
 pub fn delete_stop(id: StopId) { @saved.change(it => it.route.delete(id)) }
+pub fn rescue(remedy: Remedy) { @saved.change(it => remedy.apply(edit it)) }

@@ -2,11 +2,13 @@ import ../dry_run
 import ./cost_sum { CostSum }
 import ./day_chart { DayChart }
 import ./forecast { Forecast }
+import ./rescue_list { RescueList }
 import ./times_table { TimesTable }
 
 pub view TimetableScreen() {
   <div class="timetable">
     <Forecast/>
+    <RescueList/>
     <section class="panel">
       <header>
         <h2>"Timetable for {dry_run.trip.pace.children.with_noun("child", "children")}"</h2>

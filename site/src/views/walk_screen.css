@@ -1,6 +1,12 @@
-.walk, .overview { display: grid; grid-template-columns: minmax(0, 1fr); align-items: start; gap: 0.5rem; }
+.walk { display: grid; grid-template-columns: minmax(0, 1fr); align-items: start; gap: 0.5rem; }
+
+/* On a phone, the forecast stays in sight while she scrolls down to the checks. */
+.overview { display: contents; }
+.overview :global(.forecast) { position: sticky; z-index: 2; top: 0.3rem; }
 
 @media (min-width: 56rem) {
-  .walk { grid-template-columns: minmax(0, 7fr) minmax(0, 5fr); gap: 1.5rem; }
-  .overview { position: sticky; top: 1rem; gap: 1rem; }
+  .walk { grid-template: auto 1fr / minmax(0, 7fr) minmax(0, 5fr); gap: 1rem 1.5rem; }
+  .walk > :global(.stop-card) { grid-area: 1 / 2 / span 2; }
+  .overview { display: grid; grid-template-columns: minmax(0, 1fr); gap: 1rem; }
+  .overview :global(.forecast) { position: static; }
 }

@@ -1,6 +1,7 @@
 import ../dry_run
 import ./clocks_scene { ClocksScene }
 import ./forecast { Forecast }
+import ./rescue_list { RescueList }
 import ./stop_card { StopCard }
 import ./trail { Trail }
 
@@ -12,5 +13,6 @@ pub view WalkScreen() {
       <Trail/>
     </div>
     <StopCard stop={dry_run.trip.open_stop()}/>
+    <RescueList/>
   </div>
 }

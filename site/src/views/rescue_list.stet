@@ -1,0 +1,41 @@
+// Ways to catch the bus. This draws nothing unless the class would miss it.
+import widgets/toasts
+import ../dry_run
+import ../rules/rescues { Remedy }
+import ../words
+
+pub view RescueList() {
+  live offered = rescues.rescues(dry_run.trip, dry_run.now)
+
+  if not @offered.is_empty() {
+    <section class="panel rescues">
+      <h2>"Any one of these would catch the bus"</h2>
+      <div>
+        for rescue in @offered key describe(rescue.remedy) {
+          <button aria-label={describe(rescue.remedy)} on.click={choose(rescue.remedy)}>
+            <span>{describe(rescue.remedy)}</span>
+            <small class="success">"{words.minutes(rescue.spare)} to spare"</small>
+          </button>
+        }
+      </div>
+    </section>
+  }
+}
+
+fn describe(remedy: Remedy) -> Text {
+  match remedy {
+    :shorten(stop, stay) => "Cut {stop.name} to {words.minutes(stay)}"
+    :drop(stop) => "Drop {stop.name}"
+    :later_bus(bus) => "Move the bus to {words.clock(bus)}"
+  }
+}
+
+fn choose(remedy: Remedy) {
+  dry_run.rescue(remedy)
+  toasts.show(match remedy {
+    :shorten(stop, stay) =>
+      "{stop.name} now has {words.minutes(stay)}, down from {words.minutes(stop.stay)}."
+    :drop(stop) => "Dropped {stop.name}. You can put it back under Route."
+    :later_bus(bus) => "Remember to book the bus for {words.clock(bus)}."
+  })
+}

@@ -1,0 +1,20 @@
+import test_tabs { open_tab }
+import ../helpers { answer, shown }
+
+test "one stall misses the bus, and each remedy does what it says" with test_tabs {
+  tab = open_tab("/")
+  tab.click("Toilets: Not timed")
+  answer(tab, :stalls, "1")
+  expect tab.is_visible("They'd miss the bus by 9 min")
+
+  remedies = shown(tab, ".rescues span")
+  promises = shown(tab, ".rescues small")
+  expect remedies
+    == ["Cut Lunch to 15 min", "Drop Woodland trail", "Drop Frog pond", "Move the bus to 12:50 pm"]
+  expect promises == ["6 min to spare", "25 min to spare", "20 min to spare", "11 min to spare"]
+
+  chosen = each(0..4)
+  tab.click(remedies[chosen])
+  expect shown(tab, ".forecast p")[0].ends_with("with {promises[chosen]}")
+  expect shown(tab, ".rescues span").is_empty()
+}
