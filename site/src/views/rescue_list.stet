@@ -11,7 +11,7 @@ pub view RescueList() {
     <section class="panel rescues">
       <h2>"Any one of these would catch the bus"</h2>
       <div>
-        for rescue in @offered key describe(rescue.remedy) {
+        for i, rescue in @offered key i {
           <button aria-label={describe(rescue.remedy)} on.click={choose(rescue.remedy)}>
             <span>{describe(rescue.remedy)}</span>
             <small class="success">"{words.minutes(rescue.spare)} to spare"</small>

@@ -18,3 +18,12 @@ test "one stall misses the bus, and each remedy does what it says" with test_tab
   expect shown(tab, ".forecast p")[0].ends_with("with {promises[chosen]}")
   expect shown(tab, ".rescues span").is_empty()
 }
+
+test "two stops with the same name are each offered" with test_tabs {
+  tab = open_tab("/")
+  tab.click("Route")
+  for _ in 0..2 { tab.click("Add to the route") }
+  tab.click("Drop Toilets")
+  tab.click("Walk")
+  expect shown(tab, ".rescues span").count(text => text == "Drop Something to see") == 2
+}
