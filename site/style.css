@@ -82,3 +82,7 @@ button.big {
 @media (prefers-reduced-motion: reduce) {
   * { animation: none !important; transition: none !important; }
 }
+
+@media print {
+  :root { --paper: #fff; font-size: 12px; }
+}

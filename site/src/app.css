@@ -28,3 +28,8 @@ header { display: flex; align-items: center; justify-content: space-between; gap
   .screens :global([role="tab"]) { flex: 1; flex-direction: column; gap: 0.1rem; padding: 0; border-radius: 0.8rem; font-size: 0.75rem; }
   .screens :global(svg) { width: 1.15rem; height: 1.15rem; }
 }
+
+@media print {
+  .page { padding: 0; }
+  .screens { display: none; }
+}

@@ -2,6 +2,7 @@ import ../dry_run
 import ./cost_sum { CostSum }
 import ./day_chart { DayChart }
 import ./forecast { Forecast }
+import ./handout { Reminders, ShareButtons }
 import ./rescue_list { RescueList }
 import ./times_table { TimesTable }
 
@@ -12,6 +13,7 @@ pub view TimetableScreen() {
     <section class="panel">
       <header>
         <h2>"Timetable for {dry_run.trip.pace.children.with_noun("child", "children")}"</h2>
+        <ShareButtons/>
       </header>
       <TimesTable day={dry_run.day}/>
     </section>
@@ -21,6 +23,7 @@ pub view TimetableScreen() {
         <CostSum cost={dry_run.day.totals()}/>
         <DayChart day={dry_run.day}/>
       </section>
+      <Reminders/>
     </div>
   </div>
 }

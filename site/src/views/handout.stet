@@ -1,0 +1,72 @@
+// What she takes away: the things to sort out, and the timetable as a message or on paper.
+import icons { Icon }
+import widgets/toasts
+import ../dry_run
+import ../rules/pace { Children }
+import ../rules/stops { Stop }
+import ../rules/timetable { Timetable }
+import ../rules/trip { Trip }
+import ../words
+import ./forecast { certainty, headline }
+import ./stop_badge { StopBadge }
+
+fn reminders(stop: Stop, children: Children) -> List<Text> {
+  var lines = stop.advice(children)
+  if not stop.note.is_blank() { lines.push(stop.note.trim()) }
+  lines
+}
+
+pub view Reminders() {
+  children = dry_run.trip.pace.children
+  flagged = dry_run.trip.route.kept().filter(stop => not reminders(stop, children).is_empty())
+
+  <section class="panel reminders">
+    <h2>"To remember"</h2>
+    if flagged.is_empty() {
+      <p class="muted">
+        "Nothing so far. Your notes will show here, with anything that your checks turn up."
+      </p>
+    }
+    for stop in flagged {
+      <div class="reminder">
+        <StopBadge kind={stop.kind}/>
+        <div>
+          <h3>{stop.name}</h3>
+          for i, line in reminders(stop, children) key i { <p>{line}</p> }
+        </div>
+      </div>
+    }
+  </section>
+}
+
+pub view ShareButtons() {
+  <div class="row share">
+    <button on.click={copy_message()}><Icon name={icons.copy_icon}/>"Copy as text"</button>
+    <button on.click={Window.print()}><Icon name={icons.printer}/>"Print"</button>
+  </div>
+}
+
+action copy_message() {
+  skip if running
+
+  if await Clipboard.write(message(dry_run.trip, dry_run.day)) {
+    toasts.show("Copied, and ready to send to your helpers.", kind: :success)
+  } else {
+    toasts.show("This browser wouldn't copy it.", kind: :error)
+  }
+}
+
+fn message(trip: Trip, day: Timetable) -> Text {
+  var lines: List<Text> = [
+    trip.place,
+    "Drop-off at {words.clock(day.start)}, and the bus home at {words.clock(day.bus)}.",
+    "{headline(day)}. {certainty(trip)}",
+  ]
+  for row in day.rows {
+    lines.push("\n{words.clock(row.arrive())} to {words.clock(row.leave())}: {row.stop.name}")
+    lines.push("Leave by {words.clock(row.latest)} at the latest.")
+    lines.append(reminders(row.stop, trip.pace.children))
+  }
+
+  lines.join("\n")
+}
