@@ -4,7 +4,7 @@ import ./rules/pace { Children, StretchPercent, Turn, TurnSeconds, WalkSeconds }
 import ./rules/rescues { Remedy }
 import ./rules/sample
 import ./rules/stops { Change, Kind, StopId }
-import ./rules/trip { MinuteOfDay }
+import ./rules/trip { MinuteOfDay, Trip }
 
 // A phone may kill the browser at any moment, and only this area is safe from that.
 live saved = storage.slot("trip", sample.unwalked(), area: :unsent)
@@ -79,3 +79,4 @@ pub fn move_stop(id: StopId, before: StopId) { @saved.change(it => it.route.move
 pub fn drop_stop(id: StopId) { @saved.change(it => it.drop_stop(id)) }
 pub fn delete_stop(id: StopId) { @saved.change(it => it.route.delete(id)) }
 pub fn rescue(remedy: Remedy) { @saved.change(it => remedy.apply(edit it)) }
+pub fn replace_trip(next: Trip) { @saved.set(next) }

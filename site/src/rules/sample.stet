@@ -1,5 +1,8 @@
-// The trip that a first visit begins with.
+// The trip that a first visit begins with, and an example of how it might turn out.
+import ./checks { Answer, Question }
+import ./pace { WalkSeconds }
 import ./route { Route }
+import ./stops { Kind }
 import ./trip { Trip }
 
 pub fn unwalked() -> Trip {
@@ -9,4 +12,25 @@ pub fn unwalked() -> Trip {
   stops.add("Frog pond", :sight, 5 * 60)
   stops.add("Lunch", :lunch, 4 * 60)
   Trip { place: "Willow Creek Nature Center", start: 9 * 60 + 30, bus: 12 * 60 + 30, route: stops }
+}
+
+// The same trip after a Saturday's walk, on which she found that the class would miss the bus.
+pub fn walked() -> Trip {
+  var trip = unwalked()
+  trip.place += " (example)"
+  survey(edit trip, :drop_off, 74, [(:curb, :yes), (:gate, :count(2))])
+  survey(edit trip, :toilets, 131, [(:stalls, :count(2)), (:sinks, :count(2))])
+  survey(edit trip, :trail, 1045, [(:narrows, :yes), (:step_free, :no)])
+  survey(edit trip, :sight, 322, [(:viewers, :count(6)), (:hazard, :yes)])
+  survey(edit trip, :lunch, 265, [(:shelter, :no), (:seats, :count(24))])
+  survey(edit trip, :bus_home, 458, [(:waiting, :yes)])
+  trip.opened = route.bus_home_id
+  trip
+}
+
+fn survey(edit trip: Trip, kind: Kind, seconds: WalkSeconds, answers: [(Question, Answer)]) {
+  id = trip.route.stops.first_where(stop => stop.kind == kind)?.id
+    else panic("the sample has no such stop")
+  trip.enter_time(id, seconds)
+  for (question, answer) in answers { trip.route.change(id, :answer(question, answer)) }
 }

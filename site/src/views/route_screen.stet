@@ -7,6 +7,7 @@ import ../rules/stops { Stop }
 import ../words
 import ./forecast { Forecast }
 import ./new_stop { NewStop }
+import ./starting { StartOver }
 import ./stop_badge { StopBadge }
 import ./stop_card { progress }
 
@@ -25,7 +26,7 @@ pub view RouteScreen() {
           "Tap a name to change it, or drag a handle to move the stop. A dropped stop keeps its time and its answers, in case you put it back."
         </p>
       </section>
-      <div class="stack"><NewStop/></div>
+      <div class="stack"><NewStop/><StartOver/></div>
     </div>
   </div>
 }

@@ -2,6 +2,7 @@ import ../dry_run
 import ./clocks_scene { ClocksScene }
 import ./forecast { Forecast }
 import ./rescue_list { RescueList }
+import ./starting { Welcome }
 import ./stop_card { StopCard }
 import ./trail { Trail }
 
@@ -13,6 +14,6 @@ pub view WalkScreen() {
       <Trail/>
     </div>
     <StopCard stop={dry_run.trip.open_stop()}/>
-    <RescueList/>
+    <div class="stack"><RescueList/><Welcome/></div>
   </div>
 }

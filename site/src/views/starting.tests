@@ -1,0 +1,35 @@
+import test_tabs { open_tab }
+import ../helpers { shown, type_time }
+
+with test_tabs
+
+test "the example is a finished walk, and leaves nothing behind" {
+  tab = open_tab("/")
+  tab.click("Show a finished example")
+  expect tab.is_visible("They'd miss the bus by 7 min")
+  expect tab.is_visible("All 6 stops are timed and checked.")
+  tab.click("Start my own")
+  expect tab.is_visible("A guess so far: 0 of 6 stops complete.")
+}
+
+test "her own work is erased only if she says so" {
+  tab = open_tab("/")
+  type_time(tab, 1, 0)
+  expect not tab.is_visible("Show a finished example")
+  tab.click("Route")
+  tab.click("Start over")
+  tab.click("Cancel")
+  expect tab.is_visible("2 checks left · 1:00")
+  tab.click("Start over")
+  tab.click("Erase it")
+  expect shown(tab, ".stop-card .badge") == ["Not timed"]
+}
+
+test "a saved trip that breaks the rules is reported, and the page still works" {
+  tab = open_tab("/")
+  tab.store(:unsent, "trip", `{"place":"","start":1,"bus":2,"route":{"stops":[],"next_id":0}}`)
+  tab.reload()
+  expect tab.is_visible("The saved trip couldn't be read, so this is the sample.")
+  type_time(tab, 1, 0)
+  expect shown(tab, ".comparison dd") == ["1:00", "2 min"]
+}
