@@ -9,11 +9,12 @@
   --font-sans: ui-rounded, "SF Pro Rounded", Nunito, "Segoe UI", Roboto, "Liberation Sans", sans-serif;
   --font-heading: var(--font-sans);
 
-  --paper: light-dark(#fdf6e4, #191b26);
-  --panel: light-dark(#fff, #242736);
-  --edge: light-dark(#eadfc2, #383c52);
+  --paper: light-dark(#fdf6e4, #151412);
+  --panel: light-dark(#fff, #201e1b);
+  --edge: light-dark(#eadfc2, #3d3931);
   --outline: #2b2a4a;
   --bus: #ffc531;
+  --bus-soft: light-dark(#fff3cd, #3a3116);
   --hers: light-dark(#c62f35, #ff9a94);
   --hers-soft: light-dark(#ffe9e5, #472a31);
   --theirs: light-dark(#6636c4, #c7adff);
@@ -24,7 +25,7 @@
   --far-hill: light-dark(#b3e39a, #2a5548);
   --near-hill: light-dark(#86d07c, #204639);
   --tree: light-dark(#3f9f63, #16352b);
-  --footpath: light-dark(#c4a96d, #70759a);
+  --footpath: light-dark(#c4a96d, #86795a);
 }
 
 html, body { background: var(--paper); }
@@ -84,5 +85,5 @@ button.big {
 }
 
 @media print {
-  :root { --paper: #fff; font-size: 12px; }
+  :root { --paper: #fff; color-scheme: light; font-size: 12px; }
 }

@@ -14,8 +14,12 @@ header { display: flex; align-items: center; justify-content: space-between; gap
 .screen { margin: 0; padding: 0; }
 
 .screens { flex: none; gap: 0.2rem; margin: 0; padding: 0.3rem; border: 2px solid var(--edge); border-radius: 2rem; background: var(--panel); box-shadow: none; }
-.screens :global([role="tab"]) { display: flex; align-items: center; justify-content: center; gap: 0.4rem; min-height: 2.6rem; margin: 0; padding: 0 1rem; border: 0; border-radius: 2rem; box-shadow: none; font-weight: 700; }
+.screens :global([role="tab"]) { position: relative; display: flex; align-items: center; justify-content: center; gap: 0.4rem; min-height: 2.6rem; margin: 0; padding: 0 1rem; border: 0; border-radius: 2rem; box-shadow: none; font-weight: 700; }
 .screens :global([aria-selected="true"]) { background: var(--bus); color: var(--outline); }
+
+/* This reminds her, on any screen, that the stopwatch is running. */
+.ticking { position: absolute; top: 0.2rem; right: 0.4rem; width: 0.6rem; height: 0.6rem; border-radius: 50%; background: #e0353b; animation: blink 1s infinite alternate; }
+@keyframes blink { to { opacity: 0.3; } }
 
 /* On a phone, the tabs go along the bottom, where a thumb can reach them. */
 @media screen and (max-width: 48rem) {

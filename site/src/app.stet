@@ -6,6 +6,7 @@ import ./dry_run
 import ./screens { Screen }
 import ./views/class_screen { ClassScreen }
 import ./views/route_screen { RouteScreen }
+import ./views/starting { ExampleNotice }
 import ./views/timetable_screen { TimetableScreen }
 import ./views/walk_screen { WalkScreen }
 
@@ -21,7 +22,10 @@ view Page() {
         selected={screens.current}
         on.select={screens.show(value)}
       >
-        view label(screen) { <Icon name={screen.icon}/> {screen.label} }
+        view label(screen) {
+          <Icon name={screen.icon}/> {screen.label}
+          if screen == :walk and dry_run.is_walking { <span class="ticking"></span> }
+        }
       </tabs.Tabs>
     </header>
     if dry_run.is_unreadable {
@@ -29,6 +33,7 @@ view Page() {
         "The saved trip couldn't be read, so this is the sample."
       </p>
     }
+    <ExampleNotice/>
     <main>
       <tabs.Panel id="screens" class="screen">
         match screens.current {

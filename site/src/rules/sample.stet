@@ -17,7 +17,7 @@ pub fn unwalked() -> Trip {
 // The same trip after a Saturday's walk, on which she found that the class would miss the bus.
 pub fn walked() -> Trip {
   var trip = unwalked()
-  trip.place += " (example)"
+  trip.is_example = true
   survey(edit trip, :drop_off, 74, [(:curb, :yes), (:gate, :count(2))])
   survey(edit trip, :toilets, 131, [(:stalls, :count(2)), (:sinks, :count(2))])
   survey(edit trip, :trail, 1045, [(:narrows, :yes), (:step_free, :no)])

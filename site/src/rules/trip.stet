@@ -18,6 +18,7 @@ pub data Trip is Json {
   pace: Pace = Pace {},
   opened: StopId = drop_off_id,
   stopwatch: Stopwatch? = none,
+  is_example: Bool = false,
 }
 
 // If the stop that she opened has been dropped, this is the one that comes next.

@@ -1,5 +1,5 @@
 .leg { display: grid; gap: 0.5rem; outline: none; }
-.directions { align-content: center; min-height: 4.6rem; font-size: 1.05rem; overflow-wrap: anywhere; }
+.directions { align-content: center; min-height: 4.6rem; line-height: 1.35; overflow-wrap: anywhere; }
 .leave { font-size: 0.9rem; text-align: center; }
 .extras { display: flex; flex-wrap: wrap; justify-content: center; gap: 0.4rem; }
 .extras button { min-height: 2.75rem; padding-inline: 0.6rem; font-size: 0.9rem; }

@@ -33,7 +33,7 @@ view Ready(stop: Stop, on.type) {
       "Start at {previous.name}, and walk to {stop.name} at your usual pace."
       if stop.kind == :trail { " Keep timing to the end of the trail." }
     } else {
-      "Stand where the bus will stop, and walk to the entrance at your usual pace."
+      "Walk it alone, and see how long a class would take. Start where the bus will stop, and head for the entrance."
     }
   </p>
   <button class="primary big" on.click={dry_run.set_off(stop.id)}>

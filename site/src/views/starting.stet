@@ -7,20 +7,29 @@ import ../screens
 
 // This draws nothing once she's at work on a trip of her own.
 pub view Welcome() {
-  if dry_run.trip == sample.unwalked() {
+  if is_unchanged(dry_run.trip, sample.unwalked()) {
     <aside class="welcome">
       <p>
-        <b>"Walk it alone, and see how long a whole class would take. "</b>
-        "This route is a sample, which you can make your own under Route and Class."
+        <b>"This is a sample trip. "</b>
+        "Put your own stops under Route, and your own numbers under Class."
       </p>
       <button on.click={begin(sample.walked())}>"Show a finished example"</button>
     </aside>
-  } else if dry_run.trip.place == sample.walked().place {
-    <aside class="welcome">
-      <p>"These times and answers are only an example."</p>
+  }
+}
+
+pub view ExampleNotice() {
+  if dry_run.trip.is_example {
+    <aside class="welcome example">
+      <p>"These times are only an example."</p>
       <button on.click={begin(sample.unwalked())}>"Start my own"</button>
     </aside>
   }
+}
+
+// Looking at another stop isn't a change.
+fn is_unchanged(trip: Trip, original: Trip) -> Bool {
+  Trip { ..trip, opened: original.opened } == original
 }
 
 pub view StartOver() {
@@ -36,8 +45,8 @@ pub view StartOver() {
 action begin(trip: Trip) {
   skip if running
 
-  has_own_work = dry_run.trip != sample.unwalked() and dry_run.trip != sample.walked()
-  if has_own_work {
+  original = if dry_run.trip.is_example { sample.walked() } else { sample.unwalked() }
+  if not is_unchanged(dry_run.trip, original) {
     is_sure = await dialog.confirm(
       "Erase this trip?",
       detail: "Its route, times, answers and class settings will be lost.",

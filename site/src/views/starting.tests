@@ -8,6 +8,7 @@ test "the example is a finished walk, and leaves nothing behind" {
   tab.click("Show a finished example")
   expect tab.is_visible("They'd miss the bus by 7 min")
   expect tab.is_visible("All 6 stops are timed and checked.")
+  tab.click("Lunch: Complete")
   tab.click("Start my own")
   expect tab.is_visible("A guess so far: 0 of 6 stops complete.")
 }

@@ -1,5 +1,6 @@
-.times { --background: var(--panel); font-variant-numeric: tabular-nums; }
+.times { font-variant-numeric: tabular-nums; }
 .times :global(table) { min-width: 0; table-layout: auto; }
+.times :global(tr), .times :global(th) { --row-background: var(--panel); background: var(--panel); }
 .times :global(td.time-of-day) { font-weight: 700; }
 .stop { display: flex; align-items: center; gap: 0.6rem; padding-block: 0.25rem; }
 .stop div { display: grid; line-height: 1.2; white-space: normal; }

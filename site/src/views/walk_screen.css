@@ -4,6 +4,11 @@
 .overview { display: contents; }
 .overview :global(.forecast) { position: sticky; z-index: 2; top: 0.3rem; }
 
+/* On a short phone, the path gives up its place to the stopwatch. */
+@media (max-width: 55.99rem) and (max-height: 46rem) {
+  .overview :global(.trail), .stack { order: 1; }
+}
+
 @media (min-width: 56rem) {
   .walk { grid-template: auto 1fr / minmax(0, 7fr) minmax(0, 5fr); gap: 1rem 1.5rem; }
   .walk > :global(.stop-card) { grid-area: 1 / 2 / span 2; }
