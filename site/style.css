@@ -46,7 +46,12 @@ button { font-weight: 700; touch-action: manipulation; }
 
 .panel > h2, .panel > header > h2 { font-size: 1.3rem; }
 
-.side-by-side { display: grid; grid-template-columns: repeat(auto-fit, minmax(min(100%, 24rem), 1fr)); align-items: start; gap: 1rem; }
+.side-by-side {
+  display: grid;
+  grid-template-columns: repeat(auto-fit, minmax(min(100%, 24rem), 1fr));
+  align-items: start;
+  gap: 1rem;
+}
 
 /* These are pressed with a thumb, on the move. */
 button.big {
@@ -59,9 +64,26 @@ button.big {
 
 /* Rows that each have some words and then a control. */
 .settings { margin: 0; padding: 0; list-style: none; }
-.settings > li { display: flex; align-items: center; gap: 0.75rem; margin: 0; padding-block: 0.7rem; border-top: 1px solid var(--edge); }
+
+.settings > li {
+  display: flex;
+  align-items: center;
+  gap: 0.75rem;
+  margin: 0;
+  padding-block: 0.7rem;
+  border-top: 1px solid var(--edge);
+}
+
 .settings > li:last-child { padding-bottom: 0; }
-.settings > li > div:first-child { display: grid; flex: 1; gap: 0.15rem; line-height: 1.25; overflow-wrap: anywhere; }
+
+.settings > li > div:first-child {
+  display: grid;
+  flex: 1;
+  gap: 0.15rem;
+  line-height: 1.25;
+  overflow-wrap: anywhere;
+}
+
 .settings > li > div:first-child small:not(.warning) { color: var(--muted-foreground); }
 
 .choices { display: flex; gap: 0.3rem; }

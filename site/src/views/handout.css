@@ -1,4 +1,10 @@
-.reminder { display: flex; gap: 0.7rem; break-inside: avoid; overflow-wrap: anywhere; }
+.reminder {
+  display: flex;
+  gap: 0.7rem;
+  break-inside: avoid;
+  overflow-wrap: anywhere;
+}
+
 .reminder h3 { font-size: 1rem; }
 .reminder p { white-space: pre-line; }
 

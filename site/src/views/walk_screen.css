@@ -1,4 +1,9 @@
-.walk { display: grid; grid-template-columns: minmax(0, 1fr); align-items: start; gap: 0.5rem; }
+.walk {
+  display: grid;
+  grid-template-columns: minmax(0, 1fr);
+  align-items: start;
+  gap: 0.5rem;
+}
 
 /* On a phone, the forecast stays in sight while she scrolls down to the checks. */
 .overview { display: contents; }
