@@ -70,6 +70,13 @@ pub fn Route.change(edit self, id: StopId, change: Change) {
     every stop in @stops { stop.id != id or stop.timing == timing }
   }
 
+  claim if change is :drop {
+    every i in 0..@stops.size {
+      was = (old @stops)[i]
+      was.id != id or identical(@stops[i], Stop { ..was, is_dropped: not was.kind.is_at_bus() })
+    }
+  }
+
   position = @stops.find_where(stop => stop.id == id) else return
   @stops[position].apply(change)
 }

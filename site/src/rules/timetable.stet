@@ -12,8 +12,11 @@ pub data Cost { walk: Size, queues: Size, stay: Size, head_count: Size }
 pub fn Cost.total(self) -> Int { @walk + @queues + @stay + @head_count }
 
 pub fn cost_of(stop: Stop, pace: Pace) -> Cost {
-  // No stop goes without a head count, and the class is never quicker than she was.
-  claim result.head_count >= 1
+  claim result.queues == stop.queues().sum(queue => queue.minutes(pace))
+  claim result.stay == stop.stay
+
+  // There's time to count every child, and the class is never quicker than she was.
+  claim result.head_count * 60 >= pace.children * pace.head_count
   claim if stop.timing is some(timing) { result.walk * 60 >= timing.seconds }
 
   Cost {

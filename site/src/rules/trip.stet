@@ -53,6 +53,9 @@ pub fn Trip.keep_timing(edit self, id: StopId, now: Moment) {
 
 pub fn Trip.arrive(edit self, id: StopId, now: Moment) {
   claim every stop in old @route.stops { stop.id == id or @route.stops.has(stop) }
+  claim if old @stopwatch is some(was) and was.to == id and was.seconds(now) > 0 {
+    every stop in @route.stops { stop.id != id or stop.timing?.seconds == was.seconds(now) }
+  }
 
   watch = @stopwatch else return
   seconds = watch.seconds(now)
@@ -66,6 +69,7 @@ pub fn Trip.arrive(edit self, id: StopId, now: Moment) {
 // Records a walk that she timed some other way.
 pub fn Trip.enter_time(edit self, id: StopId, seconds: WalkSeconds) {
   claim every stop in old @route.stops { stop.id == id or @route.stops.has(stop) }
+  claim every stop in @route.stops { stop.id != id or stop.timing?.seconds == seconds }
 
   timing = Timing { seconds, from: @route.before(id)?.id }
   @route.change(id, :time(timing))
