@@ -1,4 +1,5 @@
 import icons { Icon }
+import site
 import widgets/dialog
 import widgets/tabs
 import widgets/toasts
@@ -9,6 +10,9 @@ import ./views/route_screen { RouteScreen }
 import ./views/starting { ExampleNotice }
 import ./views/timetable_screen { TimetableScreen }
 import ./views/walk_screen { WalkScreen }
+
+// There may be no signal on the trail.
+const config = site.Config { offline: site.Offline { files: ["icon.svg"] } }
 
 view Page() {
   <div class="page">
