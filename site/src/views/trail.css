@@ -36,8 +36,7 @@ path {
 }
 
 .walked path { stroke: var(--success-mark); stroke-dasharray: none; }
-.walking path { stroke: var(--hers); stroke-dasharray: 1 8; animation: march 0.6s linear infinite; }
-@keyframes march { to { stroke-dashoffset: -9; } }
+.walking path { stroke: var(--hers); }
 
 button {
   position: relative;
