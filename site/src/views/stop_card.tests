@@ -5,7 +5,9 @@ with test_tabs
 
 test "a stop is complete only when it's timed and checked" {
   tab = open_tab("/")
+  expect shown(tab, "[aria-pressed=true]").is_empty()
   answer(tab, :curb, "Yes")
+  expect shown(tab, "[aria-pressed=true]") == ["Yes"]
   answer(tab, :gate, "3")
   expect shown(tab, ".stop-card .badge") == ["Not timed"] and tab.count(css(".tick")) == 0
   type_time(tab, 1, 0)
@@ -46,6 +48,9 @@ test "she can look at another stop while the stopwatch runs" {
   type_time(tab, 1, 0)
   tab.click("Start walking to Toilets")
   tab.click("Lunch: Not timed")
+  expect shown(tab, ".trail .walked .name") == ["Drop-off"]
+  expect shown(tab, ".trail .walking .name") == ["Toilets"]
+  expect shown(tab, ".trail [aria-current] .name") == ["Lunch"]
   expect tab.is_visible("You're still timing the walk to Toilets.")
   wait(30s)
   tab.click("Back to the stopwatch")

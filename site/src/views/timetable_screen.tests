@@ -37,6 +37,8 @@ test "the chart puts each part in its place, and shades what comes after the bus
   toilets = ["walk", "queues", "stay", "head_count"].map(part => bar(tab, 2, "part-{part}"))
   expect toilets == ["618+4", "622+17", "639+0", "639+2"]
   expect bar(tab, 6, "bus-gone") == "750+10"
+  expect tab.count(css(`.day-chart line[x1="750"][x2="750"]`)) == 6
+  expect tab.count(css(".too-late")) == 6
 }
 
 test "the timetable marks the stops that are still guesses" {
@@ -45,4 +47,5 @@ test "the timetable marks the stops that are still guesses" {
   expect not tab.is_visible("See the timetable")
   tab.click("Timetable")
   expect shown(tab, ".times small") == ["2 checks left"] + List.filled(5, Text("Not timed"))
+  expect tab.count(css(".too-late, .bus-gone")) == 0
 }
