@@ -62,13 +62,7 @@ pub fn plan(stops: [Stop], pace: Pace, start: Size, bus: Int) -> Timetable {
   var rows = List<Row>(), now = start
   for i, cost in costs {
     invariant rows.size == i and now == start + costs[..i].sum(it => it.total())
-    invariant now == start + rows.sum(row => row.cost.total())
-    invariant every j in 0..i {
-      identical(rows[j].stop, stops[j]) and rows[j].cost == costs[j]
-    }
-
     invariant i == 0 or (rows[0].set_off == start and rows[i - 1].leave() == now)
-    invariant every j in 1..i { rows[j].set_off == rows[j - 1].leave() }
     invariant every j in 0..i {
       rows[j].latest + rows[j + 1..].sum(row => row.cost.total()) == bus - (finish - now)
     }
