@@ -32,6 +32,18 @@ test "on a phone the big button needs no scrolling, and a double tap on it does 
   expect tab.count(css(".ticking")) == 0
 }
 
+test "on a phone, arriving brings the checks and the way on into sight" {
+  tab = open_tab("/")
+  tab.resize(375, 660)
+  tab.click("Start walking")
+  wait(5s)
+  tab.click("I'm here")
+  wait(2s)
+  onward = tab.bounding_box("Start walking to Toilets")
+  expect onward.y + onward.height < tab.bounding_box(css(".screens")).y
+  expect tab.bounding_box("Yes").y > tab.bounding_box(css(".forecast")).height
+}
+
 test "the page survives random steps" {
   set_time_limit(120s)
   tab = open_tab("/")

@@ -10,7 +10,7 @@ pub view Checklist(stop: Stop) {
     dry_run.change_stop(stop.id, :stay(StayMinutes.of(minutes else return) else return))
   }
 
-  <ul class="settings">
+  <ul class="settings" id="checks">
     for question in stop.kind.questions() { <Check stop={stop} question={question}/> }
     <li>
       <div><b>"Minutes to spend here"</b><small>"On top of queues and the head count"</small></div>

@@ -10,11 +10,26 @@ import ./time_entry { TimeEntry }
 
 pub view LegTimer(stop: Stop) {
   var is_typing = false
+  var has_just_arrived = false
+
+  // On a phone the checks are out of sight, so she's taken to them once the clocks have settled.
+  task lead_to_checks {
+    run while @has_just_arrived
+
+    await sleep(1200ms)
+    if dry_run.trip.stopwatch is none { Window.scroll_into_view("checks") }
+    @has_just_arrived = false
+  }
+
+  fn arrive() {
+    dry_run.arrive(stop.id)
+    @has_just_arrived = true
+  }
 
   <div class="leg" tabindex="-1">
     if dry_run.trip.stopwatch is some(watch) {
       if watch.to == stop.id {
-        <Running stop={stop} watch={watch}/>
+        <Running watch={watch} on.arrive={arrive()}/>
       } else {
         <Elsewhere watch={watch}/>
       }
@@ -44,7 +59,7 @@ view Ready(stop: Stop, on.type) {
   </div>
 }
 
-view Running(stop: Stop, watch: Stopwatch) {
+view Running(watch: Stopwatch, on.arrive) {
   action cancel() {
     skip if running
 
@@ -62,7 +77,7 @@ view Running(stop: Stop, watch: Stopwatch) {
     hers={words.stopwatch(seconds)}
     theirs={words.stopwatch(dry_run.trip.pace.walk_seconds(seconds))}
   />
-  <button class="big arrive" on.click={dry_run.arrive(stop.id)}>
+  <button class="big arrive" on.click={on.arrive()}>
     <Icon name={icons.map_pin}/>"I'm here"
   </button>
   <div class="extras">
