@@ -47,7 +47,15 @@ pub fn Question.likely_answer(self) -> Answer? {
 pub type AtOnce = Int where 1 <= it <= max_count
 pub data Queue { label: Text, turn: Turn, at_once: AtOnce = 1 }
 
-pub fn Queue.minutes(self, pace: Pace) -> Size { pace.turn_minutes(@turn, @at_once) }
+pub fn Queue.minutes(self, pace: Pace) -> Size {
+  spec rounds = pace.children.ceil_div(@at_once)
+  claim result == (rounds * pace.seconds_for(@turn)).ceil_div(60)
+
+  // No queue is free.
+  claim result >= 1
+
+  pace.turn_minutes(@turn, @at_once)
+}
 
 // The queue that this answer brings to light, if any.
 pub fn Question.queue(self, answer: Answer) -> Queue? {

@@ -38,6 +38,11 @@ pub fn Pace.seconds_for(self, turn: Turn) -> TurnSeconds {
 
 pub fn Pace.allow(edit self, turn: Turn, seconds: TurnSeconds) {
   claim @seconds_for(turn) == seconds
+  claim every other: Turn {
+    other == turn or @seconds_for(other) == (old self).seconds_for(other)
+  }
+
+  claim @children == old @children and @stretch_percent == old @stretch_percent
 
   match turn {
     :head_count => @head_count = seconds
@@ -60,6 +65,7 @@ pub fn Pace.walk_minutes(self, her_seconds: WalkSeconds) -> Size {
 
 // The same to the second, for a clock that's running.
 pub fn Pace.walk_seconds(self, her_seconds: WalkSeconds) -> Size {
+  claim result * 100 <= her_seconds * @stretch_percent < (result + 1) * 100
   claim her_seconds <= result <= @walk_minutes(her_seconds) * 60
 
   her_seconds * @stretch_percent / 100

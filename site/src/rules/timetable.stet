@@ -12,8 +12,13 @@ pub data Cost { walk: Size, queues: Size, stay: Size, head_count: Size }
 pub fn Cost.total(self) -> Int { @walk + @queues + @stay + @head_count }
 
 pub fn cost_of(stop: Stop, pace: Pace) -> Cost {
+  // The walk is her own time, or the guess until she has one, stretched to the class's pace.
+  spec hers = if stop.timing is some(timing) { timing.seconds } else { stop.guess }
+  claim (result.walk - 1) * 60 * 100 < hers * pace.stretch_percent <= result.walk * 60 * 100
+
   claim result.queues == stop.queues().sum(queue => queue.minutes(pace))
   claim result.stay == stop.stay
+  claim result.head_count == (pace.children * pace.head_count).ceil_div(60)
 
   // There's time to count every child, and the class is never quicker than she was.
   claim result.head_count * 60 >= pace.children * pace.head_count
@@ -33,6 +38,7 @@ pub data Row { stop: Stop, cost: Cost, set_off: Size, latest: Int }
 pub fn Row.arrive(self) -> Int { @set_off + @cost.walk }
 
 pub fn Row.leave(self) -> Int {
+  claim result == @set_off + @cost.walk + @cost.queues + @cost.stay + @cost.head_count
   claim result == @arrive() + @cost.queues + @cost.stay + @cost.head_count
 
   @set_off + @cost.total()
@@ -80,6 +86,9 @@ pub fn Timetable.row_for(self, id: StopId) -> Row? { @rows.first_where(row => ro
 // The whole day's minutes, by what they're spent on.
 pub fn Timetable.totals(self) -> Cost {
   claim result.total() == @rows.sum(row => row.cost.total())
+  claim result.walk == @rows.sum(row => row.cost.walk)
+  claim result.queues == @rows.sum(row => row.cost.queues)
+  claim result.stay == @rows.sum(row => row.cost.stay)
 
   Cost {
     walk: @rows.sum(row => row.cost.walk),
@@ -90,12 +99,17 @@ pub fn Timetable.totals(self) -> Cost {
 }
 
 // This is negative if the class is late.
-pub fn Timetable.spare_minutes(self) -> Int { @bus - @finish }
+pub fn Timetable.spare_minutes(self) -> Int {
+  claim @finish + result == @bus
+
+  @bus - @finish
+}
 
 pub type Verdict = comfortable | tight | missed
 
 pub fn Timetable.verdict(self) -> Verdict {
   claim (result == :missed) == (@finish > @bus)
+  claim (result == :comfortable) == (@finish + 10 <= @bus)
 
   if @spare_minutes() < 0 { return :missed }
   if @spare_minutes() < comfortable_minutes { :tight } else { :comfortable }
