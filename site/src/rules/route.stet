@@ -32,12 +32,44 @@ pub fn Route.new() -> Route {
 }
 
 // The stops that the class will make.
-pub fn Route.kept(self) -> List<Stop> { @stops.filter(stop => not stop.is_dropped) }
+pub fn Route.kept(self) -> List<Stop> {
+  // Each stop that isn't dropped is there, after just those that precede it, and no other is.
+  claim result.size == @stops.count(stop => not stop.is_dropped)
+  claim every i in 0..@stops.size {
+    place = @stops[..i].count(stop => not stop.is_dropped)
+    @stops[i].is_dropped or identical(result[place], @stops[i])
+  }
 
-pub fn Route.find(self, id: StopId) -> Stop? { @stops.first_where(stop => stop.id == id) }
+  claim every stop in result { not stop.is_dropped }
+
+  // The class still goes from the drop-off to the bus home, and nowhere twice.
+  claim result.first()?.kind == :drop_off and result.last()?.kind == :bus_home
+  claim every later in 0..result.size {
+    every earlier in 0..later { result[earlier].id != result[later].id }
+  }
+
+  @stops.filter(stop => not stop.is_dropped)
+}
+
+pub fn Route.find(self, id: StopId) -> Stop? {
+  claim (result is none) == every stop in @stops { stop.id != id }
+  claim every stop in @stops { stop.id != id or identical(result, some(stop)) }
+
+  @stops.first_where(stop => stop.id == id)
+}
 
 // The stop that the walk to this one begins at.
 pub fn Route.before(self, id: StopId) -> Stop? {
+  claim if @stops[0].id == id { result is none }
+  claim every to in 0..@stops.size {
+    every from in 0..to {
+      is_next = every between in from + 1..to { @stops[between].is_dropped }
+      if @stops[to].id == id and not @stops[from].is_dropped and is_next {
+        identical(result, some(@stops[from]))
+      }
+    }
+  }
+
   position = try @stops.find_where(stop => stop.id == id)
   @stops[..position].last_where(stop => not stop.is_dropped)
 }
