@@ -44,23 +44,28 @@ pub fn Row.leave(self) -> Int {
   @set_off + @cost.total()
 }
 
-pub data Timetable { rows: List<Row>, start: Int, finish: Int, bus: Int }
+// Other files can't make or change one, so these hold of any timetable that the page is given.
+pub type Timetable {
+  pub readonly rows: List<Row>,
+  pub readonly start: Int,
+  pub readonly finish: Int,
+  pub readonly bus: Int,
+}
+  // It adds up: each leg begins as the last stop is left, and the day is the sum of its parts.
+  claim @rows.is_empty()
+    or (@rows[0].set_off == @start and @rows[@rows.size - 1].leave() == @finish)
+  claim every i in 1..@rows.size { @rows[i].set_off == @rows[i - 1].leave() }
+  claim @finish == @start + @rows.sum(row => row.cost.total())
+  // A class that leaves at the latest time, and does all the rest, is aboard just as the bus goes.
+  claim every i in 0..@rows.size {
+    @rows[i].latest + @rows[i + 1..].sum(row => row.cost.total()) == @bus
+  }
 
 pub fn plan(stops: [Stop], pace: Pace, start: Size, bus: Int) -> Timetable {
   spec all = result.rows
   claim result.start == start and result.bus == bus and all.size == stops.size
   claim every i in 0..all.size {
     identical(all[i].stop, stops[i]) and all[i].cost == cost_of(stops[i], pace)
-  }
-
-  // It adds up: each leg begins as the last stop is left, and the day is the sum of its parts.
-  claim all.is_empty() or (all[0].set_off == start and all[all.size - 1].leave() == result.finish)
-  claim every i in 1..all.size { all[i].set_off == all[i - 1].leave() }
-  claim result.finish == start + all.sum(row => row.cost.total())
-
-  // A class that leaves at the latest time, and does all the rest, is aboard just as the bus goes.
-  claim every i in 0..all.size {
-    all[i].latest + all[i + 1..].sum(row => row.cost.total()) == bus
   }
 
   costs = stops.map(stop => cost_of(stop, pace))

@@ -5,7 +5,7 @@ import ./pace { Pace, WalkSeconds }
 import ./route { Route, drop_off_id }
 import ./stops { Stop, StopId, Timing }
 import ./stopwatch { Stopwatch }
-import ./timetable { Timetable, plan }
+import ./timetable { Cost, Row, Timetable, cost_of, plan }
 
 pub type MinuteOfDay = Int where 0 <= it < 24 * 60
 
@@ -89,6 +89,29 @@ pub fn Trip.drop_stop(edit self, id: StopId) {
 pub fn Trip.timetable(self, now: Moment) -> Timetable {
   claim if @stopwatch is none { result == plan(@route.kept(), @pace, @start, @bus) }
 
+  // Walking or not, the day has a row for each stop that's kept.
+  spec planned = @route.kept()
+  claim result.start == @start and result.bus == @bus and result.rows.size == planned.size
+  claim every i in 0..planned.size {
+    (stop, row) = (planned[i], result.rows[i])
+    @stopwatch?.to == stop.id or (identical(row.stop, stop) and row.cost == cost_of(stop, @pace))
+  }
+
+  // The leg that's under way differs only in its walk.
+  claim every i in 0..planned.size {
+    (stop, row) = (planned[i], result.rows[i])
+    if @stopwatch is some(watch) and watch.to == stop.id {
+      usual = cost_of(stop, @pace)
+      row.cost == Cost { ..usual, walk: max(usual.walk, @pace.walk_minutes(watch.seconds(now))) }
+        and identical(row.stop, Stop { ..stop, guess: row.stop.guess, timing: row.stop.timing })
+    }
+  }
+
+  // A walk that isn't finished never passes for one that has been timed, or clears a flag.
+  claim every i in 0..planned.size {
+    result.rows[i].stop.timing.map(it => it.from) == planned[i].timing.map(it => it.from)
+  }
+
   var kept = @route.kept()
   if @stopwatch is some(watch) and edit kept.first_where(it => it.id == watch.to) is some(stop) {
     so_far = max(stop.her_seconds(), watch.seconds(now))
@@ -96,4 +119,21 @@ pub fn Trip.timetable(self, now: Moment) -> Timetable {
   }
 
   plan(kept, @pace, @start, @bus)
+}
+
+// Once she has been told on a leg that they'd be late, walking on never takes it back.
+pub proof fn walking_on_never_shortens_the_day(trip: Trip, earlier: Moment, later: Moment) {
+  require earlier <= later
+  require trip.timetable(earlier) returns _ and trip.timetable(later) returns _
+  claim trip.timetable(earlier).finish <= trip.timetable(later).finish
+
+  longer_stops_make_a_longer_day(trip.timetable(earlier).rows, trip.timetable(later).rows)
+}
+
+proof fn longer_stops_make_a_longer_day(short: [Row], long: [Row]) {
+  require short.size == long.size
+  require every i in 0..short.size { short[i].cost.total() <= long[i].cost.total() }
+  claim short.sum(row => row.cost.total()) <= long.sum(row => row.cost.total())
+
+  if short.size > 0 { longer_stops_make_a_longer_day(short[1..], long[1..]) }
 }
