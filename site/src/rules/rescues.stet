@@ -39,6 +39,15 @@ fn later_bus(day: Timetable) -> Rescue? {
 }
 
 pub fn Remedy.apply(self, edit trip: Trip) {
+  // Each does what it says, and nothing else.
+  claim if self is :shorten(stop, stay) {
+    trip.route.differs_only_by((old trip).route, stop.id, it => Stop { ..it, stay })
+      and identical(trip, Trip { ..old trip, route: trip.route })
+  }
+
+  claim if self is :drop(stop) { trip.is_after_dropping(old trip, stop.id) }
+  claim if self is :later_bus(bus) { identical(trip, Trip { ..old trip, bus }) }
+
   match self {
     :shorten(stop, stay) => trip.route.change(stop.id, :stay(stay))
     :drop(stop) => trip.drop_stop(stop.id)

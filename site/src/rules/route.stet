@@ -51,6 +51,10 @@ pub fn Route.kept(self) -> List<Stop> {
   @stops.filter(stop => not stop.is_dropped)
 }
 
+pub spec fn Route.keeps(self, id: StopId) -> Bool {
+  any stop in @stops { stop.id == id and not stop.is_dropped }
+}
+
 pub fn Route.find(self, id: StopId) -> Stop? {
   claim (result is none) == every stop in @stops { stop.id != id }
   claim every stop in @stops { stop.id != id or identical(result, some(stop)) }
@@ -88,6 +92,14 @@ pub fn Route.next_to_do(self, id: StopId) -> Stop? {
   position = try @stops.find_where(stop => stop.id == id)
   others = @stops[position + 1..] + @stops[..position]
   others.first_where(stop => @needs_work(stop))
+}
+
+// Whether this is the route that it was, with just this done to just this stop.
+pub spec fn Route.differs_only_by(self, was: Route, id: StopId, changed: fn(Stop) -> Stop) -> Bool {
+  @stops.size == was.stops.size and @next_id == was.next_id and every i in 0..@stops.size {
+    stop = was.stops[i]
+    identical(@stops[i], if stop.id == id { changed(stop) } else { stop })
+  }
 }
 
 // This does nothing if the stop has gone, as it may have in another tab.

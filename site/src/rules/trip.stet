@@ -33,7 +33,12 @@ pub fn Trip.is_timing(self, id: StopId) -> Bool { @stopwatch?.to == id }
 // An earlier timing of this leg stands until the new one is finished.
 pub fn Trip.set_off(edit self, id: StopId, now: Moment) {
   claim identical(@route, old @route)
-  claim if old @stopwatch is not none { identical(self, old self) }
+  claim if old @stopwatch is none and @route.keeps(id) {
+    started = Stopwatch { from: @route.before(id)?.id, to: id, banked: 0, since: now }
+    identical(self, Trip { ..old self, stopwatch: started, opened: id })
+  } else {
+    identical(self, old self)
+  }
 
   stop = @route.find(id) else return
   if stop.is_dropped or @stopwatch is not none { return }
@@ -43,7 +48,16 @@ pub fn Trip.set_off(edit self, id: StopId, now: Moment) {
 
 // Carries on from a timing that was ended too soon.
 pub fn Trip.keep_timing(edit self, id: StopId, now: Moment) {
-  claim identical(@route, old @route)
+  claim identical(self, Trip { ..old self, stopwatch: @stopwatch })
+  claim if old @stopwatch is none and @route.keeps(id) and @route.find(id)?.timing is some(was) {
+    @stopwatch is some(watch)
+      and watch.to == id
+      and watch.from == was.from
+      and watch.seconds(now) == was.seconds
+      and watch.since == now
+  } else {
+    @stopwatch == old @stopwatch
+  }
 
   stop = @route.find(id) else return
   timing = stop.timing else return
@@ -52,9 +66,12 @@ pub fn Trip.keep_timing(edit self, id: StopId, now: Moment) {
 }
 
 pub fn Trip.arrive(edit self, id: StopId, now: Moment) {
-  claim every stop in old @route.stops { stop.id == id or @route.stops.has(stop) }
   claim if old @stopwatch is some(was) and was.to == id and was.seconds(now) > 0 {
-    every stop in @route.stops { stop.id != id or stop.timing?.seconds == was.seconds(now) }
+    timing = Timing { seconds: was.seconds(now), from: was.from }
+    @route.differs_only_by(old @route, id, stop => Stop { ..stop, timing })
+      and identical(self, Trip { ..old self, route: @route, stopwatch: none })
+  } else {
+    identical(self, old self)
   }
 
   watch = @stopwatch else return
@@ -68,8 +85,12 @@ pub fn Trip.arrive(edit self, id: StopId, now: Moment) {
 
 // Records a walk that she timed some other way.
 pub fn Trip.enter_time(edit self, id: StopId, seconds: WalkSeconds) {
-  claim every stop in old @route.stops { stop.id == id or @route.stops.has(stop) }
-  claim every stop in @route.stops { stop.id != id or stop.timing?.seconds == seconds }
+  spec entered = Timing { seconds, from: (old @route).before(id)?.id }
+  claim @route.differs_only_by(old @route, id, stop => Stop { ..stop, timing: entered })
+
+  // A stopwatch that's on another leg runs on.
+  spec stopwatch = if (old @stopwatch)?.to == id { none } else { old @stopwatch }
+  claim identical(self, Trip { ..old self, route: @route, stopwatch })
 
   timing = Timing { seconds, from: @route.before(id)?.id }
   @route.change(id, :time(timing))
@@ -78,10 +99,19 @@ pub fn Trip.enter_time(edit self, id: StopId, seconds: WalkSeconds) {
 
 // The stop that she's walking to can't be dropped, since that would lose the walk so far.
 pub fn Trip.drop_stop(edit self, id: StopId) {
-  claim every stop in old @route.stops { stop.id == id or @route.stops.has(stop) }
-  claim @stopwatch == old @stopwatch
+  claim @is_after_dropping(old self, id)
 
   if not @is_timing(id) { @route.change(id, :drop) }
+}
+
+// Whether this is the trip that it was, but for the mark on that stop, if it could be dropped.
+pub spec fn Trip.is_after_dropping(self, was: Trip, id: StopId) -> Bool {
+  if was.stopwatch?.to == id { return identical(self, was) }
+  identical(self, Trip { ..was, route: @route })
+    and @route.differs_only_by(was.route, id, stop => Stop {
+      ..stop,
+      is_dropped: stop.kind is not (:drop_off | :bus_home),
+    })
 }
 
 // A leg that's under way counts for as long as it was expected to take, or has taken if that's
