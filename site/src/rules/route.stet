@@ -105,10 +105,7 @@ pub spec fn Route.differs_only_by(self, was: Route, id: StopId, changed: fn(Stop
 // This does nothing if the stop has gone, as it may have in another tab.
 pub fn Route.change(edit self, id: StopId, change: Change) {
   // Whatever is done to one stop, the others stay just as they were, and where they were.
-  claim @stops.size == old @stops.size
-  claim every i in 0..@stops.size {
-    (old @stops)[i].id == id or identical(@stops[i], (old @stops)[i])
-  }
+  claim @differs_only_by(old self, id, stop => stop.after(change))
 
   claim if change is :time(timing) {
     every stop in @stops { stop.id != id or stop.timing == timing }
@@ -128,8 +125,12 @@ pub fn Route.change(edit self, id: StopId, change: Change) {
 // Adds a stop just before the bus home.
 pub fn Route.add(edit self, name: Str, kind: Kind, guess: WalkSeconds) {
   require not kind.is_at_bus()
-  claim @stops.size == old @stops.size + 1
-  claim every stop in old @stops { @stops.has(stop) }
+  spec place = old @stops.size - 1
+  claim identical(@stops.without(place), old @stops) and @next_id > old @next_id
+  claim @stops[place] == Stop { id: old @next_id, name, kind, guess, stay: kind.usual_stay }
+
+  // It counts in the day at once, and has yet to be timed and checked.
+  claim @keeps(old @next_id) and @stops[place].timing is none and @stops[place].answers.is_empty()
 
   @stops.insert(@stops.size - 1, Stop { id: @next_id, name, kind, guess, stay: kind.usual_stay })
   @next_id += 1
@@ -137,7 +138,24 @@ pub fn Route.add(edit self, name: Str, kind: Kind, guess: WalkSeconds) {
 
 // Puts a stop just before another. Neither end moves, and nothing comes before the drop-off.
 pub fn Route.move(edit self, id: StopId, before: StopId) {
-  claim is_permutation(@stops, old @stops)
+  claim is_permutation(@stops, old @stops) and @next_id == old @next_id
+
+  // The others keep their order.
+  claim every was_at in 0..@stops.size {
+    every is_at in 0..@stops.size {
+      if (old @stops)[was_at].id == id and @stops[is_at].id == id {
+        identical(@stops.without(is_at), (old @stops).without(was_at))
+      }
+    }
+  }
+
+  spec can_move = any stop in old @stops { stop.id == id and not stop.kind.is_at_bus() }
+  spec has_place = before != id and any stop in (old @stops)[1..] { stop.id == before }
+  claim if can_move and has_place {
+    any i in 1..@stops.size { @stops[i - 1].id == id and @stops[i].id == before }
+  } else {
+    identical(self, old self)
+  }
 
   from = @stops.find_where(stop => stop.id == id) else return
   to = @stops.find_where(stop => stop.id == before) else return
@@ -149,7 +167,11 @@ pub fn Route.move(edit self, id: StopId, before: StopId) {
 
 // Only a stop that has been dropped can be deleted.
 pub fn Route.delete(edit self, id: StopId) {
-  claim every stop in old @stops { (stop.id == id and stop.is_dropped) or @stops.has(stop) }
+  claim identical(@stops, (old @stops).filter(stop => stop.id != id or not stop.is_dropped))
+  claim @next_id == old @next_id
+
+  // So the day is just as it was.
+  claim identical(@kept(), (old self).kept())
 
   position = @stops.find_where(stop => stop.id == id and stop.is_dropped) else return
   _ = @stops.remove(position)

@@ -116,6 +116,26 @@ pub fn Stop.apply(edit self, change: Change) {
   claim if change is :drop and not @kind.is_at_bus() { @is_dropped }
   claim if change is :restore { not @is_dropped }
 
+  // Each of the others changes one thing too.
+  claim if change is :stay(stay) { identical(self, Stop { ..old self, stay }) }
+  claim if change is :note(note) { identical(self, Stop { ..old self, note }) }
+  claim if change is :rename(_) { identical(self, Stop { ..old self, name: @name }) }
+  claim if change is :answer(question, _) | :unanswer(question) {
+    identical(self, Stop { ..old self, answers: @answers }) and every other: Question {
+      other == question or @answers.get(other) == (old @answers).get(other)
+    }
+  }
+
+  claim if change is :answer(question, answer) {
+    if question.accepts(answer) {
+      @answers.get(question) == answer
+    } else {
+      identical(self, old self)
+    }
+  }
+
+  claim if change is :unanswer(question) { not @answers.has(question) }
+
   match change {
     :time(timing) => @timing = timing
     :answer(question, answer) => if question.accepts(answer) { @answers[question] = answer }
@@ -126,4 +146,11 @@ pub fn Stop.apply(edit self, change: Change) {
     :drop => @is_dropped = not @kind.is_at_bus()
     :restore => @is_dropped = false
   }
+}
+
+// This lets a claim say that a change was applied, since it can't make a call that edits.
+pub fn Stop.after(self, change: Change) -> Stop {
+  var changed = copy self
+  changed.apply(change)
+  changed
 }
