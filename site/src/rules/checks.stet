@@ -27,6 +27,16 @@ pub table Question | least: Count? | text: Str {
 pub Question is Json
 
 pub fn Question.accepts(self, answer: Answer) -> Bool {
+  // "How many" takes a count, and the rest take yes or no. There may be no seats, but a queue has
+  // to let someone through.
+  spec asks_how_many = self is :gate | :stalls | :sinks | :viewers | :seats
+  claim result
+    == if answer is :count(count) {
+      asks_how_many and (count > 0 or self == :seats)
+    } else {
+      not asks_how_many
+    }
+
   match answer {
     :count(count) => @least is some(least) and count >= least
     :yes | :no => @least is none
@@ -59,6 +69,11 @@ pub fn Queue.minutes(self, pace: Pace) -> Size {
 
 // The queue that this answer brings to light, if any.
 pub fn Question.queue(self, answer: Answer) -> Queue? {
+  // It lets through as many at once as she counted, and otherwise one.
+  claim if result is some(queue) {
+    queue.at_once == if answer is :count(count) { count } else { 1 }
+  }
+
   match (self, answer) {
     (:curb, :no) => Queue { label: "Crossing the road", turn: :single_file }
     (:narrows, :yes) => Queue { label: "Going in single file", turn: :single_file }

@@ -22,6 +22,7 @@ pub Kind is Json
 
 pub fn Kind.questions(self) -> List<Question> {
   claim 1 <= result.size <= 2
+  claim result.has(:stalls) == (self == :toilets) and result.has(:shelter) == (self == :lunch)
 
   match self {
     :drop_off => [:curb, :gate]
@@ -60,6 +61,8 @@ pub fn Stop.has_answered(self, question: Question) -> Bool {
 }
 
 pub fn Stop.questions_left(self) -> Size {
+  claim if @timing is not none { (result == 0) == @is_complete() }
+
   @kind.questions().count(question => not @has_answered(question))
 }
 
@@ -75,11 +78,29 @@ pub fn Stop.is_complete(self) -> Bool {
 }
 
 pub fn Stop.queue_for(self, question: Question) -> Queue? {
-  if @answers.get(question) is some(answer) { return question.queue(answer) }
+  claim if @answers.get(question) is some(answer) and question.accepts(answer) {
+    result == question.queue(answer)
+  }
+
+  // Whatever she has or hasn't answered, a class has to wait at these.
+  claim if question is :gate | :stalls | :sinks | :viewers { result is not none }
+
+  if @answers.get(question) is some(answer) and question.accepts(answer) {
+    return question.queue(answer)
+  }
+
   question.queue(try question.likely_answer())
 }
 
 pub fn Stop.queues(self) -> List<Queue> {
+  // Each check's queue is there once, and the only other is at the door of the bus.
+  claim every question in @kind.questions() {
+    if @queue_for(question) is some(queue) { result.count(it => it == queue) == 1 }
+  }
+
+  spec doors = if @kind is :drop_off | :bus_home { 1 } else { 0 }
+  claim result.size == @kind.questions().count(question => @queue_for(question) is not none) + doors
+
   found = @kind.questions().filter_map(question => @queue_for(question))
   match @kind {
     :drop_off => [Queue { label: "Getting off the bus", turn: :single_file }] + found

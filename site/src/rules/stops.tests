@@ -26,6 +26,12 @@ test "a queue is assumed until she has counted" {
   expect stop.queues().map(queue => (queue.turn, queue.at_once)) == [(:stall, 1), (:sink, 2)]
 }
 
+test "a saved answer that doesn't fit counts as no answer, and not as no queue" {
+  var stop = stop_of(:toilets)
+  stop.answers[:stalls] = each(Answer.yes, Answer.count(0))
+  expect stop.queues() == stop_of(:toilets).queues() and stop.questions_left() == 2
+}
+
 test "a road to cross adds a queue, and some advice" {
   var stop = stop_of(:drop_off)
   stop.apply(:answer(:curb, :no))

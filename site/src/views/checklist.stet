@@ -49,7 +49,7 @@ view Check(stop: Stop, question: Question) {
       if stop.queue_for(question) is some(queue) {
         <small>
           "{queue.label}: {words.minutes(queue.minutes(dry_run.trip.pace))}"
-          if @answer is none { ", guessing {queue.at_once}" }
+          if not stop.has_answered(question) { ", guessing {queue.at_once}" }
         </small>
       }
       if @answer is some(answer)
