@@ -1,7 +1,9 @@
 // Single changes that would each get a late class onto the bus.
-import ./stops { StayMinutes, Stop }
+import ./stops { StayMinutes, Stop, StopId }
 import ./timetable { Row, Timetable, comfortable_minutes }
-import ./trip { MinuteOfDay, Trip }
+import ./trip { MinuteOfDay, Trip, the_day_is_the_sum_of_the_saved_stops }
+
+part proofs/rescues
 
 pub type Remedy = shorten(Stop, StayMinutes) | drop(Stop) | later_bus(MinuteOfDay)
 
@@ -9,6 +11,14 @@ pub type Remedy = shorten(Stop, StayMinutes) | drop(Stop) | later_bus(MinuteOfDa
 pub data Rescue { remedy: Remedy, spare: Int }
 
 pub fn rescues(trip: Trip, now: Moment) -> List<Rescue> {
+  claim every rescue in result { rescue.spare >= 0 }
+  claim every rescue in result { is_fair(rescue, trip, trip.timetable(now)) }
+
+  // Only a late class is offered any. One always is, unless a later bus would be tomorrow's.
+  spec finish = trip.timetable(now).finish
+  claim if finish <= trip.bus { result.is_empty() }
+  claim if trip.bus < finish <= 23 * 60 + 45 { not result.is_empty() }
+
   day = trip.timetable(now)
   if day.verdict() != :missed { return [] }
 
@@ -25,6 +35,20 @@ pub fn rescues(trip: Trip, now: Moment) -> List<Rescue> {
   found.filter(rescue => rescue.spare >= 0)
 }
 
+// Whether it asks no more of the class than it should, and promises just what it saves.
+spec fn is_fair(rescue: Rescue, trip: Trip, day: Timetable) -> Bool {
+  saved = rescue.spare - (day.bus - day.finish)
+  match rescue.remedy {
+    :shorten(stop, stay) => saved == stop.stay - stay
+      and stay * 2 >= stop.stay
+      and any row in day.rows { identical(row.stop, stop) }
+    :drop(stop) => stop.kind is not (:toilets | :lunch | :drop_off | :bus_home)
+      and trip.stopwatch?.to != stop.id
+      and any row in day.rows { identical(row.stop, stop) and saved == row.cost.total() }
+    :later_bus(bus) => saved == bus - day.bus and bus % 5 == 0
+  }
+}
+
 // A stay is cut by no more than half, and by no more than it takes to be comfortable.
 fn shorter_stay(day: Timetable, row: Row) -> Rescue? {
   cut = min(comfortable_minutes - day.spare_minutes(), row.stop.stay / 2)
@@ -38,19 +62,37 @@ fn later_bus(day: Timetable) -> Rescue? {
   Rescue { remedy: :later_bus(bus), spare: bus - day.finish }
 }
 
-pub fn Remedy.apply(self, edit trip: Trip) {
-  // Each does what it says, and nothing else.
-  claim if self is :shorten(stop, stay) {
-    trip.route.differs_only_by((old trip).route, stop.id, it => Stop { ..it, stay })
-      and identical(trip, Trip { ..old trip, route: trip.route })
+// Whether it has done what it says to the trip, and nothing else.
+spec fn Remedy.turns(self, was: Trip, mended: Trip) -> Bool {
+  match self {
+    :shorten(stop, stay) => mended.route.differs_only_by(was.route, stop.id, it => Stop {
+      ..it,
+      stay,
+    }) and identical(mended, Trip { ..was, route: mended.route })
+    :drop(stop) => mended.is_after_dropping(was, stop.id)
+    :later_bus(bus) => identical(mended, Trip { ..was, bus })
   }
+}
 
-  claim if self is :drop(stop) { trip.is_after_dropping(old trip, stop.id) }
-  claim if self is :later_bus(bus) { identical(trip, Trip { ..old trip, bus }) }
+pub fn Remedy.apply(self, edit trip: Trip) {
+  claim @turns(old trip, trip)
 
   match self {
     :shorten(stop, stay) => trip.route.change(stop.id, :stay(stay))
     :drop(stop) => trip.drop_stop(stop.id)
     :later_bus(bus) => trip.bus = bus
   }
+}
+
+// Each rescue leaves just the time to spare that it says. Nothing calls this. It's a function only
+// because a claim can't make a call that edits.
+pub fn keeps_its_promise(trip: Trip, now: Moment, choice: Size) -> Bool {
+  claim result
+
+  rescue = rescues(trip, now).get(choice) else return true
+  var mended = copy trip
+  rescue.remedy.apply(edit mended)
+  spare = mended.timetable(now).spare_minutes()
+  proof saves_what_it_says(trip, mended, now, rescue)
+  spare == rescue.spare
 }

@@ -7,6 +7,8 @@ import ./stops { Stop, StopId, Timing }
 import ./stopwatch { Stopwatch }
 import ./timetable { Cost, Row, Timetable, cost_of, plan }
 
+part proofs/trip
+
 pub type MinuteOfDay = Int where 0 <= it < 24 * 60
 
 // `opened` is the stop that she's looking at, which needn't be the one that she's walking to.
@@ -151,6 +153,28 @@ pub fn Trip.timetable(self, now: Moment) -> Timetable {
   plan(kept, @pace, @start, @bus)
 }
 
+// What a stop adds to the day.
+pub spec fn Trip.minutes_for(self, stop: Stop, now: Moment) -> Int {
+  if stop.is_dropped { return 0 }
+  cost = cost_of(stop, @pace)
+  walk = if @stopwatch is some(watch) and watch.to == stop.id {
+    max(cost.walk, @pace.walk_minutes(watch.seconds(now)))
+  } else {
+    cost.walk
+  }
+
+  walk + cost.queues + cost.stay + cost.head_count
+}
+
+pub proof fn the_day_is_the_sum_of_the_saved_stops(trip: Trip, now: Moment) {
+  require trip.timetable(now) returns _
+
+  spec minutes = trip.route.stops.sum(stop => trip.minutes_for(stop, now))
+  claim trip.timetable(now).finish == trip.start + minutes
+
+  rows_cover_the_route(trip, now, trip.timetable(now).rows)
+}
+
 // Once she has been told on a leg that they'd be late, walking on never takes it back.
 pub proof fn walking_on_never_shortens_the_day(trip: Trip, earlier: Moment, later: Moment) {
   require earlier <= later
@@ -158,12 +182,4 @@ pub proof fn walking_on_never_shortens_the_day(trip: Trip, earlier: Moment, late
   claim trip.timetable(earlier).finish <= trip.timetable(later).finish
 
   longer_stops_make_a_longer_day(trip.timetable(earlier).rows, trip.timetable(later).rows)
-}
-
-proof fn longer_stops_make_a_longer_day(short: [Row], long: [Row]) {
-  require short.size == long.size
-  require every i in 0..short.size { short[i].cost.total() <= long[i].cost.total() }
-  claim short.sum(row => row.cost.total()) <= long.sum(row => row.cost.total())
-
-  if short.size > 0 { longer_stops_make_a_longer_day(short[1..], long[1..]) }
 }
