@@ -87,8 +87,22 @@ fn Route.needs_work(self, stop: Stop) -> Bool {
   not stop.is_dropped and (not stop.is_complete() or @was_timed_from_elsewhere(stop))
 }
 
+// Whether it's complete, and was timed from the stop that now comes before it.
+spec fn Route.is_settled(self, stop: Stop) -> Bool {
+  stop.is_complete() and stop.timing is some(timing) and timing.from == @before(stop.id)?.id
+}
+
 // The first stop after this one that needs work, or else the first that she skipped.
 pub fn Route.next_to_do(self, id: StopId) -> Stop? {
+  claim if result is some(next) {
+    @stops.has(next) and next.id != id and not next.is_dropped and not @is_settled(next)
+  }
+
+  // She's never told that she has finished while another stop is unfinished.
+  claim if result is none and @find(id) is not none {
+    every stop in @stops { stop.id == id or stop.is_dropped or @is_settled(stop) }
+  }
+
   position = try @stops.find_where(stop => stop.id == id)
   others = @stops[position + 1..] + @stops[..position]
   others.first_where(stop => @needs_work(stop))

@@ -25,6 +25,10 @@ pub data Trip is Json {
 
 // If the stop that she opened has been dropped, this is the one that comes next.
 pub fn Trip.open_stop(self) -> Stop {
+  claim never panics
+  claim @route.stops.has(result) and not result.is_dropped
+  claim if @route.keeps(@opened) { result.id == @opened }
+
   position = @route.stops.find_where(stop => stop.id == @opened) else 0
   @route.stops[position..].first_where(stop => not stop.is_dropped)
     else panic("the bus home is never dropped")
