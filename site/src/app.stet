@@ -14,6 +14,18 @@ import ./views/walk_screen { WalkScreen }
 // There may be no signal on the trail.
 const config = site.Config { offline: site.Offline { files: ["icon.svg"] } }
 
+// What can't be undone is done only once she has said yes.
+claim before dry_run.delete_stop(_) { dialog.confirm returned true }
+claim before dry_run.cancel_timing() { dialog.confirm returned true }
+
+// An untouched sample can go without asking.
+claim before dry_run.replace_trip(_) {
+  dialog.confirm returned true or starting.is_unchanged returned true
+}
+
+// A stop is dropped only through `Trip.drop_stop`, which spares the one that she's walking to.
+claim before dry_run.change_stop(_, change) { change is not :drop }
+
 view Page() {
   <div class="page">
     <header>

@@ -28,7 +28,7 @@ pub view ExampleNotice() {
 }
 
 // Looking at another stop isn't a change.
-fn is_unchanged(trip: Trip, original: Trip) -> Bool {
+pub fn is_unchanged(trip: Trip, original: Trip) -> Bool {
   Trip { ..trip, opened: original.opened } == original
 }
 
