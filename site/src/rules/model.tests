@@ -1,0 +1,264 @@
+// Compares a trip with a plain model, over generated steps. The model is written from README.md,
+// and calls none of the rules, so it also checks the tables that the claims share with the code.
+import json
+import ./checks { Answer, Question }
+import ./clocks
+import ./pace { Pace }
+import ./sample
+import ./trip { Trip }
+
+// The sample's ids are 0 to 5, so the rest are stops that get added, or that aren't there.
+type Id = Int where 0 <= it <= 7
+type Seconds = Int where 0 <= it <= 1500
+type Reply = Int where 0 <= it <= 40
+
+type Step =
+  | set_off(Id)
+  | keep_timing(Id)
+  | wait(Seconds)
+  | pause
+  | resume
+  | arrive(Id)
+  | finish_leg
+  | enter_time(Id, Seconds)
+  | answer(Id, is_first: Bool, Reply)
+  | unanswer(Id, is_first: Bool)
+  | stay(Id, Reply)
+  | open(Id)
+  | drop(Id)
+  | restore(Id)
+  | delete(Id)
+  | move(Id, before: Id)
+  | add
+
+// `walk` is a guess until `is_timed`. In `replies`, 0 is no and 1 is yes.
+data Place {
+  id: Int,
+  asks: List<Question>,
+  walk: Int,
+  stay: Int,
+  is_timed: Bool = false,
+  timed_from: Int? = none,
+  replies: Map<Question, Int> = Map(),
+  is_dropped: Bool = false,
+}
+
+data Leg { from: Int?, to: Int, seconds: Int = 0, is_paused: Bool = false }
+
+data Model {
+  places: List<Place> = [
+    Place { id: 0, asks: [:curb, :gate], walk: 60, stay: 5 },
+    Place { id: 2, asks: [:stalls, :sinks], walk: 120, stay: 0 },
+    Place { id: 3, asks: [:narrows, :step_free], walk: 720, stay: 10 },
+    Place { id: 4, asks: [:viewers, :hazard], walk: 300, stay: 15 },
+    Place { id: 5, asks: [:shelter, :seats], walk: 240, stay: 30 },
+    Place { id: 1, asks: [:waiting], walk: 360, stay: 0 },
+  ],
+  next_id: Int = 6,
+  opened: Int = 0,
+  leg: Leg? = none,
+}
+
+fn is_counted(question: Question) -> Bool { question.text.starts_with("How many") }
+
+fn pick(questions: [Question], is_first: Bool) -> Question {
+  questions[if is_first { 0 } else { questions.size - 1 }]
+}
+
+fn Model.position(self, id: Int) -> Int? { @places.find_where(place => place.id == id) }
+
+fn Model.previous(self, id: Int) -> Int? {
+  var latest: Int? = none
+  for place in @places {
+    if place.id == id { break }
+    if not place.is_dropped { latest = place.id }
+  }
+
+  latest
+}
+
+fn Model.record(edit self, leg: Leg) {
+  at = @position(leg.to) else return
+  @places[at] = Place { ..@places[at], walk: leg.seconds, is_timed: true, timed_from: leg.from }
+  if @leg?.to == leg.to { @leg = none }
+}
+
+fn Model.step(edit self, step: Step) {
+  match step {
+    :set_off(id) => if @leg is none and not @places[@position(id) else return].is_dropped {
+      @leg = Leg { from: @previous(id), to: id }
+      @opened = id
+    }
+    :keep_timing(id) => {
+      place = @places[@position(id) else return]
+      if @leg is none and place.is_timed and not place.is_dropped {
+        @leg = Leg { from: place.timed_from, to: id, seconds: place.walk }
+      }
+    }
+    :wait(seconds) => if edit @leg is some(leg) and not leg.is_paused {
+      leg.seconds = min(leg.seconds + seconds, 86_400)
+    }
+    :pause | :resume => if edit @leg is some(leg) { leg.is_paused = step is :pause }
+    :arrive(id) => if @leg is some(leg) and leg.to == id and leg.seconds > 0 { @record(leg) }
+    :finish_leg => if @leg is some(leg) and leg.seconds > 0 { @record(leg) }
+    :enter_time(id, seconds) => @record(Leg { from: @previous(id), to: id, seconds })
+    :answer(id, is_first, reply) => {
+      edit place = @places[@position(id) else return]
+      question = pick(place.asks, is_first)
+      if not is_counted(question) {
+        place.replies[question] = reply % 2
+      } else if reply > 0 or question == :seats {
+        place.replies[question] = reply
+      }
+    }
+    :unanswer(id, is_first) => {
+      edit place = @places[@position(id) else return]
+      _ = place.replies.swap_remove(pick(place.asks, is_first))
+    }
+    :stay(id, minutes) => @places[@position(id) else return].stay = minutes
+    :open(id) => @opened = id
+    :drop(id) => if id > 1 and @leg?.to != id {
+      @places[@position(id) else return].is_dropped = true
+    }
+    :restore(id) => @places[@position(id) else return].is_dropped = false
+    :delete(id) => @places.retain(place => place.id != id or not place.is_dropped)
+    :move(id, before) => if id > 1
+        and before != 0
+        and before != id
+        and @position(before) is not none {
+      moved = @places.remove(@position(id) else return)
+      @places.insert(@position(before) else panic("it was just found"), moved)
+    }
+    :add => {
+      @places.insert(@places.size - 1, Place {
+        id: @next_id,
+        asks: [:in_sight],
+        walk: 90,
+        stay: 20,
+      })
+
+      @next_id += 1
+    }
+  }
+}
+
+// Sends the children through a few at a time.
+fn minutes_for_all(pace: Pace, at_once: Int, seconds_each: Int) -> Int {
+  var seconds = 0, left: Int = pace.children
+  while left > 0 {
+    left -= at_once
+    seconds += seconds_each
+  }
+
+  (seconds + 59) / 60
+}
+
+fn Place.minutes(self, pace: Pace, leg: Leg?) -> Int {
+  hers = if leg is some(it) and it.to == @id { max(@walk, it.seconds) } else { @walk }
+  var minutes = (hers * pace.stretch_percent + 5999) / 6000 + @stay
+  minutes += minutes_for_all(pace, 1, pace.head_count)
+  single_file = minutes_for_all(pace, 1, pace.single_file)
+  if @id <= 1 { minutes += single_file }
+  for question in @asks {
+    reply = @replies.get(question)
+    minutes += match question {
+      :curb if reply == 0 => single_file
+      :narrows if reply == 1 => single_file
+      :gate => minutes_for_all(pace, reply else 2, pace.single_file)
+      :stalls => minutes_for_all(pace, reply else 4, pace.stall)
+      :sinks => minutes_for_all(pace, reply else 2, pace.sink)
+      :viewers => minutes_for_all(pace, reply else 10, pace.look)
+      else => 0
+    }
+  }
+
+  minutes
+}
+
+fn take_step(edit trip: Trip, edit now: Moment, step: Step) {
+  match step {
+    :set_off(id) => trip.set_off(id, now)
+    :keep_timing(id) => trip.keep_timing(id, now)
+    :wait(seconds) => now += 1s * seconds
+    :pause => if edit trip.stopwatch is some(watch) { watch.pause(now) }
+    :resume => if edit trip.stopwatch is some(watch) { watch.resume(now) }
+    :arrive(id) => trip.arrive(id, now)
+    :finish_leg => trip.arrive(trip.stopwatch?.to else return, now)
+    :enter_time(id, seconds) => trip.enter_time(id, seconds)
+    :answer(id, is_first, reply) => {
+      question = pick((trip.route.find(id) else return).kind.questions(), is_first)
+      answer: Answer = if is_counted(question) {
+        :count(reply)
+      } else if reply % 2 == 1 {
+        :yes
+      } else {
+        :no
+      }
+
+      trip.route.change(id, :answer(question, answer))
+    }
+    :unanswer(id, is_first) => {
+      question = pick((trip.route.find(id) else return).kind.questions(), is_first)
+      trip.route.change(id, :unanswer(question))
+    }
+    :stay(id, minutes) => trip.route.change(id, :stay(minutes))
+    :open(id) => trip.opened = id
+    :drop(id) => trip.drop_stop(id)
+    :restore(id) => trip.route.change(id, :restore)
+    :delete(id) => trip.route.delete(id)
+    :move(id, before) => trip.route.move(id, before)
+    :add => trip.route.add("Swings", :play, 90)
+  }
+}
+
+fn compare(trip: Trip, now: Moment, model: Model) {
+  day = trip.timetable(now)
+  places = model.places.filter(place => not place.is_dropped)
+  expect day.rows.map(row => Int(row.stop.id)) == places.map(place => place.id)
+
+  open = model.places[(model.position(model.opened) else 0)..].first_where(it => not it.is_dropped)
+  expect open?.id == trip.open_stop().id
+
+  shown = clocks.readings(trip, now)
+  var theirs = 9 * 60 + 30, hers = theirs * 60
+  for i, place in places {
+    row = day.rows[i]
+    leave = theirs + place.minutes(trip.pace, model.leg)
+    latest = 12 * 60 + 30 - places[i + 1..].sum(it => it.minutes(trip.pace, model.leg))
+    expect row.set_off == theirs and row.leave() == leave and row.latest == latest
+    expect row.stop.is_complete() == (place.is_timed and place.replies.size == place.asks.size)
+    is_flagged = place.is_timed and place.timed_from != model.previous(place.id)
+    expect trip.route.was_timed_from_elsewhere(row.stop) == is_flagged
+
+    if model.leg is some(leg) {
+      if leg.to == place.id {
+        expect shown.hers == hers + leg.seconds
+        expect shown.theirs == theirs * 60 + leg.seconds * trip.pace.stretch_percent / 100
+      }
+    } else if open?.id == place.id {
+      expect shown.hers == hers + if place.is_timed { place.walk } else { 0 }
+      expect shown.theirs == 60 * if place.is_timed { leave } else { theirs }
+    }
+
+    theirs = leave
+    hers += place.walk
+  }
+
+  expect day.finish == theirs
+}
+
+test "any dry run agrees with a plain model, and reads back as it was saved" (
+  pace: Pace,
+  steps: List<Step>,
+) {
+  var trip = Trip { ..sample.unwalked(), pace }, model = Model {}
+  var now = Moment.from_ms(1_000_000_000)
+  for step in steps {
+    take_step(edit trip, edit now, step)
+    model.step(step)
+    compare(trip, now, model)
+  }
+
+  expect trip.pace == pace
+  expect json.try_decode<Trip>(json.encode(trip)) == trip
+}
