@@ -16,7 +16,7 @@ const config = site.Config { offline: site.Offline { files: ["icon.svg"] } }
 
 // What can't be undone is done only once she has said yes.
 claim before dry_run.delete_stop(_) { dialog.confirm returned true }
-claim before dry_run.cancel_timing() { dialog.confirm returned true }
+claim before dry_run.cancel_timing(_) { dialog.confirm returned true }
 
 // An untouched sample can go without asking.
 claim before dry_run.replace_trip(_) {

@@ -4,6 +4,7 @@ import ./rules/pace { Children, StretchPercent, Turn, TurnSeconds, WalkSeconds }
 import ./rules/rescues { Remedy }
 import ./rules/sample
 import ./rules/stops { Change, Kind, StopId }
+import ./rules/stopwatch { Stopwatch }
 import ./rules/trip { MinuteOfDay, Trip }
 
 // A phone may kill the browser at any moment, and only this area is safe from that.
@@ -53,7 +54,8 @@ pub fn arrive(id: StopId) {
   @saved.change(it => it.arrive(id, moment))
 }
 
-pub fn cancel_timing() { @saved.change(it => it.stopwatch = none) }
+pub fn cancel_timing(asked: Stopwatch) { @saved.change(it => it.cancel_timing(asked)) }
+pub fn vouch_for(id: StopId) { @saved.change(it => it.vouch_for(id)) }
 
 pub fn enter_time(id: StopId, seconds: WalkSeconds) {
   @saved.change(it => it.enter_time(id, seconds))

@@ -89,6 +89,14 @@ pub fn Trip.arrive(edit self, id: StopId, now: Moment) {
   @stopwatch = none
 }
 
+// `asked` is the stopwatch that she was asked about. Another tab may have begun a new walk since.
+pub fn Trip.cancel_timing(edit self, asked: Stopwatch) {
+  claim identical(self, Trip { ..old self, stopwatch: @stopwatch })
+  claim if old @stopwatch == asked { @stopwatch is none } else { @stopwatch == old @stopwatch }
+
+  if @stopwatch == asked { @stopwatch = none }
+}
+
 // Records a walk that she timed some other way.
 pub fn Trip.enter_time(edit self, id: StopId, seconds: WalkSeconds) {
   spec entered = Timing { seconds, from: (old @route).before(id)?.id }
@@ -101,6 +109,20 @@ pub fn Trip.enter_time(edit self, id: StopId, seconds: WalkSeconds) {
   timing = Timing { seconds, from: @route.before(id)?.id }
   @route.change(id, :time(timing))
   if @is_timing(id) { @stopwatch = none }
+}
+
+// She says that this walk takes about as long from where it now begins.
+pub fn Trip.vouch_for(edit self, id: StopId) {
+  spec from = (old @route).before(id)?.id
+  claim @route.differs_only_by(old @route, id, stop => Stop {
+    ..stop,
+    timing: stop.timing.map(it => Timing { ..it, from }),
+  })
+
+  claim identical(self, Trip { ..old self, route: @route })
+
+  timing = @route.find(id)?.timing else return
+  @route.change(id, :time(Timing { ..timing, from: @route.before(id)?.id }))
 }
 
 // The stop that she's walking to can't be dropped, since that would lose the walk so far.

@@ -63,12 +63,13 @@ view Running(watch: Stopwatch, on.arrive) {
   action cancel() {
     skip if running
 
+    asked = watch
     is_sure = await dialog.confirm(
       "Throw away this timing?",
       accept: "Throw it away",
       decline: "Keep timing",
     )
-    if is_sure { dry_run.cancel_timing() }
+    if is_sure { dry_run.cancel_timing(asked) }
   }
 
   seconds = watch.seconds(dry_run.now)
@@ -120,18 +121,18 @@ view Timed(stop: Stop, timing: Timing, on.type) {
     <button on.click={on.type()}>"Type a time"</button>
   </div>
   if dry_run.trip.route.was_timed_from_elsewhere(stop) {
-    <RouteChanged stop={stop} timing={timing}/>
+    <RouteChanged stop={stop}/>
   }
 }
 
-view RouteChanged(stop: Stop, timing: Timing) {
+view RouteChanged(stop: Stop) {
   previous = dry_run.trip.route.before(stop.id) else return
 
   <div class="alert warning">
     <p>
       "This walk now begins at {previous.name}, which isn't where you timed it from. Retime it if it's changed."
     </p>
-    <button on.click={dry_run.enter_time(stop.id, timing.seconds)}>"It's about the same"</button>
+    <button on.click={dry_run.vouch_for(stop.id)}>"It's about the same"</button>
   </div>
 }
 

@@ -1,5 +1,5 @@
 import test_tabs { open_tab, wait }
-import ../helpers { shown, type_time }
+import ../helpers { answer, enter, shown, type_time }
 
 with test_tabs
 
@@ -67,4 +67,70 @@ test "a leg that's started in one tab can be ended in another" {
   second.click("I'm here")
   wait(5s)
   expect shown(first, ".comparison dd") == ["0:20", "1 min"]
+}
+
+test "however a stop is retimed, it keeps its answers, its stay and its note" {
+  tab = open_tab("/")
+  type_time(tab, 2, 5)
+  answer(tab, :curb, "No")
+  answer(tab, :gate, "3")
+  enter(tab, "Minutes to spend here", "12")
+  tab.type("Notes", "Gate code 1234")
+
+  (button, retimed) = each(("Retime", "0:09"), ("Not there yet", "2:14"), ("Type a time", "2:09"))
+  tab.click(button)
+  if button == "Type a time" {
+    expect tab.value("Minutes") == "2" and tab.value("Seconds") == "5"
+    tab.type("Seconds", "9")
+    tab.click("Save time")
+  } else {
+    wait(9s)
+    tab.click("I'm here")
+  }
+
+  tab.reload()
+  expect shown(tab, ".stop-card .badge, .hers dd, [aria-pressed=true]")
+    == ["Complete", retimed, "No"]
+  expect tab.value("How many can go through the entrance at once?") == "3"
+  expect tab.value("Minutes to spend here") == "12" and tab.value("Notes") == "Gate code 1234"
+}
+
+test "a walk goes on while she thinks better of throwing it away" {
+  tab = open_tab("/")
+  tab.click("Start walking")
+  wait(10s)
+  tab.click("Cancel timing")
+  wait(5s)
+  tab.click("Keep timing")
+  wait(5s)
+  tab.click("I'm here")
+  expect shown(tab, ".hers dd") == ["0:20"]
+}
+
+test "a late yes to throwing away one walk doesn't throw away the next" {
+  (first, second) = (open_tab("/"), open_tab("/"))
+  first.click("Start walking")
+  wait(20s)
+  first.click("Cancel timing")
+  second.click("I'm here")
+  wait(2s)
+  second.click(each("Start walking to Toilets", "Retime"))
+  wait(30s)
+  first.click("Throw it away")
+  expect shown(first, ".hers dd") == ["0:30"]
+}
+
+test "a tab that hasn't heard of the next walk can't throw it away" {
+  (asleep, awake) = (open_tab("/"), open_tab("/", browser: "phone"))
+  asleep.click("Start walking")
+  wait(20s)
+  asleep.click("Cancel timing")
+
+  type_time(awake, 0, 20)
+  awake.click("Start walking to Toilets")
+  asleep.store(:unsent, "trip", awake.stored(:unsent, "trip"), is_heard: false)
+  wait(30s)
+  asleep.click("Throw it away")
+  asleep.reload()
+  expect shown(asleep, ".stop-card h2, .hers dd") == ["Toilets", "0:30"]
 }

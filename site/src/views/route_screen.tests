@@ -95,3 +95,21 @@ test "two tabs that work on the trip at once lose nothing" {
   expect first.is_visible("Restrooms: 1 check left") and first.is_visible("Stop 2 of 5")
   expect second.is_visible("1 check left · 0:20")
 }
+
+// A tab that's asleep in the background may not have heard what another one saved.
+test "a tab that's out of date doesn't undo a newer timing" {
+  tab = open_tab("/")
+  tab.click("Lunch: Not timed")
+  type_time(tab, 4, 0)
+  tab.click("Frog pond: Not timed")
+  tab.click("Drop this stop")
+  saved = tab.stored(:unsent, "trip") else panic("nothing was saved")
+  newer = saved.replace(`"seconds":240`, `"seconds":420`)
+  expect newer != saved
+  tab.store(:unsent, "trip", newer, is_heard: false)
+
+  tab.click(each("Yes", "Drop this stop", "It's about the same"))
+  tab.reload()
+  tab.click("Route")
+  expect shown(tab, ".stop-row small")[4].ends_with("7:00")
+}

@@ -1,5 +1,5 @@
 import test_tabs { open_tab }
-import ../helpers { shown, type_time }
+import ../helpers { enter, shown, type_time }
 
 with test_tabs
 
@@ -33,4 +33,20 @@ test "a saved trip that breaks the rules is reported, and the page still works" 
   expect tab.is_visible("The saved trip couldn't be read, so this is the sample.")
   type_time(tab, 1, 0)
   expect shown(tab, ".comparison dd") == ["1:00", "2 min"]
+}
+
+test "any work of hers is asked about, even on the example" {
+  tab = open_tab("/")
+  if each(false, true) { tab.click("Show a finished example") }
+  (screen, label, typed) = each(
+    ("Walk", "Notes", "Bay 2"),
+    ("Route", "Where you're going", "The zoo"),
+    ("Class", "Children", "22"),
+    ("Class", "The bus leaves for home", "13:00"),
+  )
+  tab.click(screen)
+  enter(tab, label, typed)
+  tab.click("Route")
+  tab.click("Start over")
+  expect tab.is_visible("Erase this trip?")
 }

@@ -1,4 +1,4 @@
-import test_tabs { BrowserTab, css, open_tab }
+import test_tabs { BrowserTab, css, open_tab, wait }
 import ../helpers { column, shown, type_time, walk_whole_route }
 
 with test_tabs
@@ -48,4 +48,21 @@ test "the timetable marks the stops that are still guesses" {
   tab.click("Timetable")
   expect shown(tab, ".times small") == ["2 checks left"] + List.filled(5, Text("Not timed"))
   expect tab.count(css(".too-late, .bus-gone")) == 0
+}
+
+// The trail was guessed at 12 minutes, which is 22 for the class. Her 20 so far are 36.
+test "while a leg runs over, only its walk grows, and the timetable still adds up" {
+  tab = open_tab("/")
+  tab.click("Woodland trail: Not timed")
+  tab.click("Start walking")
+  tab.close()
+  wait(20m)
+  later = open_tab("/")
+  later.click("Timetable")
+
+  expect column(later, 2) == "2 min, 4 min, 36 min, 9 min, 8 min, 11 min"
+  expect column(later, 7) == "9:44 am, 10:07 am, 10:55 am, 11:24 am, 12:04 pm, 12:20 pm"
+  expect column(later, 8) == "9:54 am, 10:17 am, 11:05 am, 11:34 am, 12:14 pm, 12:30 pm"
+  expect shown(later, ".cost-sum dd") == ["70", "28", "60", "12", "170"]
+  expect shown(later, ".times small") == List.filled(6, Text("Not timed"))
 }
