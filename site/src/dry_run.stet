@@ -82,3 +82,6 @@ pub fn drop_stop(id: StopId) { @saved.change(it => it.drop_stop(id)) }
 pub fn delete_stop(id: StopId) { @saved.change(it => it.route.delete(id)) }
 pub fn rescue(remedy: Remedy) { @saved.change(it => remedy.apply(edit it)) }
 pub fn replace_trip(next: Trip) { @saved.set(next) }
+
+// A tab that has been asleep may not have heard what another one saved.
+pub fn catch_up() { @saved.read_again() }

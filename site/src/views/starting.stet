@@ -45,6 +45,7 @@ pub view StartOver() {
 action begin(trip: Trip) {
   skip if running
 
+  dry_run.catch_up()
   original = if dry_run.trip.is_example { sample.walked() } else { sample.unwalked() }
   if not is_unchanged(dry_run.trip, original) {
     is_sure = await dialog.confirm(

@@ -50,3 +50,13 @@ test "any work of hers is asked about, even on the example" {
   tab.click("Start over")
   expect tab.is_visible("Erase this trip?")
 }
+
+test "a tab that still shows the sample asks before it erases another tab's work" {
+  (asleep, awake) = (open_tab("/"), open_tab("/", browser: "phone"))
+  type_time(awake, 1, 0)
+  asleep.store(:unsent, "trip", awake.stored(:unsent, "trip"), is_heard: false)
+  asleep.click("Show a finished example")
+  asleep.click("Cancel")
+  asleep.reload()
+  expect shown(asleep, ".comparison dd") == ["1:00", "2 min"]
+}
