@@ -20,3 +20,27 @@ test "each rescue leaves just the time to spare that it promises" (
     expect mended.timetable(now).verdict() != :missed
   }
 }
+
+test "the ways to make up two minutes, worked out by hand" {
+  var trip = sample.unwalked()
+  trip.route.add("Swings", :play, 60)
+  trip.bus = 12 * 60 + 28
+
+  offered = rescues(trip, Moment.from_ms(0)).map(rescue => match rescue.remedy {
+    :shorten(stop, stay) => "{stop.name} for {stay} leaves {rescue.spare}"
+    :drop(stop) => "No {stop.name} leaves {rescue.spare}"
+    :later_bus(bus) => "A bus at {bus / 60}:{bus % 60} leaves {rescue.spare}"
+  })
+
+  expect offered == [
+    "Drop-off for 3 leaves 0",
+    "Woodland trail for 5 leaves 3",
+    "Frog pond for 8 leaves 5",
+    "Lunch for 18 leaves 10",
+    "Swings for 10 leaves 8",
+    "No Woodland trail leaves 32",
+    "No Frog pond leaves 27",
+    "No Swings leaves 22",
+    "A bus at 12:40 leaves 10",
+  ]
+}

@@ -56,3 +56,7 @@ test "the next stop to do skips those that are dropped, and comes round again" {
   expect route.next_to_do(drop_off_id)?.id == pond
   expect route.next_to_do(bus_home_id)?.id == drop_off_id
 }
+
+test "she's led onward before she's led back" {
+  expect small_route().next_to_do(swings)?.id == pond
+}

@@ -60,3 +60,12 @@ test "a bus time can be typed a key at a time" {
   tab.click("Walk")
   expect tab.is_visible("All aboard at 12:06 pm, for the bus at 1:45 pm.")
 }
+
+test "each age has its own pace" {
+  tab = open_tab("/")
+  tab.click("Class")
+  for (age, minutes) in [("10+ yrs", 13), ("8–9 yrs", 15), ("6–7 yrs", 18)] {
+    tab.click(age)
+    expect shown(tab, ".stretch b") == ["{minutes} min"]
+  }
+}

@@ -1,5 +1,5 @@
 import test_tabs { open_tab }
-import ../helpers { shown, walk_whole_route }
+import ../helpers { enter, shown, walk_whole_route }
 
 test "her findings are listed, and copied along with the times" with test_tabs {
   set_time_limit(120s)
@@ -41,4 +41,19 @@ test "her findings are listed, and copied along with the times" with test_tabs {
     Leave by 12:30 pm at the latest.
     Bay 2
     """
+}
+
+test "the mats are counted for her own class, wherever they're mentioned" with test_tabs {
+  mats = "Bring mats for 3 to sit on."
+  tab = open_tab("/")
+  tab.click("Show a finished example")
+  tab.click("Class")
+  enter(tab, "Children", "27")
+  tab.click("Walk")
+  tab.click("Lunch: Complete")
+  expect tab.is_visible(mats)
+  tab.click("Timetable")
+  expect tab.is_visible(mats)
+  tab.click("Copy as text")
+  expect tab.copied() is some(text) and text.contains(mats)
 }

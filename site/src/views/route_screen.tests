@@ -113,3 +113,19 @@ test "a tab that's out of date doesn't undo a newer timing" {
   tab.click("Route")
   expect shown(tab, ".stop-row small")[4].ends_with("7:00")
 }
+
+test "swapping two stops keeps every time, and flags the three walks that changed" {
+  tab = open_tab("/")
+  tab.click("Show a finished example")
+  tab.click("Route")
+  tab.focus(css(".stops li:first-child > button"))
+  for key in ["space", "down", "space"] { tab.press(key) }
+  expect shown(tab, ".stop-row small") == [
+    "Complete · 1:14",
+    "Needs retiming · 17:25",
+    "Needs retiming · 2:11",
+    "Needs retiming · 5:22",
+    "Complete · 4:25",
+    "Complete · 7:38",
+  ]
+}

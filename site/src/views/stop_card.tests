@@ -1,5 +1,5 @@
 import test_tabs { css, open_tab, wait }
-import ../helpers { answer, shown, type_time }
+import ../helpers { answer, shown, type_time, walk_whole_route }
 
 with test_tabs
 
@@ -64,4 +64,36 @@ test "at the end she's led back to what she skipped" {
   type_time(tab, 5, 0)
   tab.click("Still to do: Drop-off")
   expect shown(tab, ".stop-card h2") == ["Drop-off"] and tab.is_visible("Start walking")
+}
+
+test "with one check left, nothing says that she has finished" {
+  tab = open_tab("/")
+  walk_whole_route(tab)
+  tab.click("Toilets: Complete")
+  expect tab.is_visible("See the timetable") and tab.count(css(".badge.success")) == 1
+
+  answer(tab, :sinks, "")
+  expect not tab.is_visible("See the timetable") and tab.count(css(".badge.success")) == 0
+  expect tab.is_visible("A guess so far: 5 of 6 stops complete.")
+
+  // It has been timed, so going back to it doesn't start the stopwatch.
+  tab.click("Drop-off: Complete")
+  tab.click("Still to do: Toilets")
+  expect shown(tab, ".hers dd") == ["2:30"] and tab.count(css(".ticking")) == 0
+}
+
+test "the stop that she's walking to isn't offered for dropping" {
+  tab = open_tab("/")
+  tab.click("Lunch: Not timed")
+  expect tab.is_visible("Drop this stop")
+  tab.click("Start walking")
+  expect not tab.is_visible("Drop this stop")
+}
+
+test "a stay is tapped down five minutes at a time" {
+  tab = open_tab("/")
+  tab.click("Lunch: Not timed")
+  tab.click("Less: Minutes to spend here")
+  expect tab.value("Minutes to spend here") == "25"
+  expect tab.is_visible("They'd make it, with 29 min to spare")
 }

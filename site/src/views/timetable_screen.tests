@@ -66,3 +66,13 @@ test "while a leg runs over, only its walk grows, and the timetable still adds u
   expect shown(later, ".cost-sum dd") == ["70", "28", "60", "12", "170"]
   expect shown(later, ".times small") == List.filled(6, Text("Not timed"))
 }
+
+test "the timetable flags the walk that began at a dropped stop" {
+  tab = open_tab("/")
+  tab.click("Show a finished example")
+  tab.click("Timetable")
+  expect shown(tab, ".times small").is_empty()
+  tab.click("Drop Frog pond")
+  expect shown(tab, ".times .stop b, .times small")
+    == ["Drop-off", "Toilets", "Woodland trail", "Lunch", "Needs retiming", "Bus home"]
+}
