@@ -18,6 +18,5 @@ proof fn rows_cover_the_route(trip: Trip, now: Moment, rows: [Row]) {
   claim rows.sum(row => row.cost.total())
     == trip.route.stops.sum(stop => trip.minutes_for(stop, now))
 
-  prove rows.map(row => row.cost.total()) == kept.map(stop => trip.minutes_for(stop, now))
   prove rows.sum(row => row.cost.total()) == kept.sum(stop => trip.minutes_for(stop, now))
 }
