@@ -38,40 +38,76 @@ real phone.
   for moving or adding a stop too. A flagged stop still counts as complete.
 - The drop-off, the bus home and the stop that she's walking to can't be dropped.
 - A class that's aboard on the very minute has caught the bus. Under 10 minutes to spare is "tight".
+- *Throw it away* does nothing if another tab has touched the stopwatch since she was asked.
 
 ## The rules that it keeps
 
 These are proved of the functions in site/src/rules, for every call that returns.
 
-- **The timetable adds up.** Each leg begins as the stop before it is left. A stop is left after its
-  walk, queues, time there and head count, and the day is the sum of those.
+- **The timetable adds up.** It has each stop that isn't dropped, once and in order, and no other.
+  Each leg begins as the stop before it is left. A stop is left after its walk, queues, time there
+  and head count, and the day is the sum of those.
+- **It adds up while a leg is being timed too.** Only that leg's walk changes, to the longer of what
+  was expected and what it has taken so far. Walking on never shortens the day, and a leg doesn't
+  count as timed until she arrives.
+- **Each part is exact, and rounded up to a minute.** A walk is her time, or the guess, stretched to
+  class pace. A head count has time for every child, and a queue for every round. So the class never
+  outwalks her, and a longer walk or a narrower queue is never quicker. A check's queue is counted
+  once, and takes as many at a time as she counted. Entrances, stalls, sinks and sights always have
+  one. Which yes or no brings a queue, and which allowance a queue uses, are only tested.
 - **The latest times are exact.** A class that leaves a stop at its latest time, and does the rest as
-  planned, is aboard just as the bus goes. The verdict is "missed" exactly when the day ends later.
-- **Rounding never flatters the day.** The class never walks a timed leg faster than she did, and
-  every stop has time to count every child. A longer walk, or a queue that takes fewer at once, is
-  never quicker.
-- **A stop is complete exactly when** it has been timed and each of its checks has a fitting answer.
-- **Retiming or dropping a stop leaves her other measurements alone.** Every other stop is unchanged.
-  A retimed stop changes only in its timing, and a dropped one forgets nothing. Adding and moving
-  stops lose nothing either, and only a dropped stop can be deleted.
+  planned, is aboard just as the bus goes. The verdict is "missed" exactly when the day ends later,
+  and "tight" exactly when it ends with under 10 minutes to spare.
+- **A stop is complete exactly when** it has been timed and each of its one or two checks has a
+  fitting answer: a count for "how many", and otherwise yes or no. Toilets are asked about stalls,
+  and lunch about shelter. Where the other questions are asked is only tested.
+- **There's a next stop to do** as long as another kept stop is incomplete, or was timed from
+  somewhere else. Which of them comes first is only tested.
+- **Retiming or dropping a stop leaves her other measurements alone.** Arriving or typing a time
+  changes that stop's timing, ends that leg's stopwatch, and changes nothing else in the trip.
+  Vouching for a walk keeps its seconds. A drop only marks the stop, and spares the drop-off, the bus
+  home and the stop that she's walking to.
+- **So does every other edit of the route.** An answer, a stay, a note or a name changes just itself.
+  Adding, moving or deleting a stop keeps the rest as they were and in order, and only a dropped
+  stop can be deleted.
 - **The route runs from the drop-off to the bus home.**
+- **The stopwatch reads the whole seconds that she has walked,** up to a day, and a pause adds and
+  loses nothing. It goes by the device's clock, so changing that during a leg changes the reading.
+- **The children's clock agrees with the timetable,** and is never earlier than hers. What hers reads,
+  and theirs to the second in the middle of a leg, are only tested.
+- **Each way to catch the bus does catch it,** with just the time to spare that it says, and changes
+  nothing else. That's for the trip and the moment at which it was offered. None drops the toilets or
+  lunch, or cuts a stay by more than half. A late class is offered one if its day ends by 11:45 pm.
+  Which ones are offered is only tested.
 
-These are only tested, mostly against figures that were worked out by hand.
+These are proved of every handler on the page, on Stet's experimental model of how a page runs. They
+cover the calls that site/src/app.stet names, so a new way to erase something needs its own claim.
 
-- Which queues and advice an answer brings, and that a dropped stop is left out of the day.
-- The stopwatch, the two clocks, and the forecast while a leg is being timed.
+- **She's asked first** before a stop is deleted or a running timing is thrown away, and before the
+  trip is replaced, unless it was found to be an untouched sample. Finding that is only tested.
+- No screen drops a stop through `change_stop`, which wouldn't spare the one that she's walking to.
+
+These are only tested, against figures that were worked out by hand and against a plain model
+(site/src/rules/model.tests), which follows generated dry runs step by step.
+
+- The sample route, the default allowances, the guesses, and the advice that an answer brings.
 - The flag on a leg whose start has changed.
-- That each way to catch the bus leaves the time that it promises.
-- What the page shows and what its buttons do, including reloading, two tabs at once, double taps
-  and fitting a phone's screen.
+- That the trip reads back as it was saved.
+- That each button calls the right rule with the right stop, and that the page shows what the rules
+  return. That includes reloading, two tabs at once, a tab that's out of date, double taps and fitting
+  a phone's screen. If two tabs save within a few milliseconds, the browser may still lose one change.
+
+A saved trip is checked at run time, as it's read. If a number is out of range, or the route has lost
+an end or repeats an id, the page says that it couldn't be read, and shows the sample.
 
 The page also opens with no network once it has been visited over HTTPS or on the same machine. That,
 the printed layout and dark mode were only checked by hand.
 
 ## The code
 
-site/src/rules has the rules, with no vars or views. site/src/dry_run.stet has the saved state, and
-site/src/views has the screens, with their styles and tests beside them.
+site/src/rules has the rules and their claims, with no vars or views, and its proofs/ has their helper
+lemmas. site/src/dry_run.stet has the saved state, and site/src/views has the screens, with their
+styles and tests beside them. `stet prove` keeps its longer searches in proofs/found.
 
 It uses Stet's look, data_table, sortable, tabs, dialog, toasts and icons. It leaves out menus, since
 a stop's few actions are quicker as buttons; tooltips and shortcuts, since it's meant for a thumb;
