@@ -134,3 +134,12 @@ test "a tab that hasn't heard of the next walk can't throw it away" {
   asleep.reload()
   expect shown(asleep, ".stop-card h2, .hers dd") == ["Toilets", "0:30"]
 }
+
+test "a double tap on Pause leaves the stopwatch paused" {
+  tab = open_tab("/")
+  tab.click("Start walking")
+  wait(5s)
+  tab.double_click("Pause")
+  wait(20s)
+  expect shown(tab, ".hers dd") == ["0:05"] and tab.is_focused("Resume")
+}

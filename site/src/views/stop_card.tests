@@ -97,3 +97,11 @@ test "a stay is tapped down five minutes at a time" {
   expect tab.value("Minutes to spend here") == "25"
   expect tab.is_visible("They'd make it, with 29 min to spare")
 }
+
+test "a double tap drops one stop, and not the next one too" {
+  tab = open_tab("/")
+  tab.click("Toilets: Not timed")
+  tab.double_click("Drop this stop")
+  expect shown(tab, ".trail .name")
+    == ["Drop-off", "Woodland trail", "Frog pond", "Lunch", "Bus home"]
+}
