@@ -1,5 +1,9 @@
-import test_tabs { css, open_tab, wait }
-import ./helpers { enter, shown }
+import json
+import test_tabs { BrowserTab, css, open_tab, wait }
+import ./helpers { enter, load, saved_trip, shown }
+import ./rules/route { Route }
+import ./rules/sample
+import ./rules/trip { Trip }
 import ./screens { Screen }
 
 with test_tabs
@@ -30,6 +34,50 @@ test "on a phone the big button needs no scrolling, and a double tap on it does 
   tab.double_click("I'm here")
   expect shown(tab, ".stop-card .badge, .comparison dd") == ["2 checks left", "0:05", "1 min"]
   expect tab.count(css(".ticking")) == 0
+}
+
+type Stage = ready | walking | arrived | planning
+
+// The two stops are alike, so that a second tap finds the next one's button under it.
+fn begin_at(tab: BrowserTab, stage: Stage) {
+  var trip = Trip { ..sample.unwalked(), route: Route(), bus: 10 * 60 + 30, opened: 2 }
+  for i, name in ["Swings", "Slide"] {
+    trip.route.add(name, :play, 60)
+    if stage == :arrived { trip.enter_time(i + 2, 60) }
+  }
+
+  if stage == :planning { trip.drop_stop(3) }
+  load(tab, trip)
+  if stage == :planning { tab.click("Route") }
+  if stage == :walking { tab.click("Start walking") }
+  wait(1s)
+}
+
+fn outcome(tab: BrowserTab) -> Text {
+  trip = saved_trip(tab)
+  json.encode((trip.route, trip.opened, trip.bus, trip.stopwatch.map(it => it.is_paused())))
+}
+
+test "a double tap on any button does just what one tap does" {
+  set_time_limit(300s)
+  stage = each(Stage.all)
+  tab = open_tab("/")
+  tab.resize(1280, 1600)
+  begin_at(tab, stage)
+
+  // A stepper's buttons have no words, and each of their taps is meant to count.
+  labels = shown(tab, "main button").filter(label => not label.is_empty())
+  doubled = labels.filter(label => {
+    button = css("main button", text: label)
+    begin_at(tab, stage)
+    tab.click(button)
+    once = outcome(tab)
+    begin_at(tab, stage)
+    tab.double_click(button)
+    outcome(tab) != once
+  })
+
+  expect labels.size >= 4 and doubled == []
 }
 
 test "on a phone, arriving brings the checks and the way on into sight" {

@@ -1,5 +1,7 @@
+import json
 import test_tabs { BrowserTab, css, in_row }
 import ./rules/checks { Question }
+import ./rules/trip { Trip }
 
 pub fn shown(tab: BrowserTab, selector: Str) -> List<Text> { tab.texts(css(selector)) }
 
@@ -43,4 +45,14 @@ fn survey(tab: BrowserTab, stop: Str, seconds: Int, replies: [(Question, Str)]) 
   tab.click("{stop}: Not timed")
   type_time(tab, seconds / 60, seconds % 60)
   for (question, reply) in replies { answer(tab, question, reply) }
+}
+
+// Loads the page afresh, with this as its saved trip.
+pub fn load(tab: BrowserTab, trip: Trip) {
+  tab.store(:unsent, "trip", json.encode(trip))
+  tab.reload()
+}
+
+pub fn saved_trip(tab: BrowserTab) -> Trip {
+  json.decode<Trip>(tab.stored(:unsent, "trip") else panic("nothing was saved"))
 }

@@ -1,4 +1,4 @@
-import test_tabs { open_tab }
+import test_tabs { open_tab, wait }
 import ../helpers { answer, shown }
 
 test "one stall misses the bus, and each remedy does what it says" with test_tabs {
@@ -26,4 +26,20 @@ test "two stops with the same name are each offered" with test_tabs {
   tab.click("Drop Toilets")
   tab.click("Walk")
   expect shown(tab, ".rescues span").count(text => text == "Drop Something to see") == 2
+}
+
+test "as a leg runs over, no button turns into a different remedy" with test_tabs {
+  tab = open_tab("/")
+  tab.click("Toilets: Not timed")
+  answer(tab, :stalls, "1")
+  tab.click("Start walking")
+  (chosen, becomes) = each(
+    ("Cut Lunch to 15 min", ""),
+    ("Drop Woodland trail", "Drop Woodland trail"),
+    ("Drop Frog pond", "Drop Frog pond"),
+    ("Move the bus to 12:50 pm", "Move the bus to 1:00 pm"),
+  )
+  tab.focus(chosen)
+  wait(6m)
+  expect shown(tab, ".rescues button:focus span").join("") == becomes
 }
