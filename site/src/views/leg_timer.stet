@@ -72,6 +72,11 @@ view Running(watch: Stopwatch, on.arrive) {
     if is_sure { dry_run.cancel_timing(asked) }
   }
 
+  fn pause_or_resume() {
+    if watch.is_paused() { dry_run.resume() } else { dry_run.pause() }
+    Window.focus("pause")
+  }
+
   seconds = watch.seconds(dry_run.now)
 
   <Comparison
@@ -82,9 +87,12 @@ view Running(watch: Stopwatch, on.arrive) {
     <Icon name={icons.map_pin}/>"I'm here"
   </button>
   <div class="extras">
+    // The key makes these two buttons, so that a double tap doesn't press both.
     <button
+      id="pause"
+      key={watch.is_paused()}
       class={if watch.is_paused() { "primary" } else { "ghost" }}
-      on.click={if watch.is_paused() { dry_run.resume() } else { dry_run.pause() }}
+      on.click={pause_or_resume()}
     >
       if watch.is_paused() {
         <Icon name={icons.play}/> "Resume"

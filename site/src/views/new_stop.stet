@@ -15,6 +15,7 @@ pub view NewStop() {
       guessed_seconds,
     )
     @name = ""
+    if not Window.find("#add-stop:focus", "id").is_empty() { Window.focus("add-stop") }
   }
 
   <form class="panel" on.submit={add()}>
@@ -31,6 +32,11 @@ pub view NewStop() {
       "You'll be asked: {@kind.questions().map(question => Text(question.text)).join(" ")}"
     </p>
     <label>"Name" <input placeholder={@kind.label} value={edit @name}/></label>
-    <footer><button class="primary">"Add to the route"</button></footer>
+    <footer>
+      // Each stop is added by a new button, so that a double tap doesn't add two.
+      <button id="add-stop" key={dry_run.trip.route.stops.size} class="primary">
+        "Add to the route"
+      </button>
+    </footer>
   </form>
 }

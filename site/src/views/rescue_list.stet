@@ -11,7 +11,7 @@ pub view RescueList() {
     <section class="panel rescues">
       <h2>"Any one of these would catch the bus"</h2>
       <div>
-        for i, rescue in @offered key i {
+        for rescue in @offered key identify(rescue.remedy) {
           <button aria-label={describe(rescue.remedy)} on.click={choose(rescue.remedy)}>
             <span>{describe(rescue.remedy)}</span>
             <small class="success">"{words.minutes(rescue.spare)} to spare"</small>
@@ -19,6 +19,15 @@ pub view RescueList() {
         }
       </div>
     </section>
+  }
+}
+
+// The list changes while a leg runs over. A button's figures may change with it, but not its job.
+fn identify(remedy: Remedy) -> Text {
+  match remedy {
+    :shorten(stop, _) => "shorten {stop.id}"
+    :drop(stop) => "drop {stop.id}"
+    :later_bus(_) => "later bus"
   }
 }
 

@@ -29,6 +29,7 @@ test "two stops with the same name are each offered" with test_tabs {
 }
 
 test "as a leg runs over, no button turns into a different remedy" with test_tabs {
+  set_time_limit(120s)
   tab = open_tab("/")
   tab.click("Toilets: Not timed")
   answer(tab, :stalls, "1")

@@ -59,6 +59,7 @@ test "a stop that's added and renamed is asked its own checks, and counts in the
   tab.click("Route")
   tab.type("Kind of stop", "Play or activity")
   tab.click("Add to the route")
+  expect tab.is_focused("Add to the route")
   enter(tab, "Name of Play or activity", " Swings ")
   enter(tab, "Name of Swings", "  ")
   tab.click("Walk")

@@ -20,8 +20,8 @@ pub view StopCard(stop: Stop) {
       </div>
       <span class="badge" class.success={stop.is_complete()}>{progress(stop)}</span>
     </header>
-    <LegTimer stop={stop} key={stop.id}/>
-    <Checklist stop={stop} key={stop.id}/>
+    <LegTimer stop={stop}/>
+    <Checklist stop={stop}/>
     if stop.timing is not none and dry_run.trip.stopwatch is none { <Onward stop={stop}/> }
     if not stop.kind.is_at_bus() and not dry_run.trip.is_timing(stop.id) {
       <button class="ghost drop" on.click={drop_with_undo(stop)}>"Drop this stop"</button>

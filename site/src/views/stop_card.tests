@@ -105,3 +105,11 @@ test "a double tap drops one stop, and not the next one too" {
   expect shown(tab, ".trail .name")
     == ["Drop-off", "Woodland trail", "Frog pond", "Lunch", "Bus home"]
 }
+
+test "when a button brings up another stop, the keyboard goes to its name" {
+  tab = open_tab("/")
+  tab.click("Toilets: Not timed")
+  type_time(tab, 1, 0)
+  tab.press_in(each("Drop this stop", "Start walking to Woodland trail"), "enter")
+  expect tab.is_focused(css("h2", text: "Woodland trail"))
+}
