@@ -113,3 +113,18 @@ test "when a button brings up another stop, the keyboard goes to its name" {
   tab.press_in(each("Drop this stop", "Start walking to Woodland trail"), "enter")
   expect tab.is_focused(css("h2", text: "Woodland trail"))
 }
+
+test "toilets with no sink in reach can be completed truthfully" {
+  tab = open_tab("/")
+  tab.click("Toilets: Not timed")
+  type_time(tab, 2, 0)
+  answer(tab, :stalls, "4")
+  answer(tab, :sinks, "0")
+  tab.reload()
+  expect shown(tab, ".stop-card .badge, .check small") == [
+    "Complete",
+    "Waiting for a stall: 12 min",
+    "Washing hands: 10 min",
+    "No sink is in reach, so bring a step or hand wipes.",
+  ]
+}
