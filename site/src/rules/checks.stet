@@ -27,15 +27,9 @@ pub table Question | least: Count? | text: Str {
 pub Question is Json
 
 pub fn Question.accepts(self, answer: Answer) -> Bool {
-  // "How many" takes a count, and the rest take yes or no. There may be no seats, but a queue has
-  // to let someone through.
+  // "How many" takes whatever she counts, even none, and the rest take yes or no.
   spec asks_how_many = self is :gate | :stalls | :sinks | :viewers | :seats
-  claim result
-    == if answer is :count(count) {
-      asks_how_many and (count > 0 or self == :seats)
-    } else {
-      not asks_how_many
-    }
+  claim result == (asks_how_many == (answer is :count(_)))
 
   match answer {
     :count(count) => @least is some(least) and count >= least
@@ -85,12 +79,29 @@ pub fn Question.queue(self, answer: Answer) -> Queue? {
   }
 }
 
+// No count makes a queue free, and a lower one never makes it quicker.
+pub proof fn a_lower_count_is_never_quicker(
+  question: Question,
+  pace: Pace,
+  few: Count,
+  many: Count,
+) {
+  claim if question is :gate | :stalls | :sinks | :viewers and few <= many {
+    question.queue(:count(few)) is some(slow)
+      and question.queue(:count(many)) is some(quick)
+      and slow.minutes(pace) >= quick.minutes(pace)
+  }
+}
+
 fn shared_by(count: Count, label: Str, turn: Turn) -> Queue? {
   Queue { label, turn, at_once: try AtOnce.of(count) }
 }
 
 // What this answer leaves her to sort out before the day, if anything.
 pub fn Question.advice(self, answer: Answer, children: Children) -> Text? {
+  // Finding none of something is never passed over.
+  claim if answer == :count(0) and @accepts(answer) { result is not none }
+
   match (self, answer) {
     (:curb, :no) => "Post an adult on each side of the road."
     (:step_free, :no) => "Ask about a path with no steps."
