@@ -31,6 +31,7 @@ real phone.
 - The allowances are rules of thumb, and not research. A walk takes the class 1.8 times as long. Each
   child takes 4 seconds to count, 6 to file through a gap, 90 in a stall, 20 at a sink and 60 for a
   look. A stop's queues come one after another, and don't overlap.
+- A count may be 0. Its queue is then timed as for one at a time, and she's reminded to sort it out.
 - Until a leg is timed or a count is given, a guess stands in for it, and the forecast says so.
 - Both clocks begin at the drop-off time. Hers counts only walking, and rests while she's at a stop.
 - Dropping a stop takes out the walk to it too. The next leg keeps its time, though it now begins
@@ -53,13 +54,14 @@ These are proved of the functions in site/src/rules, for every call that returns
 - **Each part is exact, and rounded up to a minute.** A walk is her time, or the guess, stretched to
   class pace. A head count has time for every child, and a queue for every round. So the class never
   outwalks her, and a longer walk or a narrower queue is never quicker. A check's queue is counted
-  once, and takes as many at a time as she counted. Entrances, stalls, sinks and sights always have
-  one. Which yes or no brings a queue, and which allowance a queue uses, are only tested.
+  once, and takes as many at a time as she counted, or one if she counted none. Entrances, stalls,
+  sinks and sights always have one. Which yes or no brings a queue, which allowance a queue uses, and
+  that the bus's door takes one at a time, are only tested.
 - **The latest times are exact.** A class that leaves a stop at its latest time, and does the rest as
   planned, is aboard just as the bus goes. The verdict is "missed" exactly when the day ends later,
   and "tight" exactly when it ends with under 10 minutes to spare.
 - **A stop is complete exactly when** it has been timed and each of its one or two checks has a
-  fitting answer: a count for "how many", and otherwise yes or no. Toilets are asked about stalls,
+  fitting answer: any count for "how many", and otherwise yes or no. Toilets are asked about stalls,
   and lunch about shelter. Where the other questions are asked is only tested.
 - **There's a next stop to do** as long as another kept stop is incomplete, or was timed from
   somewhere else. Which of them comes first is only tested.

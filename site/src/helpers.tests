@@ -18,10 +18,10 @@ pub fn enter(tab: BrowserTab, label: Str, text: Str) {
 }
 
 pub fn answer(tab: BrowserTab, question: Question, reply: Str) {
-  if question.least is none {
-    tab.click(in_row(question.text, reply))
-  } else {
+  if question.is_counted {
     enter(tab, question.text, reply)
+  } else {
+    tab.click(in_row(question.text, reply))
   }
 }
 

@@ -8,20 +8,20 @@ pub type Count = Int where 0 <= it <= max_count
 pub type Answer = yes | no | count(Count)
 pub Answer is Json
 
-// A question that has a `least` is answered with a count, and the others with yes or no.
-pub table Question | least: Count? | text: Str {
-  curb             | none          | "Can they get off the bus without crossing a road?"
-  gate             | 1             | "How many can go through the entrance at once?"
-  stalls           | 1             | "How many stalls are working?"
-  sinks            | 1             | "How many sinks can a child reach?"
-  narrows          | none          | "Is there a bridge or a gap to take in single file?"
-  step_free        | none          | "Could a wheelchair manage the path?"
-  viewers          | 1             | "How many children can see at once?"
-  hazard           | none          | "Is there open water or a steep drop?"
-  shelter          | none          | "Is there shelter from rain?"
-  seats            | 0             | "How many children can sit down?"
-  in_sight         | none          | "Can you watch everyone from one spot?"
-  waiting          | none          | "Is there a place to wait away from traffic?"
+// A question that isn't counted is answered with yes or no.
+pub table Question | is_counted: Bool | text: Str {
+  curb             | false            | "Can they get off the bus without crossing a road?"
+  gate             | true             | "How many can go through the entrance at once?"
+  stalls           | true             | "How many stalls are working?"
+  sinks            | true             | "How many sinks can a child reach?"
+  narrows          | false            | "Is there a bridge or a gap to take in single file?"
+  step_free        | false            | "Could a wheelchair manage the path?"
+  viewers          | true             | "How many children can see at once?"
+  hazard           | false            | "Is there open water or a steep drop?"
+  shelter          | false            | "Is there shelter from rain?"
+  seats            | true             | "How many children can sit down?"
+  in_sight         | false            | "Can you watch everyone from one spot?"
+  waiting          | false            | "Is there a place to wait away from traffic?"
 }
 
 pub Question is Json
@@ -31,10 +31,7 @@ pub fn Question.accepts(self, answer: Answer) -> Bool {
   spec asks_how_many = self is :gate | :stalls | :sinks | :viewers | :seats
   claim result == (asks_how_many == (answer is :count(_)))
 
-  match answer {
-    :count(count) => @least is some(least) and count >= least
-    :yes | :no => @least is none
-  }
+  @is_counted == (answer is :count(_))
 }
 
 // What's assumed until she answers, so that a queue that she hasn't reached yet isn't taken to be
@@ -65,7 +62,7 @@ pub fn Queue.minutes(self, pace: Pace) -> Size {
 pub fn Question.queue(self, answer: Answer) -> Queue? {
   // It lets through as many at once as she counted, and otherwise one.
   claim if result is some(queue) {
-    queue.at_once == if answer is :count(count) { count } else { 1 }
+    queue.at_once == if answer is :count(count) and count > 0 { count } else { 1 }
   }
 
   match (self, answer) {
@@ -93,8 +90,9 @@ pub proof fn a_lower_count_is_never_quicker(
   }
 }
 
-fn shared_by(count: Count, label: Str, turn: Turn) -> Queue? {
-  Queue { label, turn, at_once: try AtOnce.of(count) }
+// If she found none, the class will have to make do somehow, so it's given the slowest queue.
+fn shared_by(count: Count, label: Str, turn: Turn) -> Queue {
+  Queue { label, turn, at_once: max(count, 1) }
 }
 
 // What this answer leaves her to sort out before the day, if anything.
@@ -104,7 +102,11 @@ pub fn Question.advice(self, answer: Answer, children: Children) -> Text? {
 
   match (self, answer) {
     (:curb, :no) => "Post an adult on each side of the road."
+    (:gate, :count(0)) => "The entrance is shut, so ask how the class will get in."
+    (:stalls, :count(0)) => "No stall is working, so ask where else they can go."
+    (:sinks, :count(0)) => "No sink is in reach, so bring a step or hand wipes."
     (:step_free, :no) => "Ask about a path with no steps."
+    (:viewers, :count(0)) => "No child could see, so look for a better spot."
     (:hazard, :yes) => "Keep an adult between the children and the edge."
     (:shelter, :no) => "There's no shelter, so have a plan for rain."
     (:seats, :count(seats)) if seats < children => "Bring mats for {children - seats} to sit on."

@@ -105,11 +105,7 @@ fn Model.step(edit self, step: Step) {
     :answer(id, is_first, reply) => {
       edit place = @places[@position(id) else return]
       question = pick(place.asks, is_first)
-      if not is_counted(question) {
-        place.replies[question] = reply % 2
-      } else if reply > 0 or question == :seats {
-        place.replies[question] = reply
-      }
+      place.replies[question] = if is_counted(question) { reply } else { reply % 2 }
     }
     :unanswer(id, is_first) => {
       edit place = @places[@position(id) else return]
@@ -142,11 +138,11 @@ fn Model.step(edit self, step: Step) {
   }
 }
 
-// Sends the children through a few at a time.
+// Sends the children through a few at a time, or one by one if she counted none.
 fn minutes_for_all(pace: Pace, at_once: Int, seconds_each: Int) -> Int {
   var seconds = 0, left: Int = pace.children
   while left > 0 {
-    left -= at_once
+    left -= if at_once == 0 { 1 } else { at_once }
     seconds += seconds_each
   }
 

@@ -15,7 +15,7 @@ test "a stop needs its timing and both of its answers" {
 
 test "an answer that doesn't fit its question is turned down" {
   var stop = stop_of(:toilets)
-  stop.apply(:answer(:stalls, each(Answer.yes, Answer.count(0))))
+  stop.apply(:answer(:stalls, each(Answer.yes, Answer.no)))
   expect stop == stop_of(:toilets)
 }
 
@@ -28,7 +28,7 @@ test "a queue is assumed until she has counted" {
 
 test "a saved answer that doesn't fit counts as no answer, and not as no queue" {
   var stop = stop_of(:toilets)
-  stop.answers[:stalls] = each(Answer.yes, Answer.count(0))
+  stop.answers[:stalls] = each(Answer.yes, Answer.no)
   expect stop.queues() == stop_of(:toilets).queues() and stop.questions_left() == 2
 }
 

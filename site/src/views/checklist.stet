@@ -57,11 +57,11 @@ view Check(stop: Stop, question: Question) {
         <small class="warning">{advice}</small>
       }
     </div>
-    if question.least is some(least) {
+    if question.is_counted {
       <Stepper
         label={question.text}
         number={if @answer is some(:count(count)) { count } else { none }}
-        least={least}
+        least={0}
         most={max_count}
         on.set={give_count(value)}
       />

@@ -28,7 +28,7 @@ test "a count replaces the guess, and shows its queue" {
 test "an impossible count is turned down, and the last one stands" {
   tab = open_tab("/")
   answer(tab, :gate, "3")
-  answer(tab, :gate, each("0", "-2", "1000", "lots"))
+  answer(tab, :gate, each("-1", "-2", "1000", "lots"))
   tab.reload()
   expect tab.value("How many can go through the entrance at once?") == "3"
 }
