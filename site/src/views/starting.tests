@@ -60,3 +60,13 @@ test "a tab that still shows the sample asks before it erases another tab's work
   asleep.reload()
   expect shown(asleep, ".comparison dd") == ["1:00", "2 min"]
 }
+
+test "a saved stopwatch that leads to no stop doesn't leave her unable to time anything" {
+  tab = open_tab("/")
+  tab.click("Start walking")
+  saved = tab.stored(:unsent, "trip") else panic("nothing was saved")
+  tab.store(:unsent, "trip", saved.replace(`"to":0`, `"to":9`))
+  tab.reload()
+  expect tab.is_visible("Start walking")
+  expect tab.is_visible("The saved trip couldn't be read, so this is the sample.")
+}
