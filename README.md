@@ -72,7 +72,8 @@ These are proved of the functions in site/src/rules, for every call that returns
 - **So does every other edit of the route.** An answer, a stay, a note or a name changes just itself.
   Adding, moving or deleting a stop keeps the rest as they were and in order, and only a dropped
   stop can be deleted.
-- **The route runs from the drop-off to the bus home.**
+- **The route runs from the drop-off to the bus home,** and a walk that's being timed always leads to
+  a stop that's on it. No code outside trip.stet can edit a trip's route or its stopwatch.
 - **The stopwatch reads the whole seconds that she has walked,** up to a day, and a pause adds and
   loses nothing. It goes by the device's clock, so changing that during a leg changes the reading.
 - **The children's clock agrees with the timetable,** and is never earlier than hers. What hers reads,
@@ -99,8 +100,9 @@ These are only tested, against figures that were worked out by hand and against 
   return. That includes reloading, two tabs at once, a tab that's out of date, double taps and fitting
   a phone's screen. If two tabs save within a few milliseconds, the browser may still lose one change.
 
-A saved trip is checked at run time, as it's read. If a number is out of range, or the route has lost
-an end or repeats an id, the page says that it couldn't be read, and shows the sample.
+A saved trip is checked at run time, as it's read. If a number is out of range, the route has lost an
+end or repeats an id, or the stopwatch leads to no stop, the page says that it couldn't be read, and
+shows the sample.
 
 The page also opens with no network once it has been visited over HTTPS or on the same machine. That,
 the printed layout and dark mode were only checked by hand.

@@ -1,8 +1,6 @@
 import json
 import test_tabs { BrowserTab, css, open_tab, wait }
 import ./helpers { enter, load, saved_trip, shown }
-import ./rules/route { Route }
-import ./rules/sample
 import ./rules/trip { Trip }
 import ./screens { Screen }
 
@@ -40,12 +38,13 @@ type Stage = ready | walking | arrived | planning
 
 // The two stops are alike, so that a second tap finds the next one's button under it.
 fn begin_at(tab: BrowserTab, stage: Stage) {
-  var trip = Trip { ..sample.unwalked(), route: Route(), bus: 10 * 60 + 30, opened: 2 }
+  var trip = Trip("The park", 9 * 60 + 30, 10 * 60 + 30)
   for i, name in ["Swings", "Slide"] {
-    trip.route.add(name, :play, 60)
+    trip.add_stop(name, :play, 60)
     if stage == :arrived { trip.enter_time(i + 2, 60) }
   }
 
+  trip.open(2)
   if stage == :planning { trip.drop_stop(3) }
   load(tab, trip)
   if stage == :planning { tab.click("Route") }

@@ -25,9 +25,9 @@ task keep_time {
   }
 }
 
-pub fn open(id: StopId) { @saved.change(it => it.opened = id) }
+pub fn open(id: StopId) { @saved.change(it => it.open(id)) }
 
-pub fn change_stop(id: StopId, change: Change) { @saved.change(it => it.route.change(id, change)) }
+pub fn change_stop(id: StopId, change: Change) { @saved.change(it => it.change_stop(id, change)) }
 
 pub fn set_off(id: StopId) {
   moment = Clock.now()
@@ -41,12 +41,12 @@ pub fn keep_timing(id: StopId) {
 
 pub fn pause() {
   moment = Clock.now()
-  @saved.change(it => if edit it.stopwatch is some(watch) { watch.pause(moment) })
+  @saved.change(it => it.pause(moment))
 }
 
 pub fn resume() {
   moment = Clock.now()
-  @saved.change(it => if edit it.stopwatch is some(watch) { watch.resume(moment) })
+  @saved.change(it => it.resume(moment))
 }
 
 pub fn arrive(id: StopId) {
@@ -74,12 +74,12 @@ pub fn allow(turn: Turn, seconds: TurnSeconds) { @saved.change(it => it.pace.all
 pub fn set_place(place: Str) { @saved.change(it => it.place = place) }
 
 pub fn add_stop(name: Str, kind: Kind, guess: WalkSeconds) {
-  @saved.change(it => it.route.add(name, kind, guess))
+  @saved.change(it => it.add_stop(name, kind, guess))
 }
 
-pub fn move_stop(id: StopId, before: StopId) { @saved.change(it => it.route.move(id, before)) }
+pub fn move_stop(id: StopId, before: StopId) { @saved.change(it => it.move_stop(id, before)) }
 pub fn drop_stop(id: StopId) { @saved.change(it => it.drop_stop(id)) }
-pub fn delete_stop(id: StopId) { @saved.change(it => it.route.delete(id)) }
+pub fn delete_stop(id: StopId) { @saved.change(it => it.delete_stop(id)) }
 pub fn rescue(remedy: Remedy) { @saved.change(it => remedy.apply(edit it)) }
 pub fn replace_trip(next: Trip) { @saved.set(next) }
 

@@ -29,7 +29,7 @@ pub fn readings(trip: Trip, now: Moment) -> Readings {
 
   rows = trip.timetable(now).rows
   id = trip.stopwatch?.to else trip.open_stop().id
-  position = rows.find_where(row => row.stop.id == id) else 0
+  position = rows.find_where(row => row.stop.id == id) else panic("the stop has no row")
   row = rows[position]
   proof they_set_off_after_her(day, position)
 

@@ -176,8 +176,8 @@ fn take_step(edit trip: Trip, edit now: Moment, step: Step) {
     :set_off(id) => trip.set_off(id, now)
     :keep_timing(id) => trip.keep_timing(id, now)
     :wait(seconds) => now += 1s * seconds
-    :pause => if edit trip.stopwatch is some(watch) { watch.pause(now) }
-    :resume => if edit trip.stopwatch is some(watch) { watch.resume(now) }
+    :pause => trip.pause(now)
+    :resume => trip.resume(now)
     :arrive(id) => trip.arrive(id, now)
     :finish_leg => trip.arrive(trip.stopwatch?.to else return, now)
     :enter_time(id, seconds) => trip.enter_time(id, seconds)
@@ -191,19 +191,19 @@ fn take_step(edit trip: Trip, edit now: Moment, step: Step) {
         :no
       }
 
-      trip.route.change(id, :answer(question, answer))
+      trip.change_stop(id, :answer(question, answer))
     }
     :unanswer(id, is_first) => {
       question = pick((trip.route.find(id) else return).kind.questions(), is_first)
-      trip.route.change(id, :unanswer(question))
+      trip.change_stop(id, :unanswer(question))
     }
-    :stay(id, minutes) => trip.route.change(id, :stay(minutes))
-    :open(id) => trip.opened = id
+    :stay(id, minutes) => trip.change_stop(id, :stay(minutes))
+    :open(id) => trip.open(id)
     :drop(id) => trip.drop_stop(id)
-    :restore(id) => trip.route.change(id, :restore)
-    :delete(id) => trip.route.delete(id)
-    :move(id, before) => trip.route.move(id, before)
-    :add => trip.route.add("Swings", :play, 90)
+    :restore(id) => trip.change_stop(id, :restore)
+    :delete(id) => trip.delete_stop(id)
+    :move(id, before) => trip.move_stop(id, before)
+    :add => trip.add_stop("Swings", :play, 90)
   }
 }
 
@@ -247,7 +247,8 @@ test "any dry run agrees with a plain model, and reads back as it was saved" (
   pace: Pace,
   steps: List<Step>,
 ) {
-  var trip = Trip { ..sample.unwalked(), pace }, model = Model {}
+  var trip = sample.unwalked(), model = Model {}
+  trip.pace = pace
   var now = Moment.from_ms(1_000_000_000)
   for step in steps {
     take_step(edit trip, edit now, step)

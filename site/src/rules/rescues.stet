@@ -68,9 +68,9 @@ spec fn Remedy.turns(self, was: Trip, mended: Trip) -> Bool {
     :shorten(stop, stay) => mended.route.differs_only_by(was.route, stop.id, it => Stop {
       ..it,
       stay,
-    }) and identical(mended, Trip { ..was, route: mended.route })
+    }) and mended.is_replanned(was, mended.route, was.bus)
     :drop(stop) => mended.is_after_dropping(was, stop.id)
-    :later_bus(bus) => identical(mended, Trip { ..was, bus })
+    :later_bus(bus) => mended.is_replanned(was, was.route, bus)
   }
 }
 
@@ -78,7 +78,7 @@ pub fn Remedy.apply(self, edit trip: Trip) {
   claim @turns(old trip, trip)
 
   match self {
-    :shorten(stop, stay) => trip.route.change(stop.id, :stay(stay))
+    :shorten(stop, stay) => trip.change_stop(stop.id, :stay(stay))
     :drop(stop) => trip.drop_stop(stop.id)
     :later_bus(bus) => trip.bus = bus
   }

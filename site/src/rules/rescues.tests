@@ -9,7 +9,8 @@ test "each rescue leaves just the time to spare that it promises" (
   is_walking: Bool,
 ) {
   now = Moment.from_ms(1_000_000_000)
-  var trip = Trip { ..sample.unwalked(), pace }
+  var trip = sample.unwalked()
+  trip.pace = pace
   if is_walking { trip.set_off(3, now - 20m) }
   trip.bus = (trip.timetable(now).finish - late).clamp(0, 1439)
 
@@ -23,7 +24,7 @@ test "each rescue leaves just the time to spare that it promises" (
 
 test "the ways to make up two minutes, worked out by hand" {
   var trip = sample.unwalked()
-  trip.route.add("Swings", :play, 60)
+  trip.add_stop("Swings", :play, 60)
   trip.bus = 12 * 60 + 28
 
   offered = rescues(trip, Moment.from_ms(0)).map(rescue => match rescue.remedy {

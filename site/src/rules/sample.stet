@@ -1,17 +1,17 @@
 // The trip that a first visit begins with, and an example of how it might turn out.
 import ./checks { Answer, Question }
 import ./pace { WalkSeconds }
-import ./route { Route }
+import ./route
 import ./stops { Kind }
 import ./trip { Trip }
 
 pub fn unwalked() -> Trip {
-  var stops = Route()
-  stops.add("Toilets", :toilets, 2 * 60)
-  stops.add("Woodland trail", :trail, 12 * 60)
-  stops.add("Frog pond", :sight, 5 * 60)
-  stops.add("Lunch", :lunch, 4 * 60)
-  Trip { place: "Willow Creek Nature Center", start: 9 * 60 + 30, bus: 12 * 60 + 30, route: stops }
+  var trip = Trip("Willow Creek Nature Center", 9 * 60 + 30, 12 * 60 + 30)
+  trip.add_stop("Toilets", :toilets, 2 * 60)
+  trip.add_stop("Woodland trail", :trail, 12 * 60)
+  trip.add_stop("Frog pond", :sight, 5 * 60)
+  trip.add_stop("Lunch", :lunch, 4 * 60)
+  trip
 }
 
 // The same trip after a Saturday's walk, on which she found that the class would miss the bus.
@@ -24,7 +24,7 @@ pub fn walked() -> Trip {
   survey(edit trip, :sight, 322, [(:viewers, :count(6)), (:hazard, :yes)])
   survey(edit trip, :lunch, 265, [(:shelter, :no), (:seats, :count(24))])
   survey(edit trip, :bus_home, 458, [(:waiting, :yes)])
-  trip.opened = route.bus_home_id
+  trip.open(route.bus_home_id)
   trip
 }
 
@@ -32,5 +32,5 @@ fn survey(edit trip: Trip, kind: Kind, seconds: WalkSeconds, answers: [(Question
   id = trip.route.stops.first_where(stop => stop.kind == kind)?.id
     else panic("the sample has no such stop")
   trip.enter_time(id, seconds)
-  for (question, answer) in answers { trip.route.change(id, :answer(question, answer)) }
+  for (question, answer) in answers { trip.change_stop(id, :answer(question, answer)) }
 }

@@ -3,7 +3,7 @@
 import json { Json }
 import ./pace { Pace, WalkSeconds }
 import ./route { Route, drop_off_id }
-import ./stops { Stop, StopId, Timing }
+import ./stops { Change, Kind, Stop, StopId, Timing }
 import ./stopwatch { Stopwatch }
 import ./timetable { Cost, Row, Timetable, cost_of, plan }
 
@@ -12,15 +12,32 @@ part proofs/trip
 pub type MinuteOfDay = Int where 0 <= it < 24 * 60
 
 // `opened` is the stop that she's looking at, which needn't be the one that she's walking to.
-pub data Trip is Json {
-  place: Text,
-  start: MinuteOfDay,
-  bus: MinuteOfDay,
-  route: Route,
-  pace: Pace = Pace {},
-  opened: StopId = drop_off_id,
-  stopwatch: Stopwatch? = none,
-  is_example: Bool = false,
+// Her measurements can be changed only by the steps in this file.
+pub type Trip {
+  pub place: Text,
+  pub start: MinuteOfDay,
+  pub bus: MinuteOfDay,
+  pub readonly route: Route,
+  pub pace: Pace = Pace {},
+  pub readonly opened: StopId = drop_off_id,
+  pub readonly stopwatch: Stopwatch? = none,
+  pub is_example: Bool = false,
+}
+  // A walk that's being timed can always be finished, since its stop is still on the route.
+  claim if @stopwatch is some(watch) {
+    any stop in @route.stops { stop.id == watch.to and not stop.is_dropped }
+  }
+
+pub Trip is Json
+
+pub fn Trip.new(place: Str, start: MinuteOfDay, bus: MinuteOfDay) -> Trip {
+  Trip { place, start, bus, route: Route() }
+}
+
+pub fn Trip.open(edit self, id: StopId) {
+  claim identical(self, Trip { ..old self, opened: id })
+
+  @opened = id
 }
 
 // If the stop that she opened has been dropped, this is the one that comes next.
@@ -69,6 +86,18 @@ pub fn Trip.keep_timing(edit self, id: StopId, now: Moment) {
   timing = stop.timing else return
   if stop.is_dropped or @stopwatch is not none { return }
   @stopwatch = Stopwatch { from: timing.from, to: id, banked: timing.seconds * 1000, since: now }
+}
+
+pub fn Trip.pause(edit self, now: Moment) {
+  claim identical(self, Trip { ..old self, stopwatch: @stopwatch })
+
+  if edit @stopwatch is some(watch) { watch.pause(now) }
+}
+
+pub fn Trip.resume(edit self, now: Moment) {
+  claim identical(self, Trip { ..old self, stopwatch: @stopwatch })
+
+  if edit @stopwatch is some(watch) { watch.resume(now) }
 }
 
 pub fn Trip.arrive(edit self, id: StopId, now: Moment) {
@@ -125,6 +154,33 @@ pub fn Trip.vouch_for(edit self, id: StopId) {
   @route.change(id, :time(Timing { ..timing, from: @route.before(id)?.id }))
 }
 
+pub fn Trip.change_stop(edit self, id: StopId, change: Change) {
+  require change is not :drop
+  claim @route.differs_only_by(old @route, id, stop => stop.after(change))
+  claim identical(self, Trip { ..old self, route: @route })
+
+  @route.change(id, change)
+}
+
+pub fn Trip.add_stop(edit self, name: Str, kind: Kind, guess: WalkSeconds) {
+  require not kind.is_at_bus()
+  claim identical(self, Trip { ..old self, route: @route })
+
+  @route.add(name, kind, guess)
+}
+
+pub fn Trip.move_stop(edit self, id: StopId, before: StopId) {
+  claim identical(self, Trip { ..old self, route: @route })
+
+  @route.move(id, before)
+}
+
+pub fn Trip.delete_stop(edit self, id: StopId) {
+  claim identical(self, Trip { ..old self, route: @route })
+
+  @route.delete(id)
+}
+
 // The stop that she's walking to can't be dropped, since that would lose the walk so far.
 pub fn Trip.drop_stop(edit self, id: StopId) {
   claim @is_after_dropping(old self, id)
@@ -140,6 +196,11 @@ pub spec fn Trip.is_after_dropping(self, was: Trip, id: StopId) -> Bool {
       ..stop,
       is_dropped: stop.kind is not (:drop_off | :bus_home),
     })
+}
+
+// Whether this is the trip that it was, but with this route and this bus.
+pub spec fn Trip.is_replanned(self, was: Trip, route: Route, bus: MinuteOfDay) -> Bool {
+  identical(self, Trip { ..was, route, bus })
 }
 
 // A leg that's under way counts for as long as it was expected to take, or has taken if that's

@@ -29,7 +29,9 @@ pub view ExampleNotice() {
 
 // Looking at another stop isn't a change.
 pub fn is_unchanged(trip: Trip, original: Trip) -> Bool {
-  Trip { ..trip, opened: original.opened } == original
+  var reopened = copy trip
+  reopened.open(original.opened)
+  reopened == original
 }
 
 pub view StartOver() {
