@@ -130,3 +130,15 @@ test "swapping two stops keeps every time, and flags the three walks that change
     "Complete · 7:38",
   ]
 }
+
+test "deleting the stop that she dropped doesn't send her back to the drop-off" {
+  tab = open_tab("/")
+  tab.click("Frog pond: Not timed")
+  tab.click("Drop this stop")
+  type_time(tab, 4, 0)
+  tab.click("Route")
+  tab.click("Delete Frog pond")
+  tab.click("Delete")
+  tab.click("Walk")
+  expect shown(tab, ".stop-card h2, .hers dd") == ["Lunch", "4:00"]
+}
