@@ -27,6 +27,10 @@ pub type Trip {
   claim if @stopwatch is some(watch) {
     any stop in @route.stops { stop.id == watch.to and not stop.is_dropped }
   }
+  // No step leaves her at a stop that isn't on the route. Older saved trips may have, though.
+  claim every method {
+    if (old @route).keeps(old @opened) { @route.keeps(@opened) }
+  }
 
 pub Trip is Json
 
