@@ -67,13 +67,15 @@ These are proved of the functions in site/src/rules, for every call that returns
   somewhere else. Which of them comes first is only tested.
 - **Retiming or dropping a stop leaves her other measurements alone.** Arriving or typing a time
   changes that stop's timing, ends that leg's stopwatch, and changes nothing else in the trip.
-  Vouching for a walk keeps its seconds. A drop only marks the stop, and spares the drop-off, the bus
-  home and the stop that she's walking to.
+  Vouching for a walk keeps its seconds. A drop only marks the stop, and moves her on if she was at
+  it. It spares the drop-off, the bus home and the stop that she's walking to.
 - **So does every other edit of the route.** An answer, a stay, a note or a name changes just itself.
   Adding, moving or deleting a stop keeps the rest as they were and in order, and only a dropped
   stop can be deleted.
 - **The route runs from the drop-off to the bus home,** and a walk that's being timed always leads to
   a stop that's on it. No code outside trip.stet can edit a trip's route or its stopwatch.
+- **She keeps her place.** No step takes her to a stop that's dropped or deleted, or leaves her at one.
+  That a drop moves her to the next stop is only tested.
 - **The stopwatch reads the whole seconds that she has walked,** up to a day, and a pause adds and
   loses nothing. It goes by the device's clock, so changing that during a leg changes the reading.
 - **The children's clock agrees with the timetable,** and is never earlier than hers. What hers reads,

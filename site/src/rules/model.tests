@@ -112,9 +112,13 @@ fn Model.step(edit self, step: Step) {
       _ = place.replies.swap_remove(pick(place.asks, is_first))
     }
     :stay(id, minutes) => @places[@position(id) else return].stay = minutes
-    :open(id) => @opened = id
+    :open(id) => if not @places[@position(id) else return].is_dropped { @opened = id }
     :drop(id) => if id > 1 and @leg?.to != id {
-      @places[@position(id) else return].is_dropped = true
+      at = @position(id) else return
+      @places[at].is_dropped = true
+      if @opened == id {
+        @opened = @places[at..].filter(place => not place.is_dropped)[0].id
+      }
     }
     :restore(id) => @places[@position(id) else return].is_dropped = false
     :delete(id) => @places.retain(place => place.id != id or not place.is_dropped)
@@ -212,8 +216,7 @@ fn compare(trip: Trip, now: Moment, model: Model) {
   places = model.places.filter(place => not place.is_dropped)
   expect day.rows.map(row => Int(row.stop.id)) == places.map(place => place.id)
 
-  open = model.places[(model.position(model.opened) else 0)..].first_where(it => not it.is_dropped)
-  expect open?.id == trip.open_stop().id
+  expect trip.open_stop().id == model.opened
 
   shown = clocks.readings(trip, now)
   var theirs = 9 * 60 + 30, hers = theirs * 60
@@ -231,7 +234,7 @@ fn compare(trip: Trip, now: Moment, model: Model) {
         expect shown.hers == hers + leg.seconds
         expect shown.theirs == theirs * 60 + leg.seconds * trip.pace.stretch_percent / 100
       }
-    } else if open?.id == place.id {
+    } else if model.opened == place.id {
       expect shown.hers == hers + if place.is_timed { place.walk } else { 0 }
       expect shown.theirs == 60 * if place.is_timed { leave } else { theirs }
     }

@@ -27,7 +27,7 @@ pub type Trip {
   claim if @stopwatch is some(watch) {
     any stop in @route.stops { stop.id == watch.to and not stop.is_dropped }
   }
-  // No step leaves her at a stop that isn't on the route. Older saved trips may have, though.
+  // No step leaves her at a stop that isn't on the route.
   claim every method {
     if (old @route).keeps(old @opened) { @route.keeps(@opened) }
   }
@@ -39,12 +39,16 @@ pub fn Trip.new(place: Str, start: MinuteOfDay, bus: MinuteOfDay) -> Trip {
 }
 
 pub fn Trip.open(edit self, id: StopId) {
-  claim identical(self, Trip { ..old self, opened: id })
+  claim identical(self, Trip {
+    ..old self,
+    opened: if @route.keeps(id) { id } else { old @opened },
+  })
 
-  @opened = id
+  if @route.find(id) is some(stop) and not stop.is_dropped { @opened = id }
 }
 
-// If the stop that she opened has been dropped, this is the one that comes next.
+// If the stop that she opened has been dropped, this is the one that comes next. In an older saved
+// trip it may have been deleted too, and then this is the drop-off.
 pub fn Trip.open_stop(self) -> Stop {
   claim never panics
   claim @route.stops.has(result) and not result.is_dropped
@@ -189,13 +193,17 @@ pub fn Trip.delete_stop(edit self, id: StopId) {
 pub fn Trip.drop_stop(edit self, id: StopId) {
   claim @is_after_dropping(old self, id)
 
-  if not @is_timing(id) { @route.change(id, :drop) }
+  if @is_timing(id) { return }
+  @route.change(id, :drop)
+  @opened = @open_stop().id
 }
 
-// Whether this is the trip that it was, but for the mark on that stop, if it could be dropped.
+// Whether this is the trip that it was, but for the mark on that stop, if it could be dropped. She
+// has moved on only if the stop that she was at has gone.
 pub spec fn Trip.is_after_dropping(self, was: Trip, id: StopId) -> Bool {
   if was.stopwatch?.to == id { return identical(self, was) }
-  identical(self, Trip { ..was, route: @route })
+  opened = if @route.keeps(was.opened) { was.opened } else { @opened }
+  identical(self, Trip { ..was, route: @route, opened })
     and @route.differs_only_by(was.route, id, stop => Stop {
       ..stop,
       is_dropped: stop.kind is not (:drop_off | :bus_home),

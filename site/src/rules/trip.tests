@@ -1,3 +1,4 @@
+import json
 import ./sample
 
 const toilets = 2
@@ -54,4 +55,12 @@ test "the forecast grows once a leg runs over" {
   trip.set_off(trail, at(0))
   expect trip.timetable(at(60)).spare_minutes() == 24
   expect trip.timetable(at(20 * 60)).spare_minutes() == 24 - (36 - 22)
+}
+
+test "an older saved trip still opens if she was left at a dropped or deleted stop" {
+  var trip = sample.unwalked()
+  trip.drop_stop(toilets)
+  (opened, shown) = each((toilets, trail), (99, drop_off_id))
+  older = json.decode<Trip>(json.encode(trip).replace(`"opened":0`, "\"opened\":{opened}"))
+  expect older.opened == opened and older.open_stop().id == shown
 }
