@@ -43,6 +43,14 @@ test "what's half typed stays with its own stop" {
   expect tab.value("Notes") == "Gate code 1234" and tab.value("Minutes to spend here") == "12"
 }
 
+test "a count that she has just typed outlasts a reload" {
+  tab = open_tab("/")
+  tab.click("Toilets: Not timed")
+  tab.type("How many stalls are working?", "1")
+  tab.reload()
+  expect tab.value("How many stalls are working?") == "1"
+}
+
 test "she can look at another stop while the stopwatch runs" {
   tab = open_tab("/")
   type_time(tab, 1, 0)
