@@ -1,6 +1,7 @@
 import json
 import test_tabs { BrowserTab, css, open_tab, wait }
 import ./helpers { enter, load, saved_trip, shown }
+import ./rules/sample
 import ./rules/trip { Trip }
 import ./screens { Screen }
 
@@ -89,6 +90,28 @@ test "on a phone, arriving brings the checks and the way on into sight" {
   onward = tab.bounding_box("Start walking to Toilets")
   expect onward.y + onward.height < tab.bounding_box(css(".screens")).y
   expect tab.bounding_box("Yes").y > tab.bounding_box(css(".forecast")).height
+}
+
+test "what's typed in any field outlasts a reload, though she hasn't left the field" {
+  set_time_limit(120s)
+  screen = each("Walk", "Route", "Class")
+  tab = open_tab("/")
+  tab.click(screen)
+
+  // `screen` writes a field as <Label: "text">. A new stop is hers only once she has added it.
+  labels = tab.screen().split('<').list()[1..].map(field => Text(field.cut(':').0))
+  lost = labels.filter(label => {
+    if label is "Kind of stop" | "Name" { return false }
+    typed = if tab.attribute(label, "type") == "time" { "10:15" } else { "120" }
+    load(tab, sample.unwalked())
+    tab.click(screen)
+    tab.type(label, typed)
+    tab.reload()
+    tab.click(screen)
+    not tab.screen().contains(": \"{typed}\"")
+  })
+
+  expect labels.size >= 3 and lost == []
 }
 
 test "the page survives random steps" {
