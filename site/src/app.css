@@ -7,7 +7,7 @@
   padding: clamp(0.6rem, 2vw, 1.5rem);
 }
 
-h1 { font-size: clamp(1.25rem, 3vw, 1.9rem); }
+h1 { font-size: clamp(1.25rem, 3vw, 1.9rem); outline: none; }
 hgroup p { margin: 0; overflow-wrap: anywhere; }
 
 header {

@@ -26,10 +26,20 @@ claim before dry_run.replace_trip(_) {
 // A stop is dropped only through `Trip.drop_stop`, which spares the one that she's walking to.
 claim before dry_run.change_stop(_, change) { change is not :drop }
 
+// A number or a name is saved as she leaves its field, and a reload doesn't count as leaving.
+task finish_typing {
+  loop {
+    await Window.wait_for(["pagehide"])
+    Window.focus("title")
+  }
+}
+
 view Page() {
   <div class="page">
     <header>
-      <hgroup><h1>"Field Trip Dry Run"</h1><p>{dry_run.trip.place}</p></hgroup>
+      <hgroup>
+        <h1 id="title" tabindex="-1">"Field Trip Dry Run"</h1><p>{dry_run.trip.place}</p>
+      </hgroup>
       <tabs.Tabs
         id="screens"
         class="screens"
