@@ -76,3 +76,10 @@ test "the timetable flags the walk that began at a dropped stop" {
   expect shown(tab, ".times .stop b, .times small")
     == ["Drop-off", "Toilets", "Woodland trail", "Lunch", "Needs retiming", "Bus home"]
 }
+
+test "on a tablet, the latest times aren't cut off" {
+  tab = open_tab("/")
+  tab.resize(820, 1180)
+  tab.click("Timetable")
+  expect not tab.overflows_horizontally(css(".times"))
+}
