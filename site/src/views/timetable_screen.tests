@@ -1,5 +1,5 @@
 import test_tabs { BrowserTab, css, open_tab, wait }
-import ../helpers { column, shown, type_time, walk_whole_route }
+import ../helpers { column, enter, shown, type_time, walk_whole_route }
 
 with test_tabs
 
@@ -82,4 +82,22 @@ test "on a tablet, the latest times aren't cut off" {
   tab.resize(820, 1180)
   tab.click("Timetable")
   expect not tab.overflows_horizontally(css(".times"))
+}
+
+test "the whole timetable is in sight at any width, on a screen or on paper" {
+  set_time_limit(120s)
+  tab = open_tab("/")
+  tab.click("Route")
+  enter(tab, "Name of Frog pond", "Frogsandtoadsandnewts".repeat(each(1, 3)))
+  tab.click("Timetable")
+  (is_printing, narrowest) = each((false, 340), (true, 560))
+  tab.set_printing(is_printing)
+
+  var too_narrow = List<Int>()
+  for width in narrowest..1100 by 20 {
+    tab.resize(width, 900)
+    if tab.overflows_horizontally(css("html, .times")) { too_narrow.push(width) }
+  }
+
+  expect too_narrow == [] and shown(tab, ".latest").size == 6
 }
