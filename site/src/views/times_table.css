@@ -10,7 +10,7 @@
   padding-block: 0.25rem;
 }
 
-.stop div { display: grid; line-height: 1.2; white-space: normal; }
+.stop div { display: grid; line-height: 1.2; white-space: normal; overflow-wrap: anywhere; }
 
 .latest {
   padding: 0.2rem 0.6rem;
@@ -21,6 +21,12 @@
 }
 
 .too-late { background: #c62f35; color: #fff; }
+
+/* On a tablet the columns close up, so that the last one stays in sight. */
+@media screen and (48rem < width <= 60rem) {
+  .times :global(table) { font-size: 0.875rem; }
+  .times :global(:is(th, td)) { padding-inline: 0.35rem; }
+}
 
 /* On a phone each row is a card, with its durations on one line and its times under them. */
 @media screen and (max-width: 40rem) {
