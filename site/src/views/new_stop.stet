@@ -15,6 +15,8 @@ pub view NewStop() {
       guessed_seconds,
     )
     @name = ""
+
+    // The button is about to be replaced, so it hands on the focus if it has it.
     if not Window.find("#add-stop:focus", "id").is_empty() { Window.focus("add-stop") }
   }
 

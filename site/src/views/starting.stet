@@ -29,6 +29,11 @@ pub view ExampleNotice() {
 
 // Looking at another stop isn't a change.
 pub fn is_unchanged(trip: Trip, original: Trip) -> Bool {
+  claim if result {
+    (trip.route, trip.stopwatch, trip.pace) == (original.route, original.stopwatch, original.pace)
+      and (trip.place, trip.start, trip.bus) == (original.place, original.start, original.bus)
+  }
+
   var reopened = copy trip
   reopened.open(original.opened)
   reopened == original
