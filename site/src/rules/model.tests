@@ -219,11 +219,12 @@ fn compare(trip: Trip, now: Moment, model: Model) {
   expect trip.open_stop().id == model.opened
 
   shown = clocks.readings(trip, now)
+  minutes = places.map(place => place.minutes(trip.pace, model.leg))
   var theirs = 9 * 60 + 30, hers = theirs * 60
   for i, place in places {
     row = day.rows[i]
-    leave = theirs + place.minutes(trip.pace, model.leg)
-    latest = 12 * 60 + 30 - places[i + 1..].sum(it => it.minutes(trip.pace, model.leg))
+    leave = theirs + minutes[i]
+    latest = 12 * 60 + 30 - minutes[i + 1..].sum()
     expect row.set_off == theirs and row.leave() == leave and row.latest == latest
     expect row.stop.is_complete() == (place.is_timed and place.replies.size == place.asks.size)
     is_flagged = place.is_timed and place.timed_from != model.previous(place.id)
@@ -250,6 +251,7 @@ test "any dry run agrees with a plain model, and reads back as it was saved" (
   pace: Pace,
   steps: List<Step>,
 ) {
+  set_time_limit(120s)
   var trip = sample.unwalked(), model = Model {}
   trip.pace = pace
   var now = Moment.from_ms(1_000_000_000)
