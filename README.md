@@ -23,6 +23,18 @@ real phone.
     stet test --thorough --scripts    # runs the tests, some of them in Chromium
     stet release                      # writes the site to site/dist
 
+## Open questions for the owner
+
+- **Should dropping a stop save the whole walk to it?** It does now, though the class still has to
+  reach the next stop. In the example, *Drop Woodland trail* promises 40 minutes to spare, of which 32
+  are that walk. The next leg is only flagged. It could take on the dropped walk until it's retimed.
+- **Should *Not there yet* count the time since she pressed *I'm here*?** It doesn't, which is right
+  if she stood still, and makes the leg too short if she walked on.
+- **Can the example become her own trip?** Its notice stays until she erases it, whatever she has
+  retimed. Yet *Copy as text* leaves that notice out, and doesn't say which stops are guesses.
+- **Should she be warned if the device's clock is put back during a leg?** The leg loses that much.
+  If it then reads 0:00, *I'm here* does nothing, and she has to cancel it and type a time.
+
 ## Choices where the brief is silent
 
 - A stop costs its walk, its queues and a head count, and also the **time there** that she chooses,
@@ -71,7 +83,8 @@ These are proved of the functions in site/src/rules, for every call that returns
   it. It spares the drop-off, the bus home and the stop that she's walking to.
 - **So does every other edit of the route.** An answer, a stay, a note or a name changes just itself.
   Adding, moving or deleting a stop keeps the rest as they were and in order, and only a dropped
-  stop can be deleted.
+  stop can be deleted. That a trip passes those three on to its route, and a pause on to its
+  stopwatch, is only tested.
 - **The route runs from the drop-off to the bus home,** and a walk that's being timed always leads to
   a stop that's on it. No code outside trip.stet can edit a trip's route or its stopwatch.
 - **She keeps her place.** No step takes her to a stop that's dropped or deleted, or leaves her at one.
@@ -81,16 +94,18 @@ These are proved of the functions in site/src/rules, for every call that returns
 - **The children's clock agrees with the timetable,** and is never earlier than hers. What hers reads,
   and theirs to the second in the middle of a leg, are only tested.
 - **Each way to catch the bus does catch it,** with just the time to spare that it says, and changes
-  nothing else. That's for the trip and the moment at which it was offered. None drops the toilets or
-  lunch, or cuts a stay by more than half. A late class is offered one if its day ends by 11:45 pm.
-  Which ones are offered is only tested.
+  nothing else. That's by the timetable, for the trip and the moment at which it was offered, so a
+  drop takes the next walk to be no longer than it was. None drops the toilets or lunch, or cuts a
+  stay by more than half. A late class is offered one if its day ends by 11:45 pm. Which ones are
+  offered is only tested.
 
 These are proved of every handler on the page, on Stet's experimental model of how a page runs. They
 cover the calls that site/src/app.stet names, so a new way to erase something needs its own claim.
 
-- **She's asked first** before a stop is deleted or a running timing is thrown away, and before the
-  trip is replaced, unless it was found to be an untouched sample. Finding that is only tested.
-- No screen drops a stop through `change_stop`, which wouldn't spare the one that she's walking to.
+- **She's asked first** before a stop is deleted or a running timing is canceled, and before the trip
+  is replaced, unless it was found to be unchanged. That it's compared with the right sample is only
+  tested. A time that she types replaces another tab's stopwatch for that leg without asking.
+- No screen drops a stop through `change_stop`, which doesn't take a drop.
 
 These are only tested, against figures that were worked out by hand and against a plain model
 (site/src/rules/model.tests), which follows generated dry runs step by step.
@@ -99,15 +114,16 @@ These are only tested, against figures that were worked out by hand and against 
 - The flag on a leg whose start has changed.
 - That the trip reads back as it was saved.
 - That each button calls the right rule with the right stop, and that the page shows what the rules
-  return. That includes reloading, two tabs at once, a tab that's out of date, double taps and fitting
-  a phone's screen. If two tabs save within a few milliseconds, the browser may still lose one change.
+  return. That includes reloading, even while she types, two tabs at once, a tab that's out of date,
+  double taps, fitting a phone's screen, and that the timetable fits a tablet or a sheet of paper. If
+  two tabs save within a few milliseconds, the browser may still lose one change.
 
 A saved trip is checked at run time, as it's read. If a number is out of range, the route has lost an
 end or repeats an id, or the stopwatch leads to no stop, the page says that it couldn't be read, and
 shows the sample.
 
 The page also opens with no network once it has been visited over HTTPS or on the same machine. That,
-the printed layout and dark mode were only checked by hand.
+the rest of the printed layout and dark mode were only checked by hand.
 
 ## The code
 
