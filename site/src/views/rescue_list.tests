@@ -44,3 +44,24 @@ test "as a leg runs over, no button turns into a different remedy" with test_tab
   wait(6m)
   expect shown(tab, ".rescues button:focus span").join("") == becomes
 }
+
+test "dropping the trail doesn't save the walk that still leads to the pond" with test_tabs {
+  tab = open_tab("/")
+  tab.click("Show a finished example")
+  expect shown(tab, `[aria-label="Drop Woodland trail"] .success`) == ["8 min to spare"]
+  expect shown(tab, `[aria-label="Drop Frog pond"] .success`) == ["15 min to spare"]
+
+  tab.click("Drop Woodland trail")
+  tab.click("Frog pond: Complete")
+  expect shown(tab, ".comparison dd") == ["5:22", "42 min"]
+  expect shown(tab, ".forecast p") == [
+    "It's tight, with 8 min to spare",
+    "All aboard at 12:22 pm, for the bus at 12:30 pm.",
+    "The route has changed: 1 walk to retime.",
+  ]
+
+  tab.click("Route")
+  expect tab.is_visible("Needs retiming · 5:22")
+  tab.click("Put back Woodland trail")
+  expect tab.is_visible("They'd miss the bus by 7 min")
+}
