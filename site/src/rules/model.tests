@@ -21,6 +21,7 @@ type Step =
   | arrive(Id)
   | finish_leg
   | enter_time(Id, Seconds)
+  | vouch_for(Id)
   | answer(Id, is_first: Bool, Reply)
   | unanswer(Id, is_first: Bool)
   | stay(Id, Reply)
@@ -77,6 +78,31 @@ fn Model.previous(self, id: Int) -> Int? {
   latest
 }
 
+// Her seconds for the dropped stops that a walk to the place at `at` goes by, if it comes from
+// `from`.
+fn Model.taken_on(self, at: Int, from: Int?) -> Int {
+  origin = @position(from else return 0) else return 0
+  if origin >= at or @places[origin..at].any(place => not place.is_dropped) { return 0 }
+  own = if @places[origin].is_timed { @places[origin].walk } else { 0 }
+  own + @taken_on(origin, @comes_from(origin))
+}
+
+fn Model.comes_from(self, at: Int) -> Int? {
+  if @places[at].is_timed { @places[at].timed_from } else { @places.get(at - 1)?.id }
+}
+
+// Her seconds for this leg, if she were to arrive now.
+fn Model.so_far(self, leg: Leg) -> Int {
+  leg.seconds + @taken_on(@position(leg.to) else panic("the leg leads nowhere"), leg.from)
+}
+
+// Her seconds that the timetable counts for the walk to this place.
+fn Model.counted(self, place: Place) -> Int {
+  at = @position(place.id) else panic("there's no such place")
+  expected = place.walk + @taken_on(at, @comes_from(at))
+  if @leg is some(leg) and leg.to == place.id { max(expected, @so_far(leg)) } else { expected }
+}
+
 fn Model.record(edit self, leg: Leg) {
   at = @position(leg.to) else return
   @places[at] = Place { ..@places[at], walk: leg.seconds, is_timed: true, timed_from: leg.from }
@@ -102,6 +128,10 @@ fn Model.step(edit self, step: Step) {
     :arrive(id) => if @leg is some(leg) and leg.to == id and leg.seconds > 0 { @record(leg) }
     :finish_leg => if @leg is some(leg) and leg.seconds > 0 { @record(leg) }
     :enter_time(id, seconds) => @record(Leg { from: @previous(id), to: id, seconds })
+    :vouch_for(id) => {
+      from = @previous(id)
+      @places[@position(id) else return].timed_from = from
+    }
     :answer(id, is_first, reply) => {
       edit place = @places[@position(id) else return]
       question = pick(place.asks, is_first)
@@ -153,8 +183,7 @@ fn minutes_for_all(pace: Pace, at_once: Int, seconds_each: Int) -> Int {
   (seconds + 59) / 60
 }
 
-fn Place.minutes(self, pace: Pace, leg: Leg?) -> Int {
-  hers = if leg is some(it) and it.to == @id { max(@walk, it.seconds) } else { @walk }
+fn Place.minutes(self, pace: Pace, hers: Int) -> Int {
   var minutes = (hers * pace.stretch_percent + 5999) / 6000 + @stay
   minutes += minutes_for_all(pace, 1, pace.head_count)
   single_file = minutes_for_all(pace, 1, pace.single_file)
@@ -185,6 +214,7 @@ fn take_step(edit trip: Trip, edit now: Moment, step: Step) {
     :arrive(id) => trip.arrive(id, now)
     :finish_leg => trip.arrive(trip.stopwatch?.to else return, now)
     :enter_time(id, seconds) => trip.enter_time(id, seconds)
+    :vouch_for(id) => trip.vouch_for(id)
     :answer(id, is_first, reply) => {
       question = pick((trip.route.find(id) else return).kind.questions(), is_first)
       answer: Answer = if is_counted(question) {
@@ -219,7 +249,7 @@ fn compare(trip: Trip, now: Moment, model: Model) {
   expect trip.open_stop().id == model.opened
 
   shown = clocks.readings(trip, now)
-  minutes = places.map(place => place.minutes(trip.pace, model.leg))
+  minutes = places.map(place => place.minutes(trip.pace, model.counted(place)))
   var theirs = 9 * 60 + 30, hers = theirs * 60
   for i, place in places {
     row = day.rows[i]
@@ -232,16 +262,16 @@ fn compare(trip: Trip, now: Moment, model: Model) {
 
     if model.leg is some(leg) {
       if leg.to == place.id {
-        expect shown.hers == hers + leg.seconds
-        expect shown.theirs == theirs * 60 + leg.seconds * trip.pace.stretch_percent / 100
+        expect shown.hers == hers + model.so_far(leg)
+        expect shown.theirs == theirs * 60 + model.so_far(leg) * trip.pace.stretch_percent / 100
       }
     } else if model.opened == place.id {
-      expect shown.hers == hers + if place.is_timed { place.walk } else { 0 }
+      expect shown.hers == hers + if place.is_timed { model.counted(place) } else { 0 }
       expect shown.theirs == 60 * if place.is_timed { leave } else { theirs }
     }
 
     theirs = leave
-    hers += place.walk
+    hers += model.counted(place)
   }
 
   expect day.finish == theirs
@@ -263,4 +293,55 @@ test "any dry run agrees with a plain model, and reads back as it was saved" (
 
   expect trip.pace == pace
   expect json.try_decode<Trip>(json.encode(trip)) == trip
+}
+
+// These steps are all about the stops on the way, so runs of dropped stops are common.
+type Middle = Int where 2 <= it <= 5
+
+type Rethink =
+  | drop(Middle)
+  | restore(Middle)
+  | delete(Middle)
+  | move(Middle, before: Middle)
+  | enter_time(Middle, Seconds)
+  | vouch_for(Middle)
+  | retime(Middle, Seconds)
+  | walk_on(Middle, Seconds)
+  | finish_leg
+
+fn Rethink.steps(self) -> List<Step> {
+  match self {
+    :drop(id) => [:drop(id)]
+    :restore(id) => [:restore(id)]
+    :delete(id) => [:delete(id)]
+    :move(id, before) => [:move(id, before)]
+    :enter_time(id, seconds) => [:enter_time(id, seconds)]
+    :vouch_for(id) => [:vouch_for(id)]
+    :retime(id, seconds) => [:set_off(id), :wait(seconds)]
+    :walk_on(id, seconds) => [:keep_timing(id), :wait(seconds)]
+    :finish_leg => [:finish_leg]
+  }
+}
+
+test "however she rethinks the route, the walking that's counted agrees with the model" (
+  untimed: Id,
+  dropped: (Middle, Middle, Middle),
+  rethinks: List<Rethink>,
+) {
+  set_time_limit(120s)
+  var steps = List<Step>()
+  for id in 0..=5 {
+    if id != untimed { steps.push(:enter_time(id, 101 + 200 * id)) }
+  }
+
+  steps.extend([:drop(dropped.0), :drop(dropped.1), :drop(dropped.2), :open(1)])
+  steps.append(rethinks.flat_map(rethink => rethink.steps()))
+
+  var trip = sample.unwalked(), model = Model {}
+  var now = Moment.from_ms(1_000_000_000)
+  for step in steps {
+    take_step(edit trip, edit now, step)
+    model.step(step)
+    compare(trip, now, model)
+  }
 }

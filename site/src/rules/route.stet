@@ -83,6 +83,13 @@ pub fn Route.was_timed_from_elsewhere(self, stop: Stop) -> Bool {
   stop.timing is some(timing) and timing.from != @before(stop.id)?.id
 }
 
+// Whether each walk was timed from the stop just above it, dropped or not.
+pub spec fn Route.was_timed_in_order(self) -> Bool {
+  every i in 0..@stops.size {
+    @stops[i].timing is some(timing) and (i == 0 or timing.from == @stops[i - 1].id)
+  }
+}
+
 fn Route.needs_work(self, stop: Stop) -> Bool {
   not stop.is_dropped and (not stop.is_complete() or @was_timed_from_elsewhere(stop))
 }

@@ -35,6 +35,9 @@ pub fn cost_of(stop: Stop, pace: Pace) -> Cost {
 // `latest` is the last time at which the class can leave this stop and still catch the bus.
 pub data Row { stop: Stop, cost: Cost, set_off: Size, latest: Int }
 
+// How much of her walking the row counts.
+pub fn Row.her_seconds(self) -> Int { @stop.her_seconds() }
+
 pub fn Row.arrive(self) -> Int { @set_off + @cost.walk }
 
 pub fn Row.leave(self) -> Int {

@@ -274,6 +274,15 @@ pub proof fn the_day_is_the_sum_of_the_saved_stops(trip: Trip, now: Moment) {
   rows_cover_the_route(trip, now, trip.timetable(now).rows)
 }
 
+// If she timed the route in its order, all of her walking counts once, whichever stops are dropped.
+pub proof fn no_drop_loses_her_walking(trip: Trip, now: Moment) {
+  require trip.route.was_timed_in_order() and trip.stopwatch is none
+  require trip.timetable(now) returns _
+
+  spec walked = trip.route.stops.sum(stop => Int(stop.her_seconds()))
+  claim trip.timetable(now).rows.sum(row => row.her_seconds()) == walked
+}
+
 // Once she has been told on a leg that they'd be late, walking on never takes it back.
 pub proof fn walking_on_never_shortens_the_day(trip: Trip, earlier: Moment, later: Moment) {
   require earlier <= later
