@@ -25,9 +25,6 @@ real phone.
 
 ## Open questions for the owner
 
-- **Should dropping a stop save the whole walk to it?** It does now, though the class still has to
-  reach the next stop. In the example, *Drop Woodland trail* promises 40 minutes to spare, of which 32
-  are that walk. The next leg is only flagged. It could take on the dropped walk until it's retimed.
 - **Should *Not there yet* count the time since she pressed *I'm here*?** It doesn't, which is right
   if she stood still, and makes the leg too short if she walked on.
 - **Can the example become her own trip?** Its notice stays until she erases it, whatever she has
@@ -46,12 +43,29 @@ real phone.
 - A count may be 0. Its queue is then timed as for one at a time, and she's reminded to sort it out.
 - Until a leg is timed or a count is given, a guess stands in for it, and the forecast says so.
 - Both clocks begin at the drop-off time. Hers counts only walking, and rests while she's at a stop.
-- Dropping a stop takes out the walk to it too. The next leg keeps its time, though it now begins
-  somewhere else, so it's flagged until she retimes it or says that it's about the same. That goes
-  for moving or adding a stop too. A flagged stop still counts as complete.
+- A leg that no longer begins where she timed it from keeps its time, and is flagged until she retimes
+  it or says that it's about the same. Dropping, moving or adding a stop can do that. A flagged stop
+  still counts as complete.
 - The drop-off, the bus home and the stop that she's walking to can't be dropped.
 - A class that's aboard on the very minute has caught the bus. Under 10 minutes to spare is "tight".
 - *Throw it away* does nothing if another tab has touched the stopwatch since she was asked.
+
+## What a drop saves
+
+Dropping a stop saves its queues, its time there and its head count. The class may still have to walk
+by it, so the next leg **takes on** its timed walk.
+
+- Only the dropped stops between a leg and the kept stop before it can count. If the leg was timed
+  from one of them, it takes on that stop's timed walk, and whatever that walk takes on by the same
+  rule. If it was timed from anywhere else, it takes on nothing.
+- An untimed leg counts as coming from the stop just above it, dropped or not. A guess is never passed
+  on, but an untimed stop does pass on the timed walks that it took on.
+- Her seconds are added first, and then stretched and rounded up once.
+- Retiming a leg, typing its time or saying that it's about the same leaves only its own time. While
+  she retimes it, what's expected of it includes what it took on.
+- A stopwatch that was started at a stop that's now dropped counts on top of the walk to that stop,
+  just as it will once she arrives. That happens with *Not there yet*, or a drop in mid-walk.
+- Putting a stop back returns its walk to it. Deleting it removes its walk for good.
 
 ## The rules that it keeps
 

@@ -54,7 +54,7 @@ pub fn Pace.allow(edit self, turn: Turn, seconds: TurnSeconds) {
 }
 
 // How long the class takes over a walk that took the teacher this long.
-pub fn Pace.walk_minutes(self, her_seconds: WalkSeconds) -> Size {
+pub fn Pace.walk_minutes(self, her_seconds: Size) -> Size {
   claim (result - 1) * 60 * 100 < her_seconds * @stretch_percent <= result * 60 * 100
 
   // The children are never expected to outwalk her.
@@ -64,7 +64,7 @@ pub fn Pace.walk_minutes(self, her_seconds: WalkSeconds) -> Size {
 }
 
 // The same to the second, for a clock that's running.
-pub fn Pace.walk_seconds(self, her_seconds: WalkSeconds) -> Size {
+pub fn Pace.walk_seconds(self, her_seconds: Size) -> Size {
   claim result * 100 <= her_seconds * @stretch_percent < (result + 1) * 100
   claim her_seconds <= result <= @walk_minutes(her_seconds) * 60
 
@@ -96,7 +96,7 @@ pub fn Pace.head_count_minutes(self) -> Size {
 }
 
 // Bad news never makes the day look shorter.
-pub proof fn a_longer_walk_is_never_quicker(pace: Pace, short: WalkSeconds, long: WalkSeconds) {
+pub proof fn a_longer_walk_is_never_quicker(pace: Pace, short: Size, long: Size) {
   claim if short <= long { pace.walk_minutes(short) <= pace.walk_minutes(long) }
 }
 

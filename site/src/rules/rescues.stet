@@ -12,7 +12,7 @@ pub data Rescue { remedy: Remedy, spare: Int }
 
 pub fn rescues(trip: Trip, now: Moment) -> List<Rescue> {
   claim every rescue in result { rescue.spare >= 0 }
-  claim every rescue in result { is_fair(rescue, trip, trip.timetable(now)) }
+  claim every rescue in result { is_fair(rescue, trip, now) }
 
   // Only a late class is offered any. One always is, unless a later bus would be tomorrow's.
   spec finish = trip.timetable(now).finish
@@ -26,7 +26,7 @@ pub fn rescues(trip: Trip, now: Moment) -> List<Rescue> {
   for row in day.rows {
     // Nobody is told to do without the toilets or lunch.
     if row.stop.kind is :trail | :sight | :play and not trip.is_timing(row.stop.id) {
-      found.push(Rescue { remedy: :drop(row.stop), spare: day.spare_minutes() + row.cost.total() })
+      found.push(Rescue { remedy: :drop(row.stop), spare: spare_without(trip, row.stop.id, now) })
     }
   }
 
@@ -36,7 +36,8 @@ pub fn rescues(trip: Trip, now: Moment) -> List<Rescue> {
 }
 
 // Whether it asks no more of the class than it should, and promises just what it saves.
-spec fn is_fair(rescue: Rescue, trip: Trip, day: Timetable) -> Bool {
+spec fn is_fair(rescue: Rescue, trip: Trip, now: Moment) -> Bool {
+  day = trip.timetable(now)
   saved = rescue.spare - (day.bus - day.finish)
   match rescue.remedy {
     :shorten(stop, stay) => saved == stop.stay - stay
@@ -44,9 +45,17 @@ spec fn is_fair(rescue: Rescue, trip: Trip, day: Timetable) -> Bool {
       and any row in day.rows { identical(row.stop, stop) }
     :drop(stop) => stop.kind is not (:toilets | :lunch | :drop_off | :bus_home)
       and trip.stopwatch?.to != stop.id
-      and any row in day.rows { identical(row.stop, stop) and saved == row.cost.total() }
+      and rescue.spare == spare_without(trip, stop.id, now)
+      and any row in day.rows { identical(row.stop, stop) }
     :later_bus(bus) => saved == bus - day.bus and bus % 5 == 0
   }
+}
+
+// A drop changes the next leg too, so it's tried out on a copy.
+fn spare_without(trip: Trip, id: StopId, now: Moment) -> Int {
+  var tried = copy trip
+  tried.drop_stop(id)
+  tried.timetable(now).spare_minutes()
 }
 
 // A stay is cut by no more than half, and by no more than it takes to be comfortable.

@@ -1,6 +1,7 @@
 // The stops in the order that they're walked. A dropped stop keeps its place and its measurements,
 // so that it can be put back.
 import json { Json }
+import ./legs { Leg, goes_by, leg_to }
 import ./pace { WalkSeconds }
 import ./stops { Change, Kind, Stop, StopId }
 
@@ -49,6 +50,32 @@ pub fn Route.kept(self) -> List<Stop> {
   }
 
   @stops.filter(stop => not stop.is_dropped)
+}
+
+// The walks that the class will make.
+pub fn Route.legs(self) -> List<Leg> {
+  claim identical(result.map(leg => leg.stop), @kept())
+  claim every i in 0..@stops.size {
+    place = @stops[..i].count(stop => not stop.is_dropped)
+    @stops[i].is_dropped or result[place].leads_to(@stops[i], @stops[..i])
+  }
+
+  var found = List<Leg>()
+  for i, stop in @stops {
+    if not stop.is_dropped { found.push(leg_to(stop, @stops[..i])) }
+  }
+
+  found
+}
+
+// What a walk to this stop would take on, if it were timed from that one.
+pub fn Route.taken_on(self, id: StopId, from: StopId?) -> List<Stop> {
+  claim every i in 0..@stops.size {
+    @stops[i].id != id or identical(result[..], goes_by(@stops[..i], from))
+  }
+
+  position = @stops.find_where(stop => stop.id == id) else return []
+  legs.taken_on(@stops[..position], from)
 }
 
 pub spec fn Route.keeps(self, id: StopId) -> Bool {
@@ -191,7 +218,7 @@ pub fn Route.delete(edit self, id: StopId) {
   claim identical(@stops, (old @stops).filter(stop => stop.id != id or not stop.is_dropped))
   claim @next_id == old @next_id
 
-  // So the day is just as it was.
+  // So the class makes the same stops.
   claim identical(@kept(), (old self).kept())
 
   position = @stops.find_where(stop => stop.id == id and stop.is_dropped) else return

@@ -1,5 +1,6 @@
 // The class's day, worked out from the stops. It's never stored, so it can't disagree with them.
 // Times are in minutes after the midnight that begins the day of the trip.
+import ./legs { Leg, seconds_of }
 import ./pace { Pace }
 import ./stops { Stop, StopId }
 
@@ -11,9 +12,13 @@ pub data Cost { walk: Size, queues: Size, stay: Size, head_count: Size }
 
 pub fn Cost.total(self) -> Int { @walk + @queues + @stay + @head_count }
 
-pub fn cost_of(stop: Stop, pace: Pace) -> Cost {
-  // The walk is her own time, or the guess until she has one, stretched to the class's pace.
-  spec hers = if stop.timing is some(timing) { timing.seconds } else { stop.guess }
+pub fn cost_of(leg: Leg, pace: Pace) -> Cost {
+  spec stop = leg.stop
+
+  // The walk is her own time, or the guess until she has one, and all that it took on. Those are
+  // added up first, and then stretched to the class's pace and rounded once.
+  spec own = if stop.timing is some(timing) { timing.seconds } else { stop.guess }
+  spec hers = own + leg.taken_on.sum(it => Int(it.timing?.seconds else it.guess))
   claim (result.walk - 1) * 60 * 100 < hers * pace.stretch_percent <= result.walk * 60 * 100
 
   claim result.queues == stop.queues().sum(queue => queue.minutes(pace))
@@ -22,21 +27,22 @@ pub fn cost_of(stop: Stop, pace: Pace) -> Cost {
 
   // There's time to count every child, and the class is never quicker than she was.
   claim result.head_count * 60 >= pace.children * pace.head_count
-  claim if stop.timing is some(timing) { result.walk * 60 >= timing.seconds }
+  claim result.walk * 60 >= hers
 
   Cost {
-    walk: pace.walk_minutes(stop.her_seconds()),
-    queues: stop.queues().sum(queue => queue.minutes(pace)),
-    stay: stop.stay,
+    walk: pace.walk_minutes(leg.her_seconds()),
+    queues: leg.stop.queues().sum(queue => queue.minutes(pace)),
+    stay: leg.stop.stay,
     head_count: pace.head_count_minutes(),
   }
 }
 
-// `latest` is the last time at which the class can leave this stop and still catch the bus.
-pub data Row { stop: Stop, cost: Cost, set_off: Size, latest: Int }
+// `taken_on` has the dropped stops whose walks it counts. `latest` is the last time at which the
+// class can leave this stop and still catch the bus.
+pub data Row { stop: Stop, taken_on: List<Stop>, cost: Cost, set_off: Size, latest: Int }
 
 // How much of her walking the row counts.
-pub fn Row.her_seconds(self) -> Int { @stop.her_seconds() }
+pub fn Row.her_seconds(self) -> Int { @stop.her_seconds() + seconds_of(@taken_on) }
 
 pub fn Row.arrive(self) -> Int { @set_off + @cost.walk }
 
@@ -64,14 +70,16 @@ pub type Timetable {
     @rows[i].latest + @rows[i + 1..].sum(row => row.cost.total()) == @bus
   }
 
-pub fn plan(stops: [Stop], pace: Pace, start: Size, bus: Int) -> Timetable {
-  spec all = result.rows
-  claim result.start == start and result.bus == bus and all.size == stops.size
-  claim every i in 0..all.size {
-    identical(all[i].stop, stops[i]) and all[i].cost == cost_of(stops[i], pace)
-  }
+pub spec fn Row.is_for(self, leg: Leg, pace: Pace) -> Bool {
+  identical(@stop, leg.stop) and identical(@taken_on, leg.taken_on) and @cost == cost_of(leg, pace)
+}
 
-  costs = stops.map(stop => cost_of(stop, pace))
+pub fn plan(legs: [Leg], pace: Pace, start: Size, bus: Int) -> Timetable {
+  spec all = result.rows
+  claim result.start == start and result.bus == bus and all.size == legs.size
+  claim every i in 0..all.size { all[i].is_for(legs[i], pace) }
+
+  costs = legs.map(leg => cost_of(leg, pace))
   finish = start + costs.sum(cost => cost.total())
   var rows = List<Row>(), now = start
   for i, cost in costs {
@@ -82,7 +90,8 @@ pub fn plan(stops: [Stop], pace: Pace, start: Size, bus: Int) -> Timetable {
     }
 
     leave = now + cost.total()
-    rows.push(Row { stop: stops[i], cost, set_off: now, latest: bus - (finish - leave) })
+    latest = bus - (finish - leave)
+    rows.push(Row { stop: legs[i].stop, taken_on: legs[i].taken_on, cost, set_off: now, latest })
     now = leave
   }
 

@@ -7,7 +7,7 @@ fn toilet_run(bus: Int) -> Timetable {
   stops.add("Toilets", :toilets, 60)
   stops.change(2, :time(Timing { seconds: 400, from: drop_off_id }))
   stops.change(2, :answer(:stalls, :count(3)))
-  plan(stops.kept(), Pace {}, 600, bus)
+  plan(stops.legs(), Pace {}, 600, bus)
 }
 
 test "a short day, worked out by hand" {

@@ -1,6 +1,7 @@
 // All that's saved about a dry run, and the steps of walking it. The ids that come here may be out
 // of date, since another tab can change the trip, so a step that no longer applies does nothing.
 import json { Json }
+import ./legs { Leg, seconds_of }
 import ./pace { Pace, WalkSeconds }
 import ./route { Route, drop_off_id }
 import ./stops { Change, Kind, Stop, StopId, Timing }
@@ -215,49 +216,57 @@ pub spec fn Trip.is_replanned(self, was: Trip, route: Route, bus: MinuteOfDay) -
   identical(self, Trip { ..was, route, bus })
 }
 
+// Her seconds for the leg that's under way, if she were to arrive now. The stopwatch has the whole
+// of it, unless it was started at a stop that has since been dropped.
+pub fn Trip.so_far(self, watch: Stopwatch, now: Moment) -> Size {
+  watch.seconds(now) + seconds_of(@route.taken_on(watch.to, watch.from))
+}
+
 // A leg that's under way counts for as long as it was expected to take, or has taken if that's
 // longer. So she hears of a missed bus while she's still walking.
 pub fn Trip.timetable(self, now: Moment) -> Timetable {
-  claim if @stopwatch is none { result == plan(@route.kept(), @pace, @start, @bus) }
+  claim if @stopwatch is none { result == plan(@route.legs(), @pace, @start, @bus) }
 
   // Walking or not, the day has a row for each stop that's kept.
-  spec planned = @route.kept()
+  spec planned = @route.legs()
   claim result.start == @start and result.bus == @bus and result.rows.size == planned.size
   claim every i in 0..planned.size {
-    (stop, row) = (planned[i], result.rows[i])
-    @stopwatch?.to == stop.id or (identical(row.stop, stop) and row.cost == cost_of(stop, @pace))
+    @stopwatch?.to == planned[i].stop.id or result.rows[i].is_for(planned[i], @pace)
   }
 
   // The leg that's under way differs only in its walk.
   claim every i in 0..planned.size {
-    (stop, row) = (planned[i], result.rows[i])
+    (stop, row) = (planned[i].stop, result.rows[i])
     if @stopwatch is some(watch) and watch.to == stop.id {
-      usual = cost_of(stop, @pace)
-      row.cost == Cost { ..usual, walk: max(usual.walk, @pace.walk_minutes(watch.seconds(now))) }
+      usual = cost_of(planned[i], @pace)
+      row.cost == Cost { ..usual, walk: max(usual.walk, @pace.walk_minutes(@so_far(watch, now))) }
+        and row.her_seconds() == max(planned[i].her_seconds(), @so_far(watch, now))
         and identical(row.stop, Stop { ..stop, guess: row.stop.guess, timing: row.stop.timing })
     }
   }
 
   // A walk that isn't finished never passes for one that has been timed, or clears a flag.
   claim every i in 0..planned.size {
-    result.rows[i].stop.timing.map(it => it.from) == planned[i].timing.map(it => it.from)
+    result.rows[i].stop.timing.map(it => it.from) == planned[i].stop.timing.map(it => it.from)
   }
 
-  var kept = @route.kept()
-  if @stopwatch is some(watch) and edit kept.first_where(it => it.id == watch.to) is some(stop) {
-    so_far = max(stop.her_seconds(), watch.seconds(now))
-    if edit stop.timing is some(timing) { timing.seconds = so_far } else { stop.guess = so_far }
+  var all = @route.legs()
+  if @stopwatch is some(watch)
+      and edit all.first_where(it => it.stop.id == watch.to) is some(leg)
+      and @so_far(watch, now) > leg.her_seconds() {
+    own = watch.seconds(now)
+    if edit leg.stop.timing is some(timing) { timing.seconds = own } else { leg.stop.guess = own }
+    leg.taken_on = @route.taken_on(watch.to, watch.from)
   }
 
-  plan(kept, @pace, @start, @bus)
+  plan(all, @pace, @start, @bus)
 }
 
-// What a stop adds to the day.
-pub spec fn Trip.minutes_for(self, stop: Stop, now: Moment) -> Int {
-  if stop.is_dropped { return 0 }
-  cost = cost_of(stop, @pace)
-  walk = if @stopwatch is some(watch) and watch.to == stop.id {
-    max(cost.walk, @pace.walk_minutes(watch.seconds(now)))
+// What a leg and its stop add to the day.
+spec fn Trip.minutes_for(self, leg: Leg, now: Moment) -> Int {
+  cost = cost_of(leg, @pace)
+  walk = if @stopwatch is some(watch) and watch.to == leg.stop.id {
+    max(cost.walk, @pace.walk_minutes(@so_far(watch, now)))
   } else {
     cost.walk
   }
@@ -268,10 +277,8 @@ pub spec fn Trip.minutes_for(self, stop: Stop, now: Moment) -> Int {
 pub proof fn the_day_is_the_sum_of_the_saved_stops(trip: Trip, now: Moment) {
   require trip.timetable(now) returns _
 
-  spec minutes = trip.route.stops.sum(stop => trip.minutes_for(stop, now))
+  spec minutes = trip.route.legs().sum(leg => trip.minutes_for(leg, now))
   claim trip.timetable(now).finish == trip.start + minutes
-
-  rows_cover_the_route(trip, now, trip.timetable(now).rows)
 }
 
 // If she timed the route in its order, all of her walking counts once, whichever stops are dropped.

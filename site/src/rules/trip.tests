@@ -3,6 +3,7 @@ import ./sample
 
 const toilets = 2
 const trail = 3
+const pond = 4
 
 fn at(seconds: Int) -> Moment { Moment.from_ms(1_000_000_000 + seconds * 1000) }
 
@@ -63,4 +64,31 @@ test "an older saved trip still opens if she was left at a dropped or deleted st
   (opened, shown) = each((toilets, trail), (99, drop_off_id))
   older = json.decode<Trip>(json.encode(trip).replace(`"opened":0`, "\"opened\":{opened}"))
   expect older.opened == opened and older.open_stop().id == shown
+}
+
+test "while she retimes a leg, what's expected of it includes what it took on" {
+  var trip = sample.walked()
+  trip.drop_stop(trail)
+  trip.set_off(pond, at(0))
+  expect trip.timetable(at(6 * 60)).spare_minutes() == 8
+  expect trip.timetable(at(25 * 60)).spare_minutes() == 8 - (45 - 42)
+  trip.arrive(pond, at(6 * 60))
+  expect trip.timetable(at(6 * 60)).spare_minutes() == 39
+}
+
+// Her 17:25 to the trail and 10:00 from it are 50 minutes for the class.
+test "dropping the stop that she set off from loses none of her walking, before or after she arrives" {
+  var trip = sample.walked()
+  trip.set_off(pond, at(0))
+  trip.drop_stop(trail)
+  expect trip.timetable(at(600)).spare_minutes() == 8 - (50 - 42)
+  trip.arrive(pond, at(600))
+  expect trip.timetable(at(600)).spare_minutes() == 8 - (50 - 42)
+}
+
+test "walks that add up to more than a day all count" {
+  var trip = sample.unwalked()
+  for id in [toilets, trail, pond] { trip.enter_time(id, 86_400) }
+  for id in [toilets, trail] { trip.drop_stop(id) }
+  expect trip.timetable(at(0)).row_for(pond)?.cost.walk == 3 * 2592
 }

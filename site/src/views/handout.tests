@@ -21,23 +21,23 @@ test "her findings are listed, and copied along with the times" with test_tabs {
   expect tab.copied() == """
     Willow Creek Nature Center
     Drop-off at 9:30 am, and the bus home at 12:30 pm.
-    They'd make it, with 38 min to spare. The route has changed: 1 walk to retime.
+    They'd make it, with 28 min to spare. The route has changed: 1 walk to retime.
 
     9:33 am to 9:45 am: Drop-off
-    Leave by 10:23 am at the latest.
+    Leave by 10:13 am at the latest.
 
     9:50 am to 10:12 am: Toilets
-    Leave by 10:50 am at the latest.
+    Leave by 10:40 am at the latest.
 
     10:39 am to 10:54 am: Woodland trail
-    Leave by 11:32 am at the latest.
+    Leave by 11:22 am at the latest.
 
-    11:02 am to 11:34 am: Lunch
+    11:12 am to 11:44 am: Lunch
     Leave by 12:12 pm at the latest.
     There's no shelter, so have a plan for rain.
     Bring mats for 6 to sit on.
 
-    11:47 am to 11:52 am: Bus home
+    11:57 am to 12:02 pm: Bus home
     Leave by 12:30 pm at the latest.
     Bay 2
     """

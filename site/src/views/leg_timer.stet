@@ -77,11 +77,11 @@ view Running(watch: Stopwatch, on.arrive) {
     Window.focus("pause")
   }
 
-  seconds = watch.seconds(dry_run.now)
+  so_far = dry_run.trip.so_far(watch, dry_run.now)
 
   <Comparison
-    hers={words.stopwatch(seconds)}
-    theirs={words.stopwatch(dry_run.trip.pace.walk_seconds(seconds))}
+    hers={words.stopwatch(watch.seconds(dry_run.now))}
+    theirs={words.stopwatch(dry_run.trip.pace.walk_seconds(so_far))}
   />
   <button class="big arrive" on.click={on.arrive()}>
     <Icon name={icons.map_pin}/>"I'm here"

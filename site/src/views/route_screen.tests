@@ -21,7 +21,7 @@ test "retiming one stop and dropping another leaves the rest of her times alone"
     "Needs retiming · 4:10",
     "Complete · 7:00",
   ]
-  expect tab.is_visible("They'd make it, with 42 min to spare")
+  expect tab.is_visible("They'd make it, with 32 min to spare")
   expect tab.is_visible("The route has changed: 1 walk to retime.")
 
   tab.click("Put back Frog pond")

@@ -1,0 +1,55 @@
+// The walk to a stop that's kept. Dropping a stop doesn't bring the next one any nearer, so a leg
+// takes on the timed walks of the dropped stops that it still goes by.
+import ./stops { Stop, StopId }
+
+// `taken_on` has those dropped stops, in the route's order.
+pub data Leg { stop: Stop, taken_on: List<Stop> }
+
+pub fn Leg.her_seconds(self) -> Size { @stop.her_seconds() + seconds_of(@taken_on) }
+
+pub fn seconds_of(walks: [Stop]) -> Size { walks.sum(stop => Int(stop.her_seconds())) }
+
+// Here and below, `above` is all of the route that precedes a stop, dropped or not.
+pub fn leg_to(stop: Stop, above: [Stop]) -> Leg {
+  claim result.leads_to(stop, above)
+
+  Leg { stop, taken_on: taken_on(above, origin(stop, above)) }
+}
+
+pub spec fn Leg.leads_to(self, stop: Stop, above: [Stop]) -> Bool {
+  from = if stop.timing is some(timing) { timing.from } else { above.last()?.id }
+  identical(@stop, stop) and identical(@taken_on[..], goes_by(above, from))
+}
+
+// The timed walks of dropped stops that lie on the way, for a walk that comes from `from`.
+pub spec fn goes_by(above: [Stop], from: StopId?) -> [Stop] {
+  nearest = above.last() else return []
+  rest = above[..above.size - 1]
+  if not nearest.is_dropped { return [] }
+  if nearest.id != from { return goes_by(rest, from) }
+  timing = nearest.timing else return goes_by(rest, rest.last()?.id)
+  goes_by(rest, timing.from) + [nearest]
+}
+
+pub fn taken_on(above: [Stop], from: StopId?) -> List<Stop> {
+  claim identical(result[..], goes_by(above, from))
+
+  // A guess is never passed on, and nor is a walk that has a row of its own.
+  claim every stop in result { stop.timing is not none and stop.is_dropped }
+
+  var found = List<Stop>(), wanted = from
+  for i in reverse 0..above.size {
+    stop = above[i]
+    if not stop.is_dropped { break }
+    if stop.id != wanted { continue }
+    if stop.timing is not none { found.insert(0, stop) }
+    wanted = origin(stop, above[..i])
+  }
+
+  found
+}
+
+// An untimed walk counts as coming from the stop just above it.
+fn origin(stop: Stop, above: [Stop]) -> StopId? {
+  if stop.timing is some(timing) { timing.from } else { above.last()?.id }
+}

@@ -1,0 +1,94 @@
+import test_tabs { BrowserTab, css, open_tab, wait }
+import ../helpers { column, shown, type_time }
+
+with test_tabs
+
+// In the example, her walks are 17:25 to Woodland trail, 5:22 to Frog pond and 4:25 to Lunch.
+fn example_without(names: [Str]) -> BrowserTab {
+  tab = open_tab("/")
+  tab.click("Show a finished example")
+  for name in names {
+    tab.click("{name}: Complete")
+    tab.click("Drop this stop")
+  }
+
+  tab
+}
+
+test "two dropped walks are added to the next before it's rounded, in either order" {
+  tab = example_without(each(["Woodland trail", "Frog pond"], ["Frog pond", "Woodland trail"]))
+  if each(false, true) { tab.reload() }
+  expect shown(tab, ".stop-card h2, .comparison dd") == ["Lunch", "4:25", "49 min"]
+  expect tab.is_visible("They'd make it, with 31 min to spare")
+}
+
+test "a typed time stands alone, and passes on nothing but itself" {
+  tab = example_without(["Woodland trail"])
+  type_time(tab, 6, 0)
+  expect shown(tab, ".comparison dd") == ["6:00", "11 min"]
+  expect tab.is_visible("They'd make it, with 39 min to spare")
+
+  tab.click("Drop this stop")
+  expect shown(tab, ".comparison dd") == ["4:25", "19 min"]
+  expect tab.is_visible("They'd make it, with 1 h 1 min to spare")
+}
+
+test "a walk that she vouches for keeps only its own time" {
+  tab = example_without(["Woodland trail"])
+  tab.click("It's about the same")
+  expect shown(tab, ".comparison dd, .stop-card .alert") == ["5:22", "10 min"]
+  expect tab.is_visible("They'd make it, with 40 min to spare")
+  expect tab.is_visible("All 5 stops are timed and checked.")
+}
+
+test "a deleted stop's walk no longer counts, and the next is still flagged" {
+  tab = example_without(["Woodland trail"])
+  tab.click("Route")
+  tab.click("Delete Woodland trail")
+  tab.click("Delete")
+  tab.click("Timetable")
+  expect column(tab, 2) == "3 min, 4 min, 10 min, 8 min, 14 min"
+  expect shown(tab, ".times small") == ["Needs retiming"]
+  expect tab.is_visible("They'd make it, with 40 min to spare")
+}
+
+test "a guess is never passed on" {
+  tab = open_tab("/")
+  tab.click("Woodland trail: Not timed")
+  tab.click("Drop this stop")
+  tab.click("Timetable")
+  expect column(tab, 2) == "2 min, 4 min, 9 min, 8 min, 11 min"
+  expect shown(tab, ".times small") == List.filled(5, Text("Not timed"))
+  expect tab.is_visible("They'd make it, with 58 min to spare")
+}
+
+test "an untimed leg takes on a timed walk, and is still not timed" {
+  tab = open_tab("/")
+  tab.click("Woodland trail: Not timed")
+  type_time(tab, 10, 0)
+  tab.click("Drop this stop")
+  expect shown(tab, ".stop-card h2, .stop-card .badge") == ["Frog pond", "Not timed"]
+  tab.click("Timetable")
+  expect column(tab, 2) == "2 min, 4 min, 27 min, 8 min, 11 min"
+  expect tab.is_visible("They'd make it, with 40 min to spare")
+}
+
+test "the clocks, the latest times and the chart all count a walk that's taken on" {
+  tab = example_without(["Woodland trail"])
+  expect shown(tab, ".scene time, .her-clock small") == ["9:56 am", "26:12 of walking", "11:23 am"]
+  tab.click("Timetable")
+  expect column(tab, 8) == "9:53 am, 10:27 am, 11:31 am, 12:11 pm, 12:30 pm"
+  expect tab.attribute(css(".day-chart svg:nth-of-type(3) .part-walk"), "width") == "42"
+}
+
+test "a walk that's carried on keeps what it took on, and a retiming starts from nothing" {
+  (button, readings) = each(
+    ("Not there yet", ["27:12 of walking", "11:01 am", "6:22", "42:48"]),
+    ("Retime", ["4:25 of walking", "10:20 am", "1:00", "1:48"]),
+  )
+  tab = example_without(["Woodland trail"])
+  tab.click(button)
+  wait(1m)
+  expect shown(tab, ".her-clock small, .their-clock time, .comparison dd")
+    == readings.map(it => Text(it))
+}
