@@ -77,12 +77,17 @@ These are proved of the functions in site/src/rules, for every call that returns
 - **It adds up while a leg is being timed too.** Only that leg's walk changes, to the longer of what
   was expected and what it has taken so far. Walking on never shortens the day, and a leg doesn't
   count as timed until she arrives.
-- **Each part is exact, and rounded up to a minute.** A walk is her time, or the guess, stretched to
-  class pace. A head count has time for every child, and a queue for every round. So the class never
-  outwalks her, and a longer walk or a narrower queue is never quicker. A check's queue is counted
-  once, and takes as many at a time as she counted, or one if she counted none. Entrances, stalls,
-  sinks and sights always have one. Which yes or no brings a queue, which allowance a queue uses, and
-  that the bus's door takes one at a time, are only tested.
+- **Each part is exact, and rounded up to a minute.** A walk is her time, or the guess, plus what it
+  took on, stretched to class pace. A head count has time for every child, and a queue for every
+  round. So the class never outwalks her, and a longer walk or a narrower queue is never quicker. A
+  check's queue is counted once, and takes as many at a time as she counted, or one if she counted
+  none. Entrances, stalls, sinks and sights always have one. Which yes or no brings a queue, which
+  allowance a queue uses, and that the bus's door takes one at a time, are only tested.
+- **A leg takes on just the walks that "What a drop saves" gives it,** and never a guess. One that
+  was timed from the kept stop before it takes on nothing.
+- **No drop loses her walking.** If every leg was timed in the route's order, the timetable counts the
+  sum of all her walks, whichever stops are dropped. While a stopwatch is on, that's only tested.
+- **Dropping a stop and putting it straight back restores the timetable.**
 - **The latest times are exact.** A class that leaves a stop at its latest time, and does the rest as
   planned, is aboard just as the bus goes. The verdict is "missed" exactly when the day ends later,
   and "tight" exactly when it ends with under 10 minutes to spare.
@@ -108,10 +113,9 @@ These are proved of the functions in site/src/rules, for every call that returns
 - **The children's clock agrees with the timetable,** and is never earlier than hers. What hers reads,
   and theirs to the second in the middle of a leg, are only tested.
 - **Each way to catch the bus does catch it,** with just the time to spare that it says, and changes
-  nothing else. That's by the timetable, for the trip and the moment at which it was offered, so a
-  drop takes the next walk to be no longer than it was. None drops the toilets or lunch, or cuts a
-  stay by more than half. A late class is offered one if its day ends by 11:45 pm. Which ones are
-  offered is only tested.
+  nothing else. That's by the timetable, for the trip and the moment at which it was offered. None
+  drops the toilets or lunch, or cuts a stay by more than half. A late class is offered one if its day
+  ends by 11:45 pm. Which ones are offered is only tested.
 
 These are proved of every handler on the page, on Stet's experimental model of how a page runs. They
 cover the calls that site/src/app.stet names, so a new way to erase something needs its own claim.

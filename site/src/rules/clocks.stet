@@ -35,15 +35,15 @@ pub fn readings(trip: Trip, now: Moment) -> Readings {
 
   (phase, her_part, their_part) = if trip.stopwatch is some(watch) {
     so_far = trip.so_far(watch, now)
-    (Phase.walking, Int(so_far), trip.pace.walk_seconds(so_far))
+    (Phase.walking, so_far, trip.pace.walk_seconds(so_far))
   } else if row.stop.timing is not none {
-    (Phase.arrived, row.her_seconds(), row.cost.total() * 60)
+    (Phase.arrived, row.her_seconds, row.cost.total() * 60)
   } else {
     (Phase.waiting, 0, 0)
   }
 
   Readings {
-    hers: trip.start * 60 + rows[..position].sum(it => it.her_seconds()) + her_part,
+    hers: trip.start * 60 + rows[..position].sum(it => Int(it.her_seconds)) + her_part,
     theirs: row.set_off * 60 + their_part,
     phase,
   }
@@ -51,9 +51,9 @@ pub fn readings(trip: Trip, now: Moment) -> Readings {
 
 proof fn they_set_off_after_her(day: Timetable, position: Int) {
   require 0 <= position < day.rows.size
-  require every row in day.rows { row.cost.walk * 60 >= row.her_seconds() }
+  require every row in day.rows { row.cost.walk * 60 >= row.her_seconds }
 
-  spec walked = day.rows[..position].sum(it => it.her_seconds())
+  spec walked = day.rows[..position].sum(it => Int(it.her_seconds))
   claim day.start * 60 + walked <= day.rows[position].set_off * 60
 
   if position > 0 { they_set_off_after_her(day, position - 1) }

@@ -5,7 +5,17 @@ import ./stops { Stop, StopId }
 // `taken_on` has those dropped stops, in the route's order.
 pub data Leg { stop: Stop, taken_on: List<Stop> }
 
-pub fn Leg.her_seconds(self) -> Size { @stop.her_seconds() + seconds_of(@taken_on) }
+// Her own time, or the guess until she has one, and all that it took on. This sum can't overflow.
+pub spec fn Leg.total_seconds(self) -> Int {
+  own = if @stop.timing is some(timing) { timing.seconds } else { @stop.guess }
+  own + @taken_on.sum(stop => Int(stop.timing?.seconds else stop.guess))
+}
+
+pub fn Leg.her_seconds(self) -> Size {
+  claim result == @total_seconds()
+
+  @stop.her_seconds() + seconds_of(@taken_on)
+}
 
 pub fn seconds_of(walks: [Stop]) -> Size { walks.sum(stop => Int(stop.her_seconds())) }
 
@@ -39,6 +49,8 @@ pub fn taken_on(above: [Stop], from: StopId?) -> List<Stop> {
 
   var found = List<Stop>(), wanted = from
   for i in reverse 0..above.size {
+    invariant identical(goes_by(above, from), goes_by(above[..i], wanted) + found)
+
     stop = above[i]
     if not stop.is_dropped { break }
     if stop.id != wanted { continue }

@@ -1,7 +1,7 @@
 // The stops in the order that they're walked. A dropped stop keeps its place and its measurements,
 // so that it can be put back.
 import json { Json }
-import ./legs { Leg, goes_by, leg_to }
+import ./legs { Leg, leg_to }
 import ./pace { WalkSeconds }
 import ./stops { Change, Kind, Stop, StopId }
 
@@ -55,27 +55,24 @@ pub fn Route.kept(self) -> List<Stop> {
 // The walks that the class will make.
 pub fn Route.legs(self) -> List<Leg> {
   claim identical(result.map(leg => leg.stop), @kept())
-  claim every i in 0..@stops.size {
-    place = @stops[..i].count(stop => not stop.is_dropped)
-    @stops[i].is_dropped or result[place].leads_to(@stops[i], @stops[..i])
-  }
+  claim every leg in result { leg.leads_to(leg.stop, @above(leg.stop.id)) }
 
   var found = List<Leg>()
   for i, stop in @stops {
+    invariant every leg in found { leg.leads_to(leg.stop, @above(leg.stop.id)) }
+
+    prove identical(@above(stop.id), @stops[..i])
     if not stop.is_dropped { found.push(leg_to(stop, @stops[..i])) }
   }
 
   found
 }
 
-// What a walk to this stop would take on, if it were timed from that one.
-pub fn Route.taken_on(self, id: StopId, from: StopId?) -> List<Stop> {
-  claim every i in 0..@stops.size {
-    @stops[i].id != id or identical(result[..], goes_by(@stops[..i], from))
-  }
+// All the stops that precede this one, dropped or not.
+pub fn Route.above(self, id: StopId) -> [Stop] {
+  claim every i in 0..@stops.size { @stops[i].id != id or identical(result, @stops[..i]) }
 
-  position = @stops.find_where(stop => stop.id == id) else return []
-  legs.taken_on(@stops[..position], from)
+  @stops[..@stops.find_where(stop => stop.id == id) else 0]
 }
 
 pub spec fn Route.keeps(self, id: StopId) -> Bool {
@@ -108,6 +105,18 @@ pub fn Route.before(self, id: StopId) -> Stop? {
 // Whether the route has changed, so that this stop's walk no longer begins where she timed it from.
 pub fn Route.was_timed_from_elsewhere(self, stop: Stop) -> Bool {
   stop.timing is some(timing) and timing.from != @before(stop.id)?.id
+}
+
+// Retiming a leg, typing its time and vouching for it all time it from the kept stop before it.
+pub proof fn an_unflagged_walk_stands_alone(route: Route, leg: Leg) {
+  require route.keeps(leg.stop.id) and leg.leads_to(leg.stop, route.above(leg.stop.id))
+  claim if leg.stop.timing is some(timing) and timing.from == route.before(leg.stop.id)?.id {
+    leg.taken_on.is_empty()
+  }
+
+  (above, from) = (route.above(leg.stop.id), route.before(leg.stop.id)?.id)
+  prove every stop in above { stop.id != from or not stop.is_dropped }
+  prove every n in 0..=above.size { legs.goes_by(above[..n], from).is_empty() }
 }
 
 // Whether each walk was timed from the stop just above it, dropped or not.

@@ -1,6 +1,6 @@
 // The class's day, worked out from the stops. It's never stored, so it can't disagree with them.
 // Times are in minutes after the midnight that begins the day of the trip.
-import ./legs { Leg, seconds_of }
+import ./legs { Leg }
 import ./pace { Pace }
 import ./stops { Stop, StopId }
 
@@ -12,22 +12,21 @@ pub data Cost { walk: Size, queues: Size, stay: Size, head_count: Size }
 
 pub fn Cost.total(self) -> Int { @walk + @queues + @stay + @head_count }
 
+// Whether this is what the stop takes the class, after a walk that takes her `hers` seconds.
+pub spec fn Cost.is_for(self, stop: Stop, hers: Int, pace: Pace) -> Bool {
+  @walk == (hers * pace.stretch_percent).ceil_div(60 * 100)
+    and @queues == stop.queues().sum(queue => queue.minutes(pace))
+    and @stay == stop.stay
+    and @head_count == (pace.children * pace.head_count).ceil_div(60)
+}
+
 pub fn cost_of(leg: Leg, pace: Pace) -> Cost {
-  spec stop = leg.stop
-
-  // The walk is her own time, or the guess until she has one, and all that it took on. Those are
-  // added up first, and then stretched to the class's pace and rounded once.
-  spec own = if stop.timing is some(timing) { timing.seconds } else { stop.guess }
-  spec hers = own + leg.taken_on.sum(it => Int(it.timing?.seconds else it.guess))
-  claim (result.walk - 1) * 60 * 100 < hers * pace.stretch_percent <= result.walk * 60 * 100
-
-  claim result.queues == stop.queues().sum(queue => queue.minutes(pace))
-  claim result.stay == stop.stay
-  claim result.head_count == (pace.children * pace.head_count).ceil_div(60)
+  // Her seconds are added up first, and then stretched to the class's pace and rounded once.
+  claim result.is_for(leg.stop, leg.total_seconds(), pace)
 
   // There's time to count every child, and the class is never quicker than she was.
   claim result.head_count * 60 >= pace.children * pace.head_count
-  claim result.walk * 60 >= hers
+  claim result.walk * 60 >= leg.total_seconds()
 
   Cost {
     walk: pace.walk_minutes(leg.her_seconds()),
@@ -37,12 +36,16 @@ pub fn cost_of(leg: Leg, pace: Pace) -> Cost {
   }
 }
 
-// `taken_on` has the dropped stops whose walks it counts. `latest` is the last time at which the
-// class can leave this stop and still catch the bus.
-pub data Row { stop: Stop, taken_on: List<Stop>, cost: Cost, set_off: Size, latest: Int }
-
-// How much of her walking the row counts.
-pub fn Row.her_seconds(self) -> Int { @stop.her_seconds() + seconds_of(@taken_on) }
+// `her_seconds` is all of her walking that it counts, with that to the dropped stops in `taken_on`.
+// `latest` is the last time at which the class can leave this stop and still catch the bus.
+pub data Row {
+  stop: Stop,
+  taken_on: List<Stop>,
+  her_seconds: Size,
+  cost: Cost,
+  set_off: Size,
+  latest: Int,
+}
 
 pub fn Row.arrive(self) -> Int { @set_off + @cost.walk }
 
@@ -65,19 +68,25 @@ pub type Timetable {
     or (@rows[0].set_off == @start and @rows[@rows.size - 1].leave() == @finish)
   claim every i in 1..@rows.size { @rows[i].set_off == @rows[i - 1].leave() }
   claim @finish == @start + @rows.sum(row => row.cost.total())
+  // The class never outwalks her.
+  claim every row in @rows { row.cost.walk * 60 >= row.her_seconds }
   // A class that leaves at the latest time, and does all the rest, is aboard just as the bus goes.
   claim every i in 0..@rows.size {
     @rows[i].latest + @rows[i + 1..].sum(row => row.cost.total()) == @bus
   }
 
 pub spec fn Row.is_for(self, leg: Leg, pace: Pace) -> Bool {
-  identical(@stop, leg.stop) and identical(@taken_on, leg.taken_on) and @cost == cost_of(leg, pace)
+  identical(@stop, leg.stop)
+    and identical(@taken_on, leg.taken_on)
+    and @her_seconds == leg.total_seconds()
+    and @cost == cost_of(leg, pace)
 }
 
 pub fn plan(legs: [Leg], pace: Pace, start: Size, bus: Int) -> Timetable {
   spec all = result.rows
   claim result.start == start and result.bus == bus and all.size == legs.size
   claim every i in 0..all.size { all[i].is_for(legs[i], pace) }
+  claim every row in all { row.cost.is_for(row.stop, row.her_seconds, pace) }
 
   costs = legs.map(leg => cost_of(leg, pace))
   finish = start + costs.sum(cost => cost.total())
@@ -90,8 +99,15 @@ pub fn plan(legs: [Leg], pace: Pace, start: Size, bus: Int) -> Timetable {
     }
 
     leave = now + cost.total()
-    latest = bus - (finish - leave)
-    rows.push(Row { stop: legs[i].stop, taken_on: legs[i].taken_on, cost, set_off: now, latest })
+    rows.push(Row {
+      stop: legs[i].stop,
+      taken_on: legs[i].taken_on,
+      her_seconds: legs[i].her_seconds(),
+      cost,
+      set_off: now,
+      latest: bus - (finish - leave),
+    })
+
     now = leave
   }
 

@@ -1,7 +1,7 @@
 // All that's saved about a dry run, and the steps of walking it. The ids that come here may be out
 // of date, since another tab can change the trip, so a step that no longer applies does nothing.
 import json { Json }
-import ./legs { Leg, seconds_of }
+import ./legs { Leg, goes_by, seconds_of, taken_on }
 import ./pace { Pace, WalkSeconds }
 import ./route { Route, drop_off_id }
 import ./stops { Change, Kind, Stop, StopId, Timing }
@@ -219,7 +219,10 @@ pub spec fn Trip.is_replanned(self, was: Trip, route: Route, bus: MinuteOfDay) -
 // Her seconds for the leg that's under way, if she were to arrive now. The stopwatch has the whole
 // of it, unless it was started at a stop that has since been dropped.
 pub fn Trip.so_far(self, watch: Stopwatch, now: Moment) -> Size {
-  watch.seconds(now) + seconds_of(@route.taken_on(watch.to, watch.from))
+  spec passed = goes_by(@route.above(watch.to), watch.from)
+  claim result == watch.seconds(now) + passed.sum(stop => Int(stop.her_seconds()))
+
+  watch.seconds(now) + seconds_of(taken_on(@route.above(watch.to), watch.from))
 }
 
 // A leg that's under way counts for as long as it was expected to take, or has taken if that's
@@ -236,11 +239,13 @@ pub fn Trip.timetable(self, now: Moment) -> Timetable {
 
   // The leg that's under way differs only in its walk.
   claim every i in 0..planned.size {
+    result.rows[i].cost.is_for(planned[i].stop, result.rows[i].her_seconds, @pace)
+  }
+
+  claim every i in 0..planned.size {
     (stop, row) = (planned[i].stop, result.rows[i])
     if @stopwatch is some(watch) and watch.to == stop.id {
-      usual = cost_of(planned[i], @pace)
-      row.cost == Cost { ..usual, walk: max(usual.walk, @pace.walk_minutes(@so_far(watch, now))) }
-        and row.her_seconds() == max(planned[i].her_seconds(), @so_far(watch, now))
+      row.her_seconds == max(planned[i].total_seconds(), @so_far(watch, now))
         and identical(row.stop, Stop { ..stop, guess: row.stop.guess, timing: row.stop.timing })
     }
   }
@@ -256,22 +261,37 @@ pub fn Trip.timetable(self, now: Moment) -> Timetable {
       and @so_far(watch, now) > leg.her_seconds() {
     own = watch.seconds(now)
     if edit leg.stop.timing is some(timing) { timing.seconds = own } else { leg.stop.guess = own }
-    leg.taken_on = @route.taken_on(watch.to, watch.from)
+    leg.taken_on = taken_on(@route.above(watch.to), watch.from)
+  }
+
+  prove all.size == planned.size
+  prove every later in 0..planned.size {
+    every earlier in 0..later { planned[earlier].stop.id != planned[later].stop.id }
+  }
+
+  prove every i in 0..all.size { all[i].stop.queues() == planned[i].stop.queues() }
+  prove every i in 0..all.size {
+    if @stopwatch is some(watch) and watch.to == planned[i].stop.id {
+      all[i].total_seconds() == max(planned[i].total_seconds(), @so_far(watch, now))
+    }
   }
 
   plan(all, @pace, @start, @bus)
 }
 
 // What a leg and its stop add to the day.
-spec fn Trip.minutes_for(self, leg: Leg, now: Moment) -> Int {
-  cost = cost_of(leg, @pace)
-  walk = if @stopwatch is some(watch) and watch.to == leg.stop.id {
-    max(cost.walk, @pace.walk_minutes(@so_far(watch, now)))
+pub spec fn Trip.minutes_for(self, leg: Leg, now: Moment) -> Int {
+  hers = if @stopwatch is some(watch) and watch.to == leg.stop.id {
+    passed = goes_by(@route.above(watch.to), watch.from)
+    max(leg.total_seconds(), watch.seconds(now) + passed.sum(stop => Int(stop.her_seconds())))
   } else {
-    cost.walk
+    leg.total_seconds()
   }
 
-  walk + cost.queues + cost.stay + cost.head_count
+  (hers * @pace.stretch_percent).ceil_div(60 * 100)
+    + leg.stop.queues().sum(queue => queue.minutes(@pace))
+    + leg.stop.stay
+    + @pace.head_count_minutes()
 }
 
 pub proof fn the_day_is_the_sum_of_the_saved_stops(trip: Trip, now: Moment) {
@@ -279,6 +299,12 @@ pub proof fn the_day_is_the_sum_of_the_saved_stops(trip: Trip, now: Moment) {
 
   spec minutes = trip.route.legs().sum(leg => trip.minutes_for(leg, now))
   claim trip.timetable(now).finish == trip.start + minutes
+
+  (all, rows) = (trip.route.legs(), trip.timetable(now).rows)
+  prove every i in 0..rows.size { rows[i].cost.total() == trip.minutes_for(all[i], now) }
+  prove every n in 0..=rows.size {
+    rows[..n].sum(row => row.cost.total()) == all[..n].sum(leg => trip.minutes_for(leg, now))
+  }
 }
 
 // If she timed the route in its order, all of her walking counts once, whichever stops are dropped.
@@ -287,7 +313,27 @@ pub proof fn no_drop_loses_her_walking(trip: Trip, now: Moment) {
   require trip.timetable(now) returns _
 
   spec walked = trip.route.stops.sum(stop => Int(stop.her_seconds()))
-  claim trip.timetable(now).rows.sum(row => row.her_seconds()) == walked
+  claim trip.timetable(now).rows.sum(row => Int(row.her_seconds)) == walked
+
+  (all, rows) = (trip.route.legs(), trip.timetable(now).rows)
+  prove every i in 0..rows.size { rows[i].her_seconds == all[i].total_seconds() }
+  walking_is_counted_or_carried(trip.route, all, trip.route.stops.size)
+  prove all.sum(leg => leg.total_seconds()) == walked
+  prove every n in 0..=rows.size {
+    rows[..n].sum(row => Int(row.her_seconds)) == all[..n].sum(leg => leg.total_seconds())
+  }
+}
+
+// Nothing calls this. It's a function only because a claim can't make a call that edits.
+pub fn putting_back_restores_the_day(trip: Trip, id: StopId, now: Moment) -> Bool {
+  claim if trip.route.keeps(id) { result }
+
+  var restored = copy trip
+  restored.drop_stop(id)
+  restored.change_stop(id, :restore)
+  prove if trip.route.keeps(id) { identical(restored.route.stops, trip.route.stops) }
+  prove if trip.route.keeps(id) { identical(restored.route, trip.route) }
+  restored.timetable(now) == trip.timetable(now)
 }
 
 // Once she has been told on a leg that they'd be late, walking on never takes it back.
@@ -296,5 +342,9 @@ pub proof fn walking_on_never_shortens_the_day(trip: Trip, earlier: Moment, late
   require trip.timetable(earlier) returns _ and trip.timetable(later) returns _
   claim trip.timetable(earlier).finish <= trip.timetable(later).finish
 
-  longer_stops_make_a_longer_day(trip.timetable(earlier).rows, trip.timetable(later).rows)
+  (short, long) = (trip.timetable(earlier).rows, trip.timetable(later).rows)
+  if trip.stopwatch is some(watch) { prove watch.seconds(earlier) <= watch.seconds(later) }
+  prove every i in 0..short.size { short[i].her_seconds <= long[i].her_seconds }
+  prove every i in 0..short.size { short[i].cost.walk <= long[i].cost.walk }
+  longer_stops_make_a_longer_day(short, long)
 }
