@@ -65,6 +65,7 @@ by it, so the next leg **takes on** its timed walk.
   she retimes it, what's expected of it includes what it took on.
 - A stopwatch that was started at a stop that's now dropped counts on top of the walk to that stop,
   just as it will once she arrives. That happens with *Not there yet*, or a drop in mid-walk.
+- The stop's card shows her own time apart from what it took on, and the timetable marks the leg.
 - Putting a stop back returns its walk to it. Deleting it removes its walk for good.
 
 ## The rules that it keeps

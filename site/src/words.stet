@@ -1,4 +1,4 @@
-// How times are written.
+// How times and lists are written.
 const minutes_a_day = 24 * 60
 
 // A stopwatch's reading, such as 4:05 or 1:04:05.
@@ -24,7 +24,13 @@ pub fn clock(minute: Int) -> Text {
   "{time}, {days.abs().with_noun("day", "days")} {if days < 0 { "before" } else { "later" }}"
 }
 
+pub fn list(names: [Text]) -> Text {
+  if names.size < 2 { return names.join("") }
+  "{names[..names.size - 1].join(", ")} and {names[names.size - 1]}"
+}
+
 expect stopwatch(245) == "4:05" and stopwatch(3845) == "1:04:05"
 expect minutes(59) == "59 min" and minutes(120) == "2 h" and minutes(156) == "2 h 36 min"
 expect clock(0) == "12:00 am" and clock(725) == "12:05 pm" and clock(1439) == "11:59 pm"
 expect clock(-50) == "11:10 pm, 1 day before" and clock(1500) == "1:00 am, 1 day later"
+expect list(["A"]) == "A" and list(["A", "B", "C"]) == "A, B and C"

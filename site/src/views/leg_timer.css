@@ -42,3 +42,4 @@
 .theirs { background: var(--theirs-soft); color: var(--theirs); }
 
 .alert { display: grid; justify-items: start; gap: 0.5rem; }
+.alert button { height: auto; min-height: 2.75rem; white-space: normal; }

@@ -6,6 +6,7 @@ import ../rules/stops { Stop, Timing }
 import ../rules/stopwatch { Stopwatch }
 import ../words
 import ./cost_sum { CostSum }
+import ./taken_on { TakenOn }
 import ./time_entry { TimeEntry }
 
 pub view LegTimer(stop: Stop) {
@@ -33,10 +34,12 @@ pub view LegTimer(stop: Stop) {
       } else {
         <Elsewhere watch={watch}/>
       }
+      <TakenOn stop={stop}/>
     } else if stop.timing is some(timing) {
       <Timed stop={stop} timing={timing} on.type={@is_typing = true}/>
     } else {
       <Ready stop={stop} on.type={@is_typing = true}/>
+      <TakenOn stop={stop}/>
     }
     if @is_typing { <TimeEntry stop={stop} on.close={@is_typing = false}/> }
   </div>
@@ -116,6 +119,7 @@ view Timed(stop: Stop, timing: Timing, on.type) {
   row = dry_run.day.row_for(stop.id) else return
 
   <Comparison hers={words.stopwatch(timing.seconds)} theirs={words.minutes(row.cost.walk)}/>
+  <TakenOn stop={stop}/>
   <CostSum cost={row.cost}/>
   <p class="leave">
     "They'd leave at "
@@ -129,18 +133,20 @@ view Timed(stop: Stop, timing: Timing, on.type) {
     <button on.click={on.type()}>"Type a time"</button>
   </div>
   if dry_run.trip.route.was_timed_from_elsewhere(stop) {
-    <RouteChanged stop={stop}/>
+    <RouteChanged stop={stop} timing={timing}/>
   }
 }
 
-view RouteChanged(stop: Stop) {
+view RouteChanged(stop: Stop, timing: Timing) {
   previous = dry_run.trip.route.before(stop.id) else return
 
   <div class="alert warning">
     <p>
       "This walk now begins at {previous.name}, which isn't where you timed it from. Retime it if it's changed."
     </p>
-    <button on.click={dry_run.vouch_for(stop.id)}>"It's about the same"</button>
+    <button on.click={dry_run.vouch_for(stop.id)}>
+      "It's about the same as my {words.stopwatch(timing.seconds)}"
+    </button>
   </div>
 }
 

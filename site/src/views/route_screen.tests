@@ -40,7 +40,7 @@ test "a stop can be dropped on the walk, and she can vouch for the next one's ti
   ]
   tab.click("Bus home: Complete")
   tab.click("Still to do: Lunch")
-  tab.click("It's about the same")
+  tab.click("It's about the same as my 4:10")
   expect shown(tab, ".comparison dd") == ["4:10", "8 min"]
   expect tab.is_visible("All 5 stops are timed and checked.")
 }
@@ -109,7 +109,7 @@ test "a tab that's out of date doesn't undo a newer timing" {
   expect newer != saved
   tab.store(:unsent, "trip", newer, is_heard: false)
 
-  tab.click(each("Yes", "Drop this stop", "It's about the same"))
+  tab.click(each("Yes", "Drop this stop", "It's about the same as my 4:00"))
   tab.reload()
   tab.click("Route")
   expect shown(tab, ".stop-row small")[4].ends_with("7:00")

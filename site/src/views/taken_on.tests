@@ -1,5 +1,6 @@
 import test_tabs { BrowserTab, css, open_tab, wait }
-import ../helpers { column, shown, type_time }
+import ../helpers { column, load, shown, type_time }
+import ../rules/sample
 
 with test_tabs
 
@@ -19,24 +20,30 @@ test "two dropped walks are added to the next before it's rounded, in either ord
   tab = example_without(each(["Woodland trail", "Frog pond"], ["Frog pond", "Woodland trail"]))
   if each(false, true) { tab.reload() }
   expect shown(tab, ".stop-card h2, .comparison dd") == ["Lunch", "4:25", "49 min"]
+  expect shown(tab, ".taken-on") == [
+    "Includes the walks to Woodland trail and Frog pond, which you dropped. That's your 22:47, plus 4:25 for this leg, or 27:12 in all.",
+  ]
   expect tab.is_visible("They'd make it, with 31 min to spare")
 }
 
 test "a typed time stands alone, and passes on nothing but itself" {
   tab = example_without(["Woodland trail"])
   type_time(tab, 6, 0)
-  expect shown(tab, ".comparison dd") == ["6:00", "11 min"]
+  expect shown(tab, ".comparison dd, .taken-on") == ["6:00", "11 min"]
   expect tab.is_visible("They'd make it, with 39 min to spare")
 
   tab.click("Drop this stop")
   expect shown(tab, ".comparison dd") == ["4:25", "19 min"]
+  expect shown(tab, ".taken-on") == [
+    "Includes the walk to Frog pond, which you dropped. That's your 6:00, plus 4:25 for this leg, or 10:25 in all.",
+  ]
   expect tab.is_visible("They'd make it, with 1 h 1 min to spare")
 }
 
 test "a walk that she vouches for keeps only its own time" {
   tab = example_without(["Woodland trail"])
-  tab.click("It's about the same")
-  expect shown(tab, ".comparison dd, .stop-card .alert") == ["5:22", "10 min"]
+  tab.click("It's about the same as my 5:22")
+  expect shown(tab, ".comparison dd, .stop-card .alert, .taken-on") == ["5:22", "10 min"]
   expect tab.is_visible("They'd make it, with 40 min to spare")
   expect tab.is_visible("All 5 stops are timed and checked.")
 }
@@ -68,6 +75,10 @@ test "an untimed leg takes on a timed walk, and is still not timed" {
   type_time(tab, 10, 0)
   tab.click("Drop this stop")
   expect shown(tab, ".stop-card h2, .stop-card .badge") == ["Frog pond", "Not timed"]
+  if each(false, true) { tab.click("Start walking") }
+  expect shown(tab, ".taken-on") == [
+    "Includes the walk to Woodland trail, which you dropped. That's your 10:00, plus a guess of 5:00 for this leg, or 15:00 in all.",
+  ]
   tab.click("Timetable")
   expect column(tab, 2) == "2 min, 4 min, 27 min, 8 min, 11 min"
   expect tab.is_visible("They'd make it, with 40 min to spare")
@@ -91,4 +102,19 @@ test "a walk that's carried on keeps what it took on, and a retiming starts from
   wait(1m)
   expect shown(tab, ".her-clock small, .their-clock time, .comparison dd")
     == readings.map(it => Text(it))
+}
+
+test "a long name and a long walk that are taken on still fit a small phone" {
+  set_time_limit(120s)
+  var trip = sample.walked()
+  trip.change_stop(3, :rename("Oaksandashesandelms".repeat(3)))
+  trip.enter_time(4, 36_000)
+  trip.drop_stop(3)
+  trip.open(4)
+  tab = open_tab("/")
+  tab.resize(340, 640)
+  load(tab, trip)
+  expect not tab.overflows_horizontally(css("html, .stop-card .alert, .taken-on"))
+  tab.click("Timetable")
+  expect not tab.overflows_horizontally(css("html, .times"))
 }

@@ -2,11 +2,12 @@
 import fields
 import extra/data_table
 import ../dry_run
-import ../rules/stops { Stop, StopId }
+import ../rules/stops { StopId }
 import ../rules/timetable { Row, Timetable }
 import ../words
 import ./stop_badge { StopBadge }
 import ./stop_card { progress }
+import ./taken_on { inclusion }
 
 data Line {
   id: StopId,
@@ -54,7 +55,7 @@ pub view TimesTable(day: Timetable) {
   <data_table.Table table={@lines} label="Timetable" class="times">
     view cell(line, field) {
       match field {
-        "stop" => if day.row_for(line.id) is some(row) { <StopName stop={row.stop}/> }
+        "stop" => if day.row_for(line.id) is some(row) { <StopName row={row}/> }
         "latest" => <b class="latest" class.too-late={day.verdict() == :missed}>{line.latest}</b>
         else => "{@lines.cell_text(line, field)}"
       }
@@ -62,7 +63,9 @@ pub view TimesTable(day: Timetable) {
   </data_table.Table>
 }
 
-view StopName(stop: Stop) {
+view StopName(row: Row) {
+  stop = row.stop
+
   <div class="stop">
     <StopBadge kind={stop.kind}/>
     <div>
@@ -72,6 +75,7 @@ view StopName(stop: Stop) {
       } else if dry_run.trip.route.was_timed_from_elsewhere(stop) {
         <small class="warning">"Needs retiming"</small>
       }
+      if inclusion(row) is some(included) { <small class="muted">{included}</small> }
     </div>
   </div>
 }

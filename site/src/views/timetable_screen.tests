@@ -73,8 +73,15 @@ test "the timetable flags the walk that began at a dropped stop" {
   tab.click("Timetable")
   expect shown(tab, ".times small").is_empty()
   tab.click("Drop Frog pond")
-  expect shown(tab, ".times .stop b, .times small")
-    == ["Drop-off", "Toilets", "Woodland trail", "Lunch", "Needs retiming", "Bus home"]
+  expect shown(tab, ".times .stop b, .times small") == [
+    "Drop-off",
+    "Toilets",
+    "Woodland trail",
+    "Lunch",
+    "Needs retiming",
+    "Includes the walk to Frog pond",
+    "Bus home",
+  ]
 }
 
 test "on a tablet, the latest times aren't cut off" {
