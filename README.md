@@ -66,6 +66,7 @@ by it, so the next leg **takes on** its timed walk.
 - A stopwatch that was started at a stop that's now dropped counts on top of the walk to that stop,
   just as it will once she arrives. That happens with *Not there yet*, or a drop in mid-walk.
 - The stop's card shows her own time apart from what it took on, and the timetable marks the leg.
+- An offer to drop a timed stop says that a shorter way, once timed, could save more.
 - Putting a stop back returns its walk to it. Deleting it removes its walk for good.
 
 ## The rules that it keeps

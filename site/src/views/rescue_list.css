@@ -15,6 +15,8 @@ button {
   overflow-wrap: anywhere;
 }
 
+.hint { font-weight: 400; }
+
 @media print {
   .rescues { display: none; }
 }

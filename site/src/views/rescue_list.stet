@@ -12,9 +12,14 @@ pub view RescueList() {
       <h2>"Any one of these would catch the bus"</h2>
       <div>
         for rescue in @offered key identify(rescue.remedy) {
-          <button aria-label={describe(rescue.remedy)} on.click={choose(rescue.remedy)}>
+          <button
+            aria-label={describe(rescue.remedy)}
+            aria-description={hint(rescue.remedy)}
+            on.click={choose(rescue.remedy)}
+          >
             <span>{describe(rescue.remedy)}</span>
             <small class="success">"{words.minutes(rescue.spare)} to spare"</small>
+            if hint(rescue.remedy) is some(more) { <small class="hint">{more}</small> }
           </button>
         }
       </div>
@@ -37,6 +42,11 @@ fn describe(remedy: Remedy) -> Text {
     :drop(stop) => "Drop {stop.name}"
     :later_bus(bus) => "Move the bus to {words.clock(bus)}"
   }
+}
+
+fn hint(remedy: Remedy) -> Text? {
+  :drop(stop) = remedy else return none
+  if stop.timing is none { none } else { "A shorter way, once timed, could save more." }
 }
 
 fn choose(remedy: Remedy) {

@@ -1,5 +1,5 @@
 import test_tabs { open_tab, wait }
-import ../helpers { answer, shown }
+import ../helpers { answer, shown, type_time }
 
 test "one stall misses the bus, and each remedy does what it says" with test_tabs {
   tab = open_tab("/")
@@ -64,4 +64,19 @@ test "dropping the trail doesn't save the walk that still leads to the pond" wit
   expect tab.is_visible("Needs retiming · 5:22")
   tab.click("Put back Woodland trail")
   expect tab.is_visible("They'd miss the bus by 7 min")
+}
+
+test "only an offer to drop a timed stop says that a shorter way could save more" with test_tabs {
+  tab = open_tab("/")
+  tab.click("Toilets: Not timed")
+  answer(tab, :stalls, "1")
+  tab.click("Woodland trail: Not timed")
+  type_time(tab, 12, 0)
+  expect shown(tab, ".rescues span, .rescues .hint") == [
+    "Cut Lunch to 15 min",
+    "Drop Woodland trail",
+    "A shorter way, once timed, could save more.",
+    "Drop Frog pond",
+    "Move the bus to 12:50 pm",
+  ]
 }
