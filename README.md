@@ -67,7 +67,9 @@ by it, so the next leg **takes on** its timed walk.
   just as it will once she arrives. That happens with *Not there yet*, or a drop in mid-walk.
 - The stop's card shows her own time apart from what it took on, and the timetable marks the leg.
 - An offer to drop a timed stop says that a shorter way, once timed, could save more.
-- Putting a stop back returns its walk to it. Deleting it removes its walk for good.
+- Putting a stop back returns its walk to it. Deleting it removes its walk for good, and if that
+  shortens the day, the question that she's asked first says by how much. A leg that was timed from
+  the deleted stop then takes on nothing, so the question names any other walks that go with it.
 
 ## The rules that it keeps
 

@@ -10,6 +10,7 @@ import ./new_stop { NewStop }
 import ./starting { StartOver }
 import ./stop_badge { StopBadge }
 import ./stop_card { progress }
+import ./taken_on { deletion_warning }
 
 pub view RouteScreen() {
   <div class="stack">
@@ -91,9 +92,15 @@ fn summary(stop: Stop) -> Text {
 action delete(stop: Stop) {
   skip if running
 
+  dry_run.catch_up()
+  var detail = "Its time, answers and notes will be lost."
+  if deletion_warning(dry_run.trip, stop.id, Clock.now()) is some(warning) {
+    detail.add(" {warning}")
+  }
+
   is_sure = await dialog.confirm(
     "Delete {stop.name}?",
-    detail: "Its time, answers and notes will be lost.",
+    detail: detail,
     accept: "Delete",
     is_destructive: true,
   )

@@ -1,8 +1,9 @@
 // What's said of a leg that took on the walks of dropped stops.
 import ../dry_run
 import ../rules/legs { seconds_of }
-import ../rules/stops { Stop }
+import ../rules/stops { Stop, StopId }
 import ../rules/timetable { Row }
+import ../rules/trip { Trip }
 import ../words
 
 fn walks_to(stops: [Stop]) -> Text {
@@ -11,6 +12,21 @@ fn walks_to(stops: [Stop]) -> Text {
 
 pub fn inclusion(row: Row) -> Text? {
   if row.taken_on.is_empty() { none } else { "Includes {walks_to(row.taken_on)}" }
+}
+
+// This is none unless deleting the stop would shorten the day.
+pub fn deletion_warning(trip: Trip, id: StopId, now: Moment) -> Text? {
+  var tried = copy trip
+  tried.delete_stop(id)
+  (before, after) = (trip.timetable(now), tried.timetable(now))
+  if after.finish >= before.finish { return none }
+
+  // The walks that it was passing on may go with it.
+  left = after.rows.flat_map(row => row.taken_on.map(stop => stop.id))
+  lost = before.rows.flat_map(row => row.taken_on.filter(it => it.id != id and not left.has(it.id)))
+  others: Text = if lost.is_empty() { "" } else { ", and nor will {walks_to(lost)}" }
+  saved = words.minutes(before.finish - after.finish)
+  "Its walk will no longer count{others}. That shortens the day by {saved}, though the class may still have to go that way."
 }
 
 // This draws nothing unless the walk to this stop took some on.

@@ -48,15 +48,52 @@ test "a walk that she vouches for keeps only its own time" {
   expect tab.is_visible("All 5 stops are timed and checked.")
 }
 
-test "a deleted stop's walk no longer counts, and the next is still flagged" {
+const deleting = "Its time, answers and notes will be lost."
+
+fn shortens_by(minutes: Int) -> Text {
+  "That shortens the day by {minutes} min, though the class may still have to go that way."
+}
+
+test "she's told that a deleted stop's walk will no longer count, and the next is still flagged" {
   tab = example_without(["Woodland trail"])
   tab.click("Route")
   tab.click("Delete Woodland trail")
+  expect tab.is_visible("{deleting} Its walk will no longer count. {shortens_by(32)}")
   tab.click("Delete")
   tab.click("Timetable")
   expect column(tab, 2) == "3 min, 4 min, 10 min, 8 min, 14 min"
   expect shown(tab, ".times small") == ["Needs retiming"]
   expect tab.is_visible("They'd make it, with 40 min to spare")
+}
+
+test "she's told of any other walk that would go with a deleted stop" {
+  tab = example_without(["Woodland trail", "Frog pond"])
+  tab.click("Route")
+  tab.click("Delete Frog pond")
+  warning = "Its walk will no longer count, and nor will the walk to Woodland trail."
+  expect tab.is_visible("{deleting} {warning} {shortens_by(41)}")
+  tab.click("Delete")
+  expect tab.is_visible("They'd make it, with 1 h 12 min to spare")
+}
+
+test "deleting a stop whose walk isn't counted brings no warning" {
+  tab = example_without(["Woodland trail"])
+  type_time(tab, 6, 0)
+  tab.click("Route")
+  tab.click("Delete Woodland trail")
+  expect tab.is_visible(deleting)
+  tab.click("Delete")
+  expect tab.is_visible("They'd make it, with 39 min to spare")
+}
+
+test "a tab that's out of date still warns her before a deletion" {
+  tab = example_without(["Woodland trail"])
+  counted = tab.stored(:unsent, "trip")
+  type_time(tab, 6, 0)
+  tab.click("Route")
+  tab.store(:unsent, "trip", counted, is_heard: false)
+  tab.click("Delete Woodland trail")
+  expect tab.is_visible("{deleting} Its walk will no longer count. {shortens_by(32)}")
 }
 
 test "a guess is never passed on" {
