@@ -57,3 +57,32 @@ test "the mats are counted for her own class, wherever they're mentioned" with t
   tab.click("Copy as text")
   expect tab.copied() is some(text) and text.contains(mats)
 }
+
+test "the copied example says that it's one, and marks the walk that took on another"
+    with test_tabs {
+  tab = open_tab("/")
+  tab.click("Show a finished example")
+  tab.click("Drop Woodland trail")
+  tab.click("Timetable")
+  tab.click("Copy as text")
+  text = tab.copied() else panic("nothing was copied")
+  expect text.lines()[1] == "These times are only an example."
+  expect text.split_text("\n\n").list()[3] == """
+    11:01 am to 11:23 am: Frog pond
+    Leave by 11:31 am at the latest.
+    Needs retiming.
+    Includes the walk to Woodland trail.
+    Keep an adult between the children and the edge.
+    """
+}
+
+test "the copied sample marks each guess, and isn't called an example" with test_tabs {
+  tab = open_tab("/")
+  tab.click("Route")
+  tab.click("Drop Woodland trail")
+  tab.click("Timetable")
+  tab.click("Copy as text")
+  text = tab.copied() else panic("nothing was copied")
+  expect text.lines().count(line => line == "Not timed.") == 5
+  expect not text.contains("example") and not text.contains("Includes")
+}
