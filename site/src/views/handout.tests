@@ -1,5 +1,6 @@
 import test_tabs { open_tab }
-import ../helpers { enter, shown, walk_whole_route }
+import ../helpers { enter, load, shown, walk_whole_route }
+import ../rules/sample
 
 test "her findings are listed, and copied along with the times" with test_tabs {
   set_time_limit(120s)
@@ -85,4 +86,40 @@ test "the copied sample marks each guess, and isn't called an example" with test
   text = tab.copied() else panic("nothing was copied")
   expect text.lines().count(line => line == "Not timed.") == 5
   expect not text.contains("example") and not text.contains("Includes")
+}
+
+type Id = Int where 0 <= it <= 5
+type Edit = time(Id) | unanswer(Id) | drop(Id) | move(Id, before: Id)
+
+test "the copied text has each warning that the page has, in its place" (
+  is_example: Bool,
+  edits: (Edit, Edit, Edit, Edit),
+) with test_tabs {
+  set_time_limit(120s)
+  var trip = if is_example { sample.walked() } else { sample.unwalked() }
+  for made in [edits.0, edits.1, edits.2, edits.3] {
+    match made {
+      :time(id) => trip.enter_time(id, 100)
+      :unanswer(id) => if trip.route.find(id) is some(stop) {
+        trip.change_stop(id, :unanswer(stop.kind.questions()[0]))
+      }
+      :drop(id) => trip.drop_stop(id)
+      :move(id, before) => trip.move_stop(id, before)
+    }
+  }
+
+  tab = open_tab("/")
+  load(tab, trip)
+  tab.click("Timetable")
+  tab.click("Copy as text")
+  text = tab.copied() else panic("nothing was copied")
+  parts = text.split_text("\n\n").list().map(part => part.lines().map(line => Text(line)))
+
+  // The place comes before the notice, and the bus and the forecast after it.
+  expect parts[0][1..parts[0].size - 2] == shown(tab, ".example p")
+  for i, stop in trip.route.kept() {
+    marks =
+      shown(tab, ".times tbody tr:nth-child({i + 1} of :has(.stop)) small").map(mark => "{mark}.")
+    expect parts[i + 1][2..] == marks + stop.advice(30)
+  }
 }
