@@ -7,7 +7,7 @@ works out how long the same day would take a whole class, and whether they'd mak
   yours and the flower clock is the children's. If they'd miss the bus you're told at once, even in
   the middle of a leg, and offered ways to catch it.
 - **Timetable** has the times at each stop, the latest time to leave it, and what to remember. Print
-  it, or copy it as text.
+  it, or copy it as text. The text has the timetable's marks, and says if it's only the example.
 - **Route** is where you rename, add, reorder and drop stops.
 - **Class** has the number of children, the bus times and the pace allowances.
 
@@ -28,7 +28,7 @@ real phone.
 - **Should *Not there yet* count the time since she pressed *I'm here*?** It doesn't, which is right
   if she stood still, and makes the leg too short if she walked on.
 - **Can the example become her own trip?** Its notice stays until she erases it, whatever she has
-  retimed. Yet *Copy as text* leaves that notice out, and doesn't say which stops are guesses.
+  retimed.
 - **Should she be warned if the device's clock is put back during a leg?** The leg loses that much.
   If it then reads 0:00, *I'm here* does nothing, and she has to cancel it and type a time.
 

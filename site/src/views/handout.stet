@@ -8,7 +8,10 @@ import ../rules/timetable { Timetable }
 import ../rules/trip { Trip }
 import ../words
 import ./forecast { certainty, headline }
+import ./starting { example_notice }
 import ./stop_badge { StopBadge }
+import ./taken_on { inclusion }
+import ./times_table { mark }
 
 fn reminders(stop: Stop, children: Children) -> List<Text> {
   var lines = stop.advice(children)
@@ -57,14 +60,15 @@ action copy_message() {
 }
 
 fn message(trip: Trip, day: Timetable) -> Text {
-  var lines: List<Text> = [
-    trip.place,
-    "Drop-off at {words.clock(day.start)}, and the bus home at {words.clock(day.bus)}.",
-    "{headline(day)}. {certainty(trip)}",
-  ]
+  var lines: List<Text> = [trip.place]
+  if trip.is_example { lines.push(example_notice) }
+  lines.push("Drop-off at {words.clock(day.start)}, and the bus home at {words.clock(day.bus)}.")
+  lines.push("{headline(day)}. {certainty(trip)}")
   for row in day.rows {
     lines.push("\n{words.clock(row.arrive())} to {words.clock(row.leave())}: {row.stop.name}")
     lines.push("Leave by {words.clock(row.latest)} at the latest.")
+    if mark(trip.route, row.stop) is some(text) { lines.push("{text}.") }
+    if inclusion(row) is some(text) { lines.push("{text}.") }
     lines.append(reminders(row.stop, trip.pace.children))
   }
 

@@ -35,6 +35,8 @@ test "her findings are listed, and copied along with the times" with test_tabs {
 
     11:12 am to 11:44 am: Lunch
     Leave by 12:12 pm at the latest.
+    Needs retiming.
+    Includes the walk to Frog pond.
     There's no shelter, so have a plan for rain.
     Bring mats for 6 to sit on.
 

@@ -18,10 +18,12 @@ pub view Welcome() {
   }
 }
 
+pub const example_notice = "These times are only an example."
+
 pub view ExampleNotice() {
   if dry_run.trip.is_example {
     <aside class="welcome example">
-      <p>"These times are only an example."</p>
+      <p>{example_notice}</p>
       <button on.click={begin(sample.unwalked())}>"Start my own"</button>
     </aside>
   }

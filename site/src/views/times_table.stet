@@ -2,7 +2,8 @@
 import fields
 import extra/data_table
 import ../dry_run
-import ../rules/stops { StopId }
+import ../rules/route { Route }
+import ../rules/stops { Stop, StopId }
 import ../rules/timetable { Row, Timetable }
 import ../words
 import ./stop_badge { StopBadge }
@@ -64,18 +65,18 @@ pub view TimesTable(day: Timetable) {
 }
 
 view StopName(row: Row) {
-  stop = row.stop
-
   <div class="stop">
-    <StopBadge kind={stop.kind}/>
+    <StopBadge kind={row.stop.kind}/>
     <div>
-      <b>{stop.name}</b>
-      if not stop.is_complete() {
-        <small class="warning">{progress(stop)}</small>
-      } else if dry_run.trip.route.was_timed_from_elsewhere(stop) {
-        <small class="warning">"Needs retiming"</small>
-      }
-      if inclusion(row) is some(included) { <small class="muted">{included}</small> }
+      <b>{row.stop.name}</b>
+      if mark(dry_run.trip.route, row.stop) is some(text) { <small class="warning">{text}</small> }
+      if inclusion(row) is some(text) { <small class="muted">{text}</small> }
     </div>
   </div>
+}
+
+// Why a stop's times can't be relied on yet.
+pub fn mark(route: Route, stop: Stop) -> Text? {
+  if not stop.is_complete() { return progress(stop) }
+  if route.was_timed_from_elsewhere(stop) { "Needs retiming" } else { none }
 }
