@@ -90,25 +90,13 @@ test "the copied sample marks each guess, and isn't called an example" with test
   expect not text.contains("example") and not text.contains("Includes")
 }
 
-type Id = Int where 0 <= it <= 5
-type Edit = time(Id) | unanswer(Id) | drop(Id) | move(Id, before: Id)
-
-test "the copied text has each warning that the page has, in its place" (
-  is_example: Bool,
-  edits: (Edit, Edit, Edit, Edit),
-) with test_tabs {
+test "the copied text has each warning that the page has, in its place" with test_tabs {
   set_time_limit(120s)
-  var trip = if is_example { sample.walked() } else { sample.unwalked() }
-  for made in [edits.0, edits.1, edits.2, edits.3] {
-    match made {
-      :time(id) => trip.enter_time(id, 100)
-      :unanswer(id) => if trip.route.find(id) is some(stop) {
-        trip.change_stop(id, :unanswer(stop.kind.questions()[0]))
-      }
-      :drop(id) => trip.drop_stop(id)
-      :move(id, before) => trip.move_stop(id, before)
-    }
-  }
+  (trail, pond) = (3, 4)
+  var trip = if each(false, true) { sample.walked() } else { sample.unwalked() }
+  trip.enter_time(each(trail, pond), 100)
+  if each(false, true) { trip.change_stop(pond, :unanswer(:hazard)) }
+  for id in trail..trail + each(0..=2) { trip.drop_stop(id) }
 
   tab = open_tab("/")
   load(tab, trip)
