@@ -23,16 +23,7 @@ real phone.
     stet test --thorough --scripts    # runs the tests, some of them in Chromium
     stet release                      # writes the site to site/dist
 
-## Open questions for the owner
-
-- **Should *Not there yet* count the time since she pressed *I'm here*?** It doesn't, which is right
-  if she stood still, and makes the leg too short if she walked on.
-- **Can the example become her own trip?** Its notice stays until she erases it, whatever she has
-  retimed.
-- **Should she be warned if the device's clock is put back during a leg?** The leg loses that much.
-  If it then reads 0:00, *I'm here* does nothing, and she has to cancel it and type a time.
-
-## Choices where the brief is silent
+## Choices and limits
 
 - A stop costs its walk, its queues and a head count, and also the **time there** that she chooses,
   since she won't sit through a half-hour lunch to time it.
@@ -48,6 +39,10 @@ real phone.
   still counts as complete.
 - The drop-off, the bus home and the stop that she's walking to can't be dropped.
 - A class that's aboard on the very minute has caught the bus. Under 10 minutes to spare is "tight".
+- The example stays an example until she starts her own, whatever she has retimed.
+- *Not there yet* carries on from the recorded time, so it leaves out any walking since *I'm here*.
+- There's no warning if the device's clock goes back during a leg, which loses that much. If it then
+  reads 0:00, *I'm here* does nothing, and she can cancel it and type a time.
 - *Throw it away* does nothing if another tab has touched the stopwatch since she was asked.
 
 ## What a drop saves
@@ -134,6 +129,8 @@ These are only tested, against figures that were worked out by hand and against 
 
 - The sample route, the default allowances, the guesses, and the advice that an answer brings.
 - The flag on a leg whose start has changed.
+- What's said of a walk that's taken on, the warning before a deletion that shortens the day, and that
+  the copied text has the same notice and marks as the page.
 - That the trip reads back as it was saved.
 - That each button calls the right rule with the right stop, and that the page shows what the rules
   return. That includes reloading, even while she types, two tabs at once, a tab that's out of date,
