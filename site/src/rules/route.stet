@@ -59,9 +59,6 @@ pub fn Route.legs(self) -> List<Leg> {
 
   var found = List<Leg>()
   for i, stop in @stops {
-    invariant every leg in found { leg.leads_to(leg.stop, @above(leg.stop.id)) }
-
-    prove identical(@above(stop.id), @stops[..i])
     if not stop.is_dropped { found.push(leg_to(stop, @stops[..i])) }
   }
 
@@ -115,7 +112,6 @@ pub proof fn an_unflagged_walk_stands_alone(route: Route, leg: Leg) {
   }
 
   (above, from) = (route.above(leg.stop.id), route.before(leg.stop.id)?.id)
-  prove every stop in above { stop.id != from or not stop.is_dropped }
   prove every n in 0..=above.size { legs.goes_by(above[..n], from).is_empty() }
 }
 

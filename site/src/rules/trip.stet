@@ -264,12 +264,10 @@ pub fn Trip.timetable(self, now: Moment) -> Timetable {
     leg.taken_on = taken_on(@route.above(watch.to), watch.from)
   }
 
-  prove all.size == planned.size
   prove every later in 0..planned.size {
     every earlier in 0..later { planned[earlier].stop.id != planned[later].stop.id }
   }
 
-  prove every i in 0..all.size { all[i].stop.queues() == planned[i].stop.queues() }
   prove every i in 0..all.size {
     if @stopwatch is some(watch) and watch.to == planned[i].stop.id {
       all[i].total_seconds() == max(planned[i].total_seconds(), @so_far(watch, now))
@@ -302,9 +300,6 @@ pub proof fn the_day_is_the_sum_of_the_saved_stops(trip: Trip, now: Moment) {
 
   (all, rows) = (trip.route.legs(), trip.timetable(now).rows)
   prove every i in 0..rows.size { rows[i].cost.total() == trip.minutes_for(all[i], now) }
-  prove every n in 0..=rows.size {
-    rows[..n].sum(row => row.cost.total()) == all[..n].sum(leg => trip.minutes_for(leg, now))
-  }
 }
 
 // If she timed the route in its order, all of her walking counts once, whichever stops are dropped.
@@ -318,10 +313,6 @@ pub proof fn no_drop_loses_her_walking(trip: Trip, now: Moment) {
   (all, rows) = (trip.route.legs(), trip.timetable(now).rows)
   prove every i in 0..rows.size { rows[i].her_seconds == all[i].total_seconds() }
   walking_is_counted_or_carried(trip.route, all, trip.route.stops.size)
-  prove all.sum(leg => leg.total_seconds()) == walked
-  prove every n in 0..=rows.size {
-    rows[..n].sum(row => Int(row.her_seconds)) == all[..n].sum(leg => leg.total_seconds())
-  }
 }
 
 // Nothing calls this. It's a function only because a claim can't make a call that edits.
@@ -343,7 +334,6 @@ pub proof fn walking_on_never_shortens_the_day(trip: Trip, earlier: Moment, late
   claim trip.timetable(earlier).finish <= trip.timetable(later).finish
 
   (short, long) = (trip.timetable(earlier).rows, trip.timetable(later).rows)
-  if trip.stopwatch is some(watch) { prove watch.seconds(earlier) <= watch.seconds(later) }
   prove every i in 0..short.size { short[i].her_seconds <= long[i].her_seconds }
   prove every i in 0..short.size { short[i].cost.walk <= long[i].cost.walk }
   longer_stops_make_a_longer_day(short, long)

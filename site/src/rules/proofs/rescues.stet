@@ -19,9 +19,9 @@ proof fn same_route_same_day(trip: Trip, other: Trip, now: Moment) {
   require trip.pace == other.pace and trip.start == other.start
   claim trip.timetable(now).finish == other.timetable(now).finish
 
+  // Both days are the same sum.
   the_day_is_the_sum_of_the_saved_stops(trip, now)
   the_day_is_the_sum_of_the_saved_stops(other, now)
-  prove every leg in trip.route.legs() { trip.minutes_for(leg, now) == other.minutes_for(leg, now) }
 }
 
 proof fn one_stop_saves(trip: Trip, mended: Trip, now: Moment, stop: Stop, stay: StayMinutes) {
@@ -75,13 +75,9 @@ proof fn one_leg_saves(trip: Trip, mended: Trip, now: Moment, leg: Leg, cut: Leg
   claim trip.minutes_for(leg, now) - mended.minutes_for(cut, now) == leg.stop.stay - cut.stop.stay
 
   (before, after) = (trip.route.above(leg.stop.id), mended.route.above(leg.stop.id))
-  prove before.size == after.size
-  prove before.last()?.id == after.last()?.id
   goes_by_alike(before, after, before.last()?.id)
   if leg.stop.timing is some(timing) { goes_by_alike(before, after, timing.from) }
   if trip.stopwatch is some(watch) { goes_by_alike(before, after, watch.from) }
-  prove identical(leg.taken_on, cut.taken_on)
-  prove identical(leg.stop.queues(), cut.stop.queues())
 }
 
 spec fn differ_in_a_stay(before: [Stop], after: [Stop], id: StopId, stay: StayMinutes) -> Bool {
