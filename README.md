@@ -62,9 +62,38 @@ by it, so the next leg **takes on** its timed walk.
   just as it will once she arrives. That happens with *Not there yet*, or a drop in mid-walk.
 - The stop's card shows her own time apart from what it took on, and the timetable marks the leg.
 - An offer to drop a timed stop says that a shorter way, once timed, could save more.
-- Putting a stop back returns its walk to it. Deleting it removes its walk for good, and if that
-  shortens the day, the question that she's asked first says by how much. A leg that was timed from
-  the deleted stop then takes on nothing, so the question names any other walks that go with it.
+- Putting a stop back returns its walk to it. Deleting it removes its walk for good. If that takes
+  away walking that the timetable counts, the question that she's asked first says so, even if waiting
+  takes up the difference. If the day gets shorter, it says by how much. A leg that was timed from the
+  deleted stop then takes on nothing, so the question names any other walks that go with it.
+
+## Bookings
+
+- Any stop but the drop-off and the bus home can have a **Starts at**, an **Out by** or both. With
+  both, *Out by* must be later. She sets them from the stop's card or from Route, and the two are saved
+  together when she presses *Save booking*.
+- A class that's early waits for *Starts at*, and then come its queues, time there and head count.
+  Arriving after it, or leaving after *Out by*, breaks the booking. The very minute is on time, and a
+  late class carries on with nothing cut.
+- A dropped stop keeps its booking, which doesn't count until it's put back. A booking has no part in
+  whether a stop is complete.
+- Waiting shows in the timetable, the chart and every sum if the day has any, and otherwise in none.
+- The forecast lists each broken time, in the route's order.
+- A stop's **latest time** is the last minute of leaving that keeps its own *Out by*, every later
+  booking and the bus, doing the rest as planned. If there's none, it reads "No time works". It's marked
+  as too late then, or if the class leaves after it.
+
+## Offers
+
+If they'd miss the bus or a booking, she's offered each single change that would keep them all, with
+the time that it leaves to spare for the bus. If there's none, she's told so.
+
+- **Cut** a stay by half at most: the smallest cut that works and leaves 10 minutes to spare, or else
+  the smallest that works and leaves the most.
+- **Drop** a stop, but never the toilets, lunch or one that has a booking.
+- **Rebook** a stop, moving its times together by the smallest multiple of 5 minutes that works,
+  within the same day. She's reminded to arrange it.
+- **Move the bus** to the first round 5 minutes that leaves 10 to spare, if no booking is broken.
 
 ## The rules that it keeps
 
