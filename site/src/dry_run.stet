@@ -1,11 +1,12 @@
 // The page's state: the trip, which is saved in the browser at each change, and the time.
 import storage
+import ./rules/bookings { MinuteOfDay }
 import ./rules/pace { Children, StretchPercent, Turn, TurnSeconds, WalkSeconds }
 import ./rules/rescues { Remedy }
 import ./rules/sample
 import ./rules/stops { Change, Kind, StopId }
 import ./rules/stopwatch { Stopwatch }
-import ./rules/trip { MinuteOfDay, Trip }
+import ./rules/trip { Trip }
 
 // A phone may kill the browser at any moment, and only this area is safe from that.
 live saved = storage.slot("trip", sample.unwalked(), area: :unsent)

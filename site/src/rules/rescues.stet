@@ -1,8 +1,9 @@
 // Single changes that would each get a late class onto the bus.
+import ./bookings { MinuteOfDay }
 import ./legs { Leg, goes_by }
 import ./stops { StayMinutes, Stop, StopId }
 import ./timetable { Row, Timetable, comfortable_minutes }
-import ./trip { MinuteOfDay, Trip, the_day_is_the_sum_of_the_saved_stops }
+import ./trip { Trip, the_day_is_the_sum_of_the_saved_stops }
 
 part proofs/rescues
 

@@ -13,6 +13,8 @@ pub type Route { pub readonly stops: List<Stop>, next_id: StopId }
   claim @stops.size >= 2
   claim @stops[0].kind == :drop_off and @stops[@stops.size - 1].kind == :bus_home
   claim every stop in @stops { not (stop.kind.is_at_bus() and stop.is_dropped) }
+  // Neither end has a booking.
+  claim every stop in @stops { not stop.kind.is_at_bus() or stop.booking.is_empty() }
   // No two stops share an id, and a deleted stop's is never used again.
   // allow(slow-guard): a day out has a dozen stops or so.
   claim every later in 0..@stops.size {

@@ -1,5 +1,6 @@
 // One stop on the route, and all that the teacher has found out about it.
 import json { Json }
+import ./bookings { Booking }
 import ./checks { Answer, Question, Queue }
 import ./pace { Children, WalkSeconds }
 
@@ -52,6 +53,7 @@ pub data Stop is Json {
   answers: Map<Question, Answer> = Map(),
   note: Text = "",
   is_dropped: Bool = false,
+  booking: Booking = Booking {},
 }
 
 pub fn Stop.her_seconds(self) -> WalkSeconds { @timing?.seconds else @guess }
@@ -120,6 +122,7 @@ pub type Change =
   | stay(StayMinutes)
   | note(Text)
   | rename(Text)
+  | book(Booking)
   | drop
   | restore
 
@@ -157,6 +160,11 @@ pub fn Stop.apply(edit self, change: Change) {
 
   claim if change is :unanswer(question) { not @answers.has(question) }
 
+  // Any stop can be booked, but for the two ends.
+  claim if change is :book(booking) {
+    identical(self, if @kind is :drop_off | :bus_home { old self } else { Stop { ..old self, booking } })
+  }
+
   match change {
     :time(timing) => @timing = timing
     :answer(question, answer) => if question.accepts(answer) { @answers[question] = answer }
@@ -164,6 +172,7 @@ pub fn Stop.apply(edit self, change: Change) {
     :stay(minutes) => @stay = minutes
     :note(note) => @note = note
     :rename(name) => if not name.is_blank() { @name = name.trim() }
+    :book(booking) => if not @kind.is_at_bus() { @booking = booking }
     :drop => @is_dropped = not @kind.is_at_bus()
     :restore => @is_dropped = false
   }

@@ -1,6 +1,7 @@
 // All that's saved about a dry run, and the steps of walking it. The ids that come here may be out
 // of date, since another tab can change the trip, so a step that no longer applies does nothing.
 import json { Json }
+import ./bookings { MinuteOfDay }
 import ./legs { Leg, goes_by, seconds_of, taken_on }
 import ./pace { Pace, WalkSeconds }
 import ./route { Route, drop_off_id }
@@ -9,8 +10,6 @@ import ./stopwatch { Stopwatch }
 import ./timetable { Cost, Row, Timetable, cost_of, plan }
 
 part proofs/trip
-
-pub type MinuteOfDay = Int where 0 <= it < 24 * 60
 
 // `opened` is the stop that she's looking at, which needn't be the one that she's walking to.
 // Her measurements can be changed only by the steps in this file.

@@ -1,8 +1,8 @@
 // The class, the bus times and the pace allowances.
 import time { TimeOfDay }
 import ../dry_run
+import ../rules/bookings { MinuteOfDay }
 import ../rules/pace { Children, StretchPercent, Turn, TurnSeconds }
-import ../rules/trip { MinuteOfDay }
 import ../words
 import ./forecast { Forecast }
 import ./stepper { Stepper }
