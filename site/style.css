@@ -19,6 +19,8 @@
   --hers-soft: light-dark(#ffe9e5, #472a31);
   --theirs: light-dark(#6636c4, #c7adff);
   --theirs-soft: light-dark(#f0e8ff, #352c55);
+  --booked: light-dark(#a3205f, #ffa3c9);
+  --booked-soft: light-dark(#ffe8f2, #47283a);
 
   --sky: light-dark(#b5e4fb, #27365f);
   --cloud: light-dark(#fff, #41527f);

@@ -1,6 +1,7 @@
 import json
 import test_tabs { BrowserTab, css, open_tab, wait }
 import ./helpers { enter, load, saved_trip, shown }
+import ./rules/bookings { Booking }
 import ./rules/sample
 import ./rules/trip { Trip }
 import ./screens { Screen }
@@ -46,7 +47,11 @@ fn begin_at(tab: BrowserTab, stage: Stage) {
   }
 
   trip.open(2)
-  if stage == :planning { trip.drop_stop(3) }
+  if stage == :planning {
+    trip.drop_stop(3)
+    trip.change_stop(3, :book(Booking { starts_at: 600 }))
+  }
+
   load(tab, trip)
   if stage == :planning { tab.click("Route") }
   if stage == :walking { tab.click("Start walking") }

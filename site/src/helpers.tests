@@ -25,6 +25,14 @@ pub fn answer(tab: BrowserTab, question: Question, reply: Str) {
   }
 }
 
+// The stop's card or Route has to be showing. A time that's left out stays as it was.
+pub fn book(tab: BrowserTab, stop: Str, starts_at: Str? = none, out_by: Str? = none) {
+  tab.click("Booking for {stop}")
+  if starts_at is some(typed) { tab.type("Starts at", typed) }
+  if out_by is some(typed) { tab.type("Out by", typed) }
+  tab.click("Save booking")
+}
+
 // What a column of the timetable says, counting from 1.
 pub fn column(tab: BrowserTab, number: Int) -> Text {
   shown(tab, ".times tbody tr > :nth-child({number})")

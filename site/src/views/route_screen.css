@@ -4,8 +4,9 @@
 .stop-row {
   display: flex;
   flex: 1;
+  flex-wrap: wrap;
   align-items: center;
-  gap: 0.4rem;
+  gap: 0 0.4rem;
   min-width: 0;
   outline: none;
 }
@@ -29,5 +30,8 @@
 }
 
 .about small { padding-inline: 0.3rem; font-size: 0.8rem; }
+.under { flex: 100%; }
+.under :global(.booking) { min-height: 2rem; margin-left: 2.6rem; font-size: 0.8rem; }
+.dropped :global(.booking) { filter: grayscale(1); }
 .dropped input { color: var(--muted-foreground); text-decoration: line-through; }
 .dropped :global(.stop-badge) { filter: grayscale(1); opacity: 0.5; }

@@ -5,6 +5,7 @@ import widgets/dialog
 import ../dry_run
 import ../rules/stops { Stop }
 import ../words
+import ./booking { BookingButton }
 import ./forecast { Forecast }
 import ./new_stop { NewStop }
 import ./starting { StartOver }
@@ -79,6 +80,7 @@ view StopRow(stop: Stop) {
         "Drop"
       </button>
     }
+    <div class="under"><BookingButton stop={stop}/></div>
   </div>
 }
 

@@ -4,6 +4,7 @@ import widgets/toasts
 import ../dry_run
 import ../rules/stops { Stop }
 import ../screens
+import ./booking { BookingButton }
 import ./checklist { Checklist }
 import ./leg_timer { LegTimer }
 import ./stop_badge { StopBadge }
@@ -21,6 +22,7 @@ pub view StopCard(stop: Stop) {
       <span class="badge" class.success={stop.is_complete()}>{progress(stop)}</span>
     </header>
     <LegTimer stop={stop}/>
+    <BookingButton stop={stop}/>
     <Checklist stop={stop}/>
     if stop.timing is not none and dry_run.trip.stopwatch is none { <Onward stop={stop}/> }
     if not stop.kind.is_at_bus() and not dry_run.trip.is_timing(stop.id) {
