@@ -100,6 +100,7 @@ button.big {
 .kind-play { --kind: #ffa3c9; }
 
 .part-walk { --part: #c7adff; }
+.part-wait { --part: #ffa3c9; }
 .part-queues { --part: #ffab73; }
 .part-stay { --part: #8fe09c; }
 .part-head_count { --part: #7fd0f7; }

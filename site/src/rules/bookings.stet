@@ -12,3 +12,5 @@ pub fn are_in_order(starts_at: MinuteOfDay?, out_by: MinuteOfDay?) -> Bool {
 }
 
 pub fn Booking.is_empty(self) -> Bool { @starts_at is none and @out_by is none }
+
+pub fn Booking.wait_from(self, arrival: Int) -> Size { max((@starts_at else return 0) - arrival, 0) }

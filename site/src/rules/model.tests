@@ -1,6 +1,7 @@
 // Compares a trip with a plain model, over generated steps. The model is written from README.md,
 // and calls none of the rules, so it also checks the tables that the claims share with the code.
 import json
+import ./bookings { Booking }
 import ./checks { Answer, Question }
 import ./clocks
 import ./pace { Pace }
@@ -11,6 +12,16 @@ import ./trip { Trip }
 type Id = Int where 0 <= it <= 7
 type Seconds = Int where 0 <= it <= 1500
 type Reply = Int where 0 <= it <= 40
+
+// Minutes after 9:30, or for an "Out by", after the minute that follows any "Starts at".
+type Offset = Int where 0 <= it <= 150
+
+fn booking_of(starts_at: Offset?, out_by: Offset?) -> Booking {
+  Booking {
+    starts_at: starts_at.map(it => 570 + it),
+    out_by: out_by.map(it => 571 + (starts_at else 0) + it),
+  }
+}
 
 type Step =
   | set_off(Id)
@@ -25,6 +36,7 @@ type Step =
   | answer(Id, is_first: Bool, Reply)
   | unanswer(Id, is_first: Bool)
   | stay(Id, Reply)
+  | book(Id, starts_at: Offset?, out_by: Offset?)
   | open(Id)
   | drop(Id)
   | restore(Id)
@@ -42,6 +54,8 @@ data Place {
   timed_from: Int? = none,
   replies: Map<Question, Int> = Map(),
   is_dropped: Bool = false,
+  starts_at: Int? = none,
+  out_by: Int? = none,
 }
 
 data Leg { from: Int?, to: Int, seconds: Int = 0, is_paused: Bool = false }
@@ -142,6 +156,12 @@ fn Model.step(edit self, step: Step) {
       _ = place.replies.swap_remove(pick(place.asks, is_first))
     }
     :stay(id, minutes) => @places[@position(id) else return].stay = minutes
+    :book(id, starts_at, out_by) => if id > 1 {
+      edit place = @places[@position(id) else return]
+      booking = booking_of(starts_at, out_by)
+      place.starts_at = booking.starts_at
+      place.out_by = booking.out_by
+    }
     :open(id) => if not @places[@position(id) else return].is_dropped { @opened = id }
     :drop(id) => if id > 1 and @leg?.to != id {
       at = @position(id) else return
@@ -183,9 +203,9 @@ fn minutes_for_all(pace: Pace, at_once: Int, seconds_each: Int) -> Int {
   (seconds + 59) / 60
 }
 
-fn Place.minutes(self, pace: Pace, hers: Int) -> Int {
-  var minutes = (hers * pace.stretch_percent + 5999) / 6000 + @stay
-  minutes += minutes_for_all(pace, 1, pace.head_count)
+// Its queues, its time there and its head count.
+fn Place.minutes(self, pace: Pace) -> Int {
+  var minutes = @stay + minutes_for_all(pace, 1, pace.head_count)
   single_file = minutes_for_all(pace, 1, pace.single_file)
   if @id <= 1 { minutes += single_file }
   for question in @asks {
@@ -203,6 +223,19 @@ fn Place.minutes(self, pace: Pace, hers: Int) -> Int {
 
   minutes
 }
+
+data Visit { walk: Int, there: Int, starts_at: Int?, out_by: Int? }
+
+fn Model.visits(self, pace: Pace) -> List<Visit> {
+  @places.filter(place => not place.is_dropped).map(place => Visit {
+    walk: (@counted(place) * pace.stretch_percent + 5999) / 6000,
+    there: place.minutes(pace),
+    starts_at: place.starts_at,
+    out_by: place.out_by,
+  })
+}
+
+fn Visit.leave(self, set_off: Int) -> Int { max(set_off + @walk, @starts_at else set_off) + @there }
 
 fn take_step(edit trip: Trip, edit now: Moment, step: Step) {
   match step {
@@ -232,6 +265,7 @@ fn take_step(edit trip: Trip, edit now: Moment, step: Step) {
       trip.change_stop(id, :unanswer(question))
     }
     :stay(id, minutes) => trip.change_stop(id, :stay(minutes))
+    :book(id, starts_at, out_by) => trip.change_stop(id, :book(booking_of(starts_at, out_by)))
     :open(id) => trip.open(id)
     :drop(id) => trip.drop_stop(id)
     :restore(id) => trip.change_stop(id, :restore)
@@ -249,13 +283,16 @@ fn compare(trip: Trip, now: Moment, model: Model) {
   expect trip.open_stop().id == model.opened
 
   shown = clocks.readings(trip, now)
-  minutes = places.map(place => place.minutes(trip.pace, model.counted(place)))
+  visits = model.visits(trip.pace)
+  var finish = 9 * 60 + 30
+  for visit in visits { finish = visit.leave(finish) }
   var theirs = 9 * 60 + 30, hers = theirs * 60
   for i, place in places {
     row = day.rows[i]
-    leave = theirs + minutes[i]
-    latest = 12 * 60 + 30 - minutes[i + 1..].sum()
+    leave = visits[i].leave(theirs)
+    latest = 12 * 60 + 30 - (finish - leave)
     expect row.set_off == theirs and row.leave() == leave and row.latest == latest
+    expect row.cost.wait == leave - theirs - visits[i].walk - visits[i].there
     expect row.stop.is_complete() == (place.is_timed and place.replies.size == place.asks.size)
     is_flagged = place.is_timed and place.timed_from != model.previous(place.id)
     expect trip.route.was_timed_from_elsewhere(row.stop) == is_flagged

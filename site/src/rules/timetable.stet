@@ -8,9 +8,9 @@ import ./stops { Stop, StopId }
 pub const comfortable_minutes = 10
 
 // The minutes that a stop takes a class, in the order that they're spent.
-pub data Cost { walk: Size, queues: Size, stay: Size, head_count: Size }
+pub data Cost { walk: Size, wait: Size = 0, queues: Size, stay: Size, head_count: Size }
 
-pub fn Cost.total(self) -> Int { @walk + @queues + @stay + @head_count }
+pub fn Cost.total(self) -> Int { @walk + @wait + @queues + @stay + @head_count }
 
 // Whether this is what the stop takes the class, after a walk that takes her `hers` seconds.
 pub spec fn Cost.is_for(self, stop: Stop, hers: Int, pace: Pace) -> Bool {
@@ -20,7 +20,7 @@ pub spec fn Cost.is_for(self, stop: Stop, hers: Int, pace: Pace) -> Bool {
     and @head_count == (pace.children * pace.head_count).ceil_div(60)
 }
 
-pub fn cost_of(leg: Leg, pace: Pace) -> Cost {
+pub fn cost_of(leg: Leg, pace: Pace, set_off: Size) -> Cost {
   // Her seconds are added up first, and then stretched to the class's pace and rounded once.
   claim result.is_for(leg.stop, leg.total_seconds(), pace)
 
@@ -28,8 +28,10 @@ pub fn cost_of(leg: Leg, pace: Pace) -> Cost {
   claim result.head_count * 60 >= pace.children * pace.head_count
   claim result.walk * 60 >= leg.total_seconds()
 
+  walk = pace.walk_minutes(leg.her_seconds())
   Cost {
-    walk: pace.walk_minutes(leg.her_seconds()),
+    walk,
+    wait: leg.stop.booking.wait_from(set_off + walk),
     queues: leg.stop.queues().sum(queue => queue.minutes(pace)),
     stay: leg.stop.stay,
     head_count: pace.head_count_minutes(),
@@ -50,8 +52,8 @@ pub data Row {
 pub fn Row.arrive(self) -> Int { @set_off + @cost.walk }
 
 pub fn Row.leave(self) -> Int {
-  claim result == @set_off + @cost.walk + @cost.queues + @cost.stay + @cost.head_count
-  claim result == @arrive() + @cost.queues + @cost.stay + @cost.head_count
+  claim result == @set_off + @cost.walk + @cost.wait + @cost.queues + @cost.stay + @cost.head_count
+  claim result == @arrive() + @cost.wait + @cost.queues + @cost.stay + @cost.head_count
 
   @set_off + @cost.total()
 }
@@ -68,6 +70,15 @@ pub type Timetable {
     or (@rows[0].set_off == @start and @rows[@rows.size - 1].leave() == @finish)
   claim every i in 1..@rows.size { @rows[i].set_off == @rows[i - 1].leave() }
   claim @finish == @start + @rows.sum(row => row.cost.total())
+  // Nothing begins before its "Starts at", and nobody waits past it, or where there's none.
+  claim every row in @rows {
+    begins = row.arrive() + row.cost.wait
+    if row.stop.booking.starts_at is some(start) {
+      begins >= start and (row.cost.wait == 0 or begins == start)
+    } else {
+      row.cost.wait == 0
+    }
+  }
   // The class never outwalks her.
   claim every row in @rows { row.cost.walk * 60 >= row.her_seconds }
   // A class that leaves at the latest time, and does all the rest, is aboard just as the bus goes.
@@ -79,7 +90,7 @@ pub spec fn Row.is_for(self, leg: Leg, pace: Pace) -> Bool {
   identical(@stop, leg.stop)
     and identical(@taken_on, leg.taken_on)
     and @her_seconds == leg.total_seconds()
-    and @cost == cost_of(leg, pace)
+    and @cost == cost_of(leg, pace, @set_off)
 }
 
 pub fn plan(legs: [Leg], pace: Pace, start: Size, bus: Int) -> Timetable {
@@ -88,28 +99,22 @@ pub fn plan(legs: [Leg], pace: Pace, start: Size, bus: Int) -> Timetable {
   claim every i in 0..all.size { all[i].is_for(legs[i], pace) }
   claim every row in all { row.cost.is_for(row.stop, row.her_seconds, pace) }
 
-  costs = legs.map(leg => cost_of(leg, pace))
-  finish = start + costs.sum(cost => cost.total())
-  var rows = List<Row>(), now = start
-  for i, cost in costs {
-    invariant rows.size == i and now == start + costs[..i].sum(it => it.total())
-    invariant i == 0 or (rows[0].set_off == start and rows[i - 1].leave() == now)
-    invariant every j in 0..i {
-      rows[j].latest + rows[j + 1..].sum(row => row.cost.total()) == bus - (finish - now)
-    }
-
-    leave = now + cost.total()
+  var rows = List<Row>(), finish = start
+  for leg in legs {
+    cost = cost_of(leg, pace, finish)
     rows.push(Row {
-      stop: legs[i].stop,
-      taken_on: legs[i].taken_on,
-      her_seconds: legs[i].her_seconds(),
+      stop: leg.stop,
+      taken_on: leg.taken_on,
+      her_seconds: leg.her_seconds(),
       cost,
-      set_off: now,
-      latest: bus - (finish - leave),
+      set_off: finish,
+      latest: bus,
     })
 
-    now = leave
+    finish += cost.total()
   }
+
+  for edit row in rows { row.latest = bus - (finish - row.leave()) }
 
   Timetable { rows, start, finish, bus }
 }
@@ -120,16 +125,20 @@ pub fn Timetable.row_for(self, id: StopId) -> Row? { @rows.first_where(row => ro
 pub fn Timetable.totals(self) -> Cost {
   claim result.total() == @rows.sum(row => row.cost.total())
   claim result.walk == @rows.sum(row => row.cost.walk)
+  claim result.wait == @rows.sum(row => row.cost.wait)
   claim result.queues == @rows.sum(row => row.cost.queues)
   claim result.stay == @rows.sum(row => row.cost.stay)
 
   Cost {
     walk: @rows.sum(row => row.cost.walk),
+    wait: @rows.sum(row => row.cost.wait),
     queues: @rows.sum(row => row.cost.queues),
     stay: @rows.sum(row => row.cost.stay),
     head_count: @rows.sum(row => row.cost.head_count),
   }
 }
+
+pub fn Timetable.has_waiting(self) -> Bool { @rows.any(row => row.cost.wait > 0) }
 
 // This is negative if the class is late.
 pub fn Timetable.spare_minutes(self) -> Int {

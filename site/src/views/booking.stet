@@ -7,17 +7,21 @@ import ../rules/bookings { Booking, MinuteOfDay, are_in_order }
 import ../rules/stops { Stop }
 import ../words
 
-pub fn booked_times(booking: Booking) -> List<Text> {
+pub fn booked_times(booking: Booking, wait: Int) -> List<Text> {
   var lines = List<Text>()
-  if booking.starts_at is some(start) { lines.push("Starts at {words.clock(start)}") }
+  if booking.starts_at is some(start) {
+    waited: Text = if wait > 0 { ", after a wait of {words.minutes(wait)}" } else { "" }
+    lines.push("Starts at {words.clock(start)}{waited}")
+  }
+
   if booking.out_by is some(end) { lines.push("Out by {words.clock(end)}") }
   lines
 }
 
 // Shows the booking, and lets her change it. This draws nothing at either end of the route.
-pub view BookingButton(stop: Stop) {
+pub view BookingButton(stop: Stop, wait: Int = 0) {
   var is_editing = false
-  live lines = booked_times(stop.booking)
+  live lines = booked_times(stop.booking, wait)
 
   // Both times are saved together, so she has to begin from the newest ones.
   fn begin_editing() {

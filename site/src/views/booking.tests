@@ -1,5 +1,5 @@
 import test_tabs { BrowserTab, css, open_tab }
-import ../helpers { book, shown }
+import ../helpers { book, column, shown }
 
 with test_tabs
 
@@ -12,13 +12,13 @@ fn sample_at(stop: Str) -> BrowserTab {
 }
 
 test "she can set and clear each time, on the card or under Route" {
-  screen = each("Walk", "Route")
+  (screen, waited) = each(("Walk", ", after a wait of 13 min"), ("Route", ""))
   tab = sample_at("Lunch")
   tab.click(screen)
   book(tab, "Lunch", starts_at: "11:31", out_by: "12:07")
   tab.reload()
   tab.click(screen)
-  expect shown(tab, ".booking b") == ["Starts at 11:31 am", "Out by 12:07 pm"]
+  expect shown(tab, ".booking b") == ["Starts at 11:31 am{waited}", "Out by 12:07 pm"]
 
   for label in ["Booking for Lunch", "Clear Starts at", "Save booking"] { tab.click(label) }
   expect shown(tab, ".booking b") == ["Out by 12:07 pm"]
@@ -41,7 +41,7 @@ test "times that are out of order are refused, and the old booking stays" {
   expect tab.is_visible(refusal)
   tab.click("Cancel")
   tab.reload()
-  expect shown(tab, ".booking b") == ["Starts at 11:30 am"]
+  expect shown(tab, ".booking b") == ["Starts at 11:30 am, after a wait of 12 min"]
 }
 
 test "a tab that's out of date doesn't undo the other time" {
@@ -75,4 +75,73 @@ test "a time can be typed a key at a time, and a half-typed one is neither saved
   tab.click("Clear Out by")
   tab.click("Save booking")
   expect shown(tab, "dialog, .booking b") == ["Starts at 11:00 am"]
+}
+
+// The copied text's lines for one stop, counting from 1. Those for the whole day come before them.
+fn copied_part(tab: BrowserTab, number: Int) -> List<Text> {
+  tab.click("Copy as text")
+  text = tab.copied() else panic("nothing was copied")
+  text.split_text("\n\n").list()[number].lines().map(line => Text(line))
+}
+
+test "a class that's early for the pond waits, and the day still adds up" {
+  booked = "Starts at 11:00 am, after a wait of 10 min"
+  tab = sample_at("Frog pond")
+  book(tab, "Frog pond", starts_at: "11:00")
+  expect shown(tab, ".booking b") == [booked]
+
+  tab.click("Timetable")
+  expect column(tab, 3) == "9:32 am, 9:48 am, 10:29 am, 10:50 am, 11:28 am, 12:11 pm"
+  expect column(tab, 4) == "0 min, 0 min, 0 min, 10 min, 0 min, 0 min"
+  expect column(tab, 8) == "9:44 am, 10:07 am, 10:41 am, 11:20 am, 12:00 pm, 12:16 pm"
+  expect shown(tab, ".times .booked") == [booked]
+  expect shown(tab, ".cost-sum dd") == ["56", "10", "28", "60", "12", "166"]
+  expect tab.is_visible("They'd make it, with 14 min to spare")
+
+  bar = css(".day-chart svg:nth-of-type(4) .part-wait")
+  expect tab.attribute(bar, "x") == "650" and tab.attribute(bar, "width") == "10"
+  expect tab.attribute(css(".day-chart svg:nth-of-type(4) .part-queues"), "x") == "660"
+  expect copied_part(tab, 4) == [
+    "10:50 am to 11:20 am: Frog pond",
+    "Leave by 11:34 am at the latest.",
+    "Not timed.",
+    "{booked}.",
+  ]
+}
+
+test "a booking doesn't count while its stop is dropped, or once it's cleared" {
+  waiting = css(".part-wait, .times .waiting")
+  tab = sample_at("Frog pond")
+  book(tab, "Frog pond", starts_at: "11:00")
+  tab.click("Timetable")
+  before = shown(tab, ".timetable")
+  expect tab.count(waiting) > 0
+
+  tab.click("Route")
+  tab.click("Drop Frog pond")
+  expect shown(tab, ".dropped .booking b") == ["Starts at 11:00 am"]
+  tab.click("Timetable")
+  expect tab.count(waiting) == 0 and tab.is_visible("They'd make it, with 53 min to spare")
+
+  tab.click("Route")
+  tab.click("Put back Frog pond")
+  tab.reload()
+  tab.click("Timetable")
+  expect shown(tab, ".timetable") == before
+
+  for label in ["Route", "Booking for Frog pond", "Clear Starts at", "Save booking", "Timetable"] {
+    tab.click(label)
+  }
+
+  expect tab.count(waiting) == 0 and tab.is_visible("They'd make it, with 24 min to spare")
+}
+
+test "the card's sum and the children's clock count the wait, and her clock doesn't" {
+  tab = open_tab("/")
+  tab.click("Show a finished example")
+  tab.click("Frog pond: Complete")
+  expect shown(tab, ".scene time") == ["9:56 am", "11:38 am"]
+  book(tab, "Frog pond", starts_at: "11:20")
+  expect shown(tab, ".cost-sum dd") == ["10", "4", "5", "15", "2", "36"]
+  expect shown(tab, ".scene time") == ["9:56 am", "11:42 am"]
 }

@@ -1,7 +1,8 @@
 .cost-sum {
   --sign-width: clamp(0.7rem, 1.4vw, 1rem);
   display: grid;
-  grid-template-columns: repeat(5, 1fr);
+  grid-auto-columns: 1fr;
+  grid-auto-flow: column;
   gap: var(--sign-width);
   min-height: 3.6rem;
   margin: 0;

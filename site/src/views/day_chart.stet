@@ -1,10 +1,11 @@
 // A bar for each stop, along the day. The drawings are measured in minutes.
 import ../rules/timetable { Row, Timetable }
 import ../words
-import ./cost_sum { Part }
+import ./cost_sum { Part, parts_of }
 
 pub view DayChart(day: Timetable) {
   end = max(day.finish, day.bus)
+  parts = parts_of(day)
 
   <div class="day-chart" role="img" aria-label="The timetable, as a bar for each stop">
     for row in day.rows key row.stop.id {
@@ -13,7 +14,7 @@ pub view DayChart(day: Timetable) {
         if day.verdict() == :missed {
           <rect class="bus-gone" x={day.bus} width={end - day.bus} height="10"/>
         }
-        <Bar row={row}/>
+        <Bar row={row} parts={parts}/>
         <line x1={day.bus} x2={day.bus} y2="10"/>
       </svg>
     }
@@ -21,9 +22,9 @@ pub view DayChart(day: Timetable) {
   </div>
 }
 
-view Bar(row: Row) {
-  for i, part in Part.all key part {
-    before = Part.all[..i].sum(it => it.minutes_in(row.cost))
+view Bar(row: Row, parts: [Part]) {
+  for i, part in parts key part {
+    before = parts[..i].sum(it => it.minutes_in(row.cost))
     <rect
       class="part-{part.name}"
       x={row.set_off + before}

@@ -7,6 +7,7 @@ import ../rules/stops { Stop }
 import ../rules/timetable { Timetable }
 import ../rules/trip { Trip }
 import ../words
+import ./booking { booked_times }
 import ./forecast { certainty, headline }
 import ./starting { example_notice }
 import ./stop_badge { StopBadge }
@@ -69,6 +70,7 @@ fn message(trip: Trip, day: Timetable) -> Text {
     lines.push("Leave by {words.clock(row.latest)} at the latest.")
     if mark(trip.route, row.stop) is some(text) { lines.push("{text}.") }
     if inclusion(row) is some(text) { lines.push("{text}.") }
+    for text in booked_times(row.stop.booking, row.cost.wait) { lines.push("{text}.") }
     lines.append(reminders(row.stop, trip.pace.children))
   }
 

@@ -120,7 +120,7 @@ view Timed(stop: Stop, timing: Timing, on.type) {
 
   <Comparison hers={words.stopwatch(timing.seconds)} theirs={words.minutes(row.cost.walk)}/>
   <TakenOn stop={stop}/>
-  <CostSum cost={row.cost}/>
+  <CostSum cost={row.cost} day={dry_run.day}/>
   <p class="leave">
     "They'd leave at "
     <b>{words.clock(row.leave())}</b>

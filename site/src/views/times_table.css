@@ -12,6 +12,8 @@
 
 .stop div { display: grid; line-height: 1.2; white-space: normal; overflow-wrap: anywhere; }
 
+.booked { color: var(--booked); font-weight: 700; }
+
 .latest {
   padding: 0.2rem 0.6rem;
   border-radius: 1rem;
@@ -35,6 +37,8 @@
     grid-template-columns: repeat(4, 1fr);
     gap: 0.3rem 0;
   }
+
+  .times :global(tbody tr:has(.waiting)) { grid-template-columns: repeat(5, 1fr); }
 
   .times :global(tbody tr:has(.stop) > *) {
     display: flex;

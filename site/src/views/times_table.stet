@@ -6,6 +6,7 @@ import ../rules/route { Route }
 import ../rules/stops { Stop, StopId }
 import ../rules/timetable { Row, Timetable }
 import ../words
+import ./booking { booked_times }
 import ./stop_badge { StopBadge }
 import ./stop_card { progress }
 import ./taken_on { inclusion }
@@ -15,6 +16,7 @@ data Line {
   stop: Text,
   walk: Text,
   arrive: Text,
+  wait: Text,
   queues: Text,
   stay: Text,
   head_count: Text,
@@ -28,6 +30,7 @@ const columns: List<data_table.Column> = [
   data_table.column("stop", "Stop", sortable: false),
   data_table.column("walk", "Walk there", sortable: false),
   data_table.column("arrive", "Arrive", sortable: false, cell_class: "time-of-day"),
+  data_table.column("wait", "Waiting", sortable: false, cell_class: "waiting"),
   data_table.column("queues", "Queues", sortable: false),
   data_table.column("stay", "Time there", sortable: false),
   data_table.column("head_count", "Head count", sortable: false),
@@ -41,6 +44,7 @@ fn line_for(row: Row) -> Line {
     stop: row.stop.name,
     walk: words.minutes(row.cost.walk),
     arrive: words.clock(row.arrive()),
+    wait: words.minutes(row.cost.wait),
     queues: words.minutes(row.cost.queues),
     stay: words.minutes(row.cost.stay),
     head_count: words.minutes(row.cost.head_count),
@@ -50,8 +54,9 @@ fn line_for(row: Row) -> Line {
 }
 
 pub view TimesTable(day: Timetable) {
+  live shown = columns.filter(column => column.field != "wait" or day.has_waiting())
   live lines =
-    data_table.table(day.rows.map(line_for), line => "{line.id}", columns, is_paged: false)
+    data_table.table(day.rows.map(line_for), line => "{line.id}", @shown, is_paged: false)
 
   <data_table.Table table={@lines} label="Timetable" class="times">
     view cell(line, field) {
@@ -71,6 +76,7 @@ view StopName(row: Row) {
       <b>{row.stop.name}</b>
       if mark(dry_run.trip.route, row.stop) is some(text) { <small class="warning">{text}</small> }
       if inclusion(row) is some(text) { <small class="muted">{text}</small> }
+      for text in booked_times(row.stop.booking, row.cost.wait) { <small class="booked">{text}</small> }
     </div>
   </div>
 }

@@ -20,7 +20,7 @@ pub view TimetableScreen() {
     <div class="side-by-side">
       <section class="panel">
         <h2>"Where the day goes"</h2>
-        <CostSum cost={dry_run.day.totals()}/>
+        <CostSum cost={dry_run.day.totals()} day={dry_run.day}/>
         <DayChart day={dry_run.day}/>
       </section>
       <Reminders/>
