@@ -293,6 +293,9 @@ fn compare(trip: Trip, now: Moment, model: Model) {
     latest = 12 * 60 + 30 - (finish - leave)
     expect row.set_off == theirs and row.leave() == leave and row.latest == latest
     expect row.cost.wait == leave - theirs - visits[i].walk - visits[i].there
+    arrive = theirs + visits[i].walk
+    expect row.late_arriving() == arrive - min(arrive, place.starts_at else arrive)
+    expect row.late_leaving() == leave - min(leave, place.out_by else leave)
     expect row.stop.is_complete() == (place.is_timed and place.replies.size == place.asks.size)
     is_flagged = place.is_timed and place.timed_from != model.previous(place.id)
     expect trip.route.was_timed_from_elsewhere(row.stop) == is_flagged

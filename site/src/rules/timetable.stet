@@ -1,5 +1,6 @@
 // The class's day, worked out from the stops. It's never stored, so it can't disagree with them.
 // Times are in minutes after the midnight that begins the day of the trip.
+import ./bookings { MinuteOfDay }
 import ./legs { Leg }
 import ./pace { Pace }
 import ./stops { Stop, StopId }
@@ -57,6 +58,10 @@ pub fn Row.leave(self) -> Int {
 
   @set_off + @cost.total()
 }
+
+// These two are in minutes, and are 0 unless that time of its booking is broken.
+pub fn Row.late_arriving(self) -> Size { max(@arrive() - (@stop.booking.starts_at else return 0), 0) }
+pub fn Row.late_leaving(self) -> Size { max(@leave() - (@stop.booking.out_by else return 0), 0) }
 
 // Other files can't make or change one, so these hold of any timetable that the page is given.
 pub type Timetable {
@@ -147,12 +152,28 @@ pub fn Timetable.spare_minutes(self) -> Int {
   @bus - @finish
 }
 
-pub type Verdict = comfortable | tight | missed
+pub fn Timetable.keeps_bookings(self) -> Bool {
+  // The very minute is on time.
+  claim result == every row in @rows {
+    is_by(row.arrive(), row.stop.booking.starts_at) and is_by(row.leave(), row.stop.booking.out_by)
+  }
+
+  @rows.all(row => row.late_arriving() == 0 and row.late_leaving() == 0)
+}
+
+spec fn is_by(minute: Int, booked: MinuteOfDay?) -> Bool {
+  if booked is some(limit) { minute <= limit } else { true }
+}
+
+// `missed` is of the bus, whatever becomes of the bookings.
+pub type Verdict = comfortable | tight | broken_booking | missed
 
 pub fn Timetable.verdict(self) -> Verdict {
   claim (result == :missed) == (@finish > @bus)
-  claim (result == :comfortable) == (@finish + 10 <= @bus)
+  claim (result == :broken_booking) == (@finish <= @bus and not @keeps_bookings())
+  claim (result == :comfortable) == (@finish + 10 <= @bus and @keeps_bookings())
 
   if @spare_minutes() < 0 { return :missed }
+  if not @keeps_bookings() { return :broken_booking }
   if @spare_minutes() < comfortable_minutes { :tight } else { :comfortable }
 }

@@ -1,8 +1,9 @@
-import test_tabs { BrowserTab, css, open_tab }
+import test_tabs { BrowserTab, css, open_tab, wait }
 import ../helpers { book, column, shown }
 
 with test_tabs
 
+const misses_a_booking = "They'd catch the bus, but miss a booking"
 const refusal = "“Out by” has to be later than “Starts at”."
 
 fn sample_at(stop: Str) -> BrowserTab {
@@ -144,4 +145,53 @@ test "the card's sum and the children's clock count the wait, and her clock does
   book(tab, "Frog pond", starts_at: "11:20")
   expect shown(tab, ".cost-sum dd") == ["10", "4", "5", "15", "2", "36"]
   expect shown(tab, ".scene time") == ["9:56 am", "11:42 am"]
+}
+
+test "the very minute is on time, and a late class carries on with nothing cut" {
+  tab = sample_at("Frog pond")
+  book(tab, "Frog pond", starts_at: "10:50", out_by: "11:10")
+  expect shown(tab, ".forecast li, .booking b") == ["Starts at 10:50 am", "Out by 11:10 am"]
+  expect tab.is_visible("They'd make it, with 24 min to spare") and tab.count(css(".frown")) == 0
+
+  book(tab, "Frog pond", starts_at: "10:47")
+  expect tab.count(css(".frown")) == 1
+  expect shown(tab, ".forecast p, .forecast li") == [
+    misses_a_booking,
+    "3 min late for Frog pond.",
+    "All aboard at 12:06 pm, for the bus at 12:30 pm.",
+    "A guess so far: 0 of 6 stops complete.",
+  ]
+}
+
+test "each broken time is listed in the route's order, on the page and in the copied text" {
+  tab = open_tab("/")
+  tab.click("Route")
+  book(tab, "Lunch", starts_at: "10:00", out_by: "11:49")
+  book(tab, "Toilets", out_by: "10:05")
+  tab.click("Timetable")
+  broken: List<Text> = [
+    "2 min late leaving Toilets.",
+    "1 h 18 min late for Lunch.",
+    "1 min late leaving Lunch.",
+  ]
+  expect shown(tab, ".forecast li") == broken
+  copied = copied_part(tab, 0)
+  expect copied[2] == "{misses_a_booking}. A guess so far: 0 of 6 stops complete."
+  expect copied[3..] == broken
+}
+
+test "she's told of a broken booking in mid-leg, once the wait has been used up" {
+  tab = sample_at("Frog pond")
+  book(tab, "Frog pond", starts_at: "11:00")
+  tab.click("Woodland trail: Not timed")
+  tab.click("Start walking")
+  tab.close()
+  wait(17m + 46s)
+  later = open_tab("/")
+  expect shown(later, ".forecast li, .hers dd") == ["17:46"]
+  expect later.is_visible("They'd make it, with 14 min to spare")
+
+  wait(1s)
+  expect shown(later, ".forecast li, .hers dd") == ["1 min late for Frog pond.", "17:47"]
+  expect later.is_visible("All aboard at 12:17 pm, for the bus at 12:30 pm.")
 }

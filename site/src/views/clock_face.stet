@@ -45,7 +45,7 @@ view Dial(seconds: Int, mood: Verdict) {
   match mood {
     :comfortable => <path class="mouth smile" d="M-18 24 Q0 44 18 24"/>
     :tight => <path class="mouth wince" d="M-16 31 q5 -6 11 0 t11 0 t10 0"/>
-    :missed => <path class="mouth frown" d="M-16 37 Q0 19 16 37"/>
+    :broken_booking | :missed => <path class="mouth frown" d="M-16 37 Q0 19 16 37"/>
   }
 
   // The angles grow past a full turn, so that a hand never swings backward through twelve.

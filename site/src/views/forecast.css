@@ -11,8 +11,15 @@
 
 .verdict-comfortable { --tone: var(--success); background: var(--success-soft); }
 .verdict-tight { --tone: var(--warning); background: var(--warning-soft); }
-.verdict-missed { --tone: var(--destructive); background: var(--destructive-soft); }
+
+.verdict-broken_booking, .verdict-missed {
+  --tone: var(--destructive);
+  background: var(--destructive-soft);
+}
+
 [role="status"] { color: var(--tone); font-size: 1.3em; font-weight: 800; }
+ul { margin: 0; padding: 0; list-style: none; }
+li { margin: 0; color: var(--tone); font-weight: 700; overflow-wrap: anywhere; }
 
 .bus {
   display: grid;

@@ -1,4 +1,4 @@
-// Whether the class would make the bus, and how much of that is still a guess.
+// Whether the class would make the bus and its bookings, and how much of that is still a guess.
 import icons { Icon }
 import ../dry_run
 import ../rules/timetable { Timetable }
@@ -12,6 +12,7 @@ pub view Forecast() {
     <span class="bus"><Icon name={icons.bus}/></span>
     <div>
       <p role="status">{headline(day)}</p>
+      <ul aria-live="polite">for i, line in broken_times(day) key i { <li>{line}</li> }</ul>
       <p>"All aboard at {words.clock(day.finish)}, for the bus at {words.clock(day.bus)}."</p>
       <p class="muted">{certainty(dry_run.trip)}</p>
     </div>
@@ -23,8 +24,20 @@ pub fn headline(day: Timetable) -> Text {
   match day.verdict() {
     :comfortable => "They'd make it, with {gap} to spare"
     :tight => "It's tight, with {gap} to spare"
+    :broken_booking => "They'd catch the bus, but miss a booking"
     :missed => "They'd miss the bus by {gap}"
   }
+}
+
+pub fn broken_times(day: Timetable) -> List<Text> {
+  var lines = List<Text>()
+  for row in day.rows {
+    (arriving, leaving) = (row.late_arriving(), row.late_leaving())
+    if arriving > 0 { lines.push("{words.minutes(arriving)} late for {row.stop.name}.") }
+    if leaving > 0 { lines.push("{words.minutes(leaving)} late leaving {row.stop.name}.") }
+  }
+
+  lines
 }
 
 pub fn certainty(trip: Trip) -> Text {

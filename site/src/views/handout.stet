@@ -8,7 +8,7 @@ import ../rules/timetable { Timetable }
 import ../rules/trip { Trip }
 import ../words
 import ./booking { booked_times }
-import ./forecast { certainty, headline }
+import ./forecast { broken_times, certainty, headline }
 import ./starting { example_notice }
 import ./stop_badge { StopBadge }
 import ./taken_on { inclusion }
@@ -65,6 +65,7 @@ fn message(trip: Trip, day: Timetable) -> Text {
   if trip.is_example { lines.push(example_notice) }
   lines.push("Drop-off at {words.clock(day.start)}, and the bus home at {words.clock(day.bus)}.")
   lines.push("{headline(day)}. {certainty(trip)}")
+  lines.append(broken_times(day))
   for row in day.rows {
     lines.push("\n{words.clock(row.arrive())} to {words.clock(row.leave())}: {row.stop.name}")
     lines.push("Leave by {words.clock(row.latest)} at the latest.")
