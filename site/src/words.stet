@@ -1,6 +1,9 @@
 // How times and lists are written.
 const minutes_a_day = 24 * 60
 
+// This takes the place of a latest time, where there's none.
+pub const no_time_works = "No time works"
+
 // A stopwatch's reading, such as 4:05 or 1:04:05.
 pub fn stopwatch(seconds: Int) -> Text {
   last = (seconds % 60).zero_pad(2)

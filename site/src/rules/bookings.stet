@@ -14,3 +14,6 @@ pub fn are_in_order(starts_at: MinuteOfDay?, out_by: MinuteOfDay?) -> Bool {
 pub fn Booking.is_empty(self) -> Bool { @starts_at is none and @out_by is none }
 
 pub fn Booking.wait_from(self, arrival: Int) -> Size { max((@starts_at else return 0) - arrival, 0) }
+
+// `onward` is the last minute of leaving that suits the rest of the day, if any does.
+pub fn Booking.latest_leaving(self, onward: Int?) -> Int? { min(try onward, @out_by else return onward) }

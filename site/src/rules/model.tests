@@ -237,6 +237,14 @@ fn Model.visits(self, pace: Pace) -> List<Visit> {
 
 fn Visit.leave(self, set_off: Int) -> Int { max(set_off + @walk, @starts_at else set_off) + @there }
 
+// Whether leaving the first of these at this minute keeps its "Out by", and all that comes after.
+fn can_leave(visits: [Visit], minute: Int, bus: Int = 12 * 60 + 30) -> Bool {
+  if visits[0].out_by is some(end) and minute > end { return false }
+  next = visits.get(1) else return minute <= bus
+  if next.starts_at is some(start) and minute + next.walk > start { return false }
+  can_leave(visits[1..], next.leave(minute), bus: bus)
+}
+
 fn take_step(edit trip: Trip, edit now: Moment, step: Step) {
   match step {
     :set_off(id) => trip.set_off(id, now)
@@ -284,14 +292,18 @@ fn compare(trip: Trip, now: Moment, model: Model) {
 
   shown = clocks.readings(trip, now)
   visits = model.visits(trip.pace)
-  var finish = 9 * 60 + 30
-  for visit in visits { finish = visit.leave(finish) }
   var theirs = 9 * 60 + 30, hers = theirs * 60
   for i, place in places {
     row = day.rows[i]
     leave = visits[i].leave(theirs)
-    latest = 12 * 60 + 30 - (finish - leave)
-    expect row.set_off == theirs and row.leave() == leave and row.latest == latest
+    expect row.set_off == theirs and row.leave() == leave
+    if row.latest is some(latest) {
+      expect can_leave(visits[i..], latest) and not can_leave(visits[i..], latest + 1)
+    } else {
+      expect not can_leave(visits[i..], -1_000_000)
+    }
+
+    expect row.is_too_late() == not can_leave(visits[i..], leave)
     expect row.cost.wait == leave - theirs - visits[i].walk - visits[i].there
     arrive = theirs + visits[i].walk
     expect row.late_arriving() == arrive - min(arrive, place.starts_at else arrive)

@@ -40,14 +40,15 @@ pub fn cost_of(leg: Leg, pace: Pace, set_off: Size) -> Cost {
 }
 
 // `her_seconds` is all of her walking that it counts, with that to the dropped stops in `taken_on`.
-// `latest` is the last time at which the class can leave this stop and still catch the bus.
+// `latest` is the last time at which the class can leave this stop and still keep its "Out by",
+// every later booking and the bus. It's none if no time would do.
 pub data Row {
   stop: Stop,
   taken_on: List<Stop>,
   her_seconds: Size,
   cost: Cost,
   set_off: Size,
-  latest: Int,
+  latest: Int? = none,
 }
 
 pub fn Row.arrive(self) -> Int { @set_off + @cost.walk }
@@ -60,8 +61,20 @@ pub fn Row.leave(self) -> Int {
 }
 
 // These two are in minutes, and are 0 unless that time of its booking is broken.
-pub fn Row.late_arriving(self) -> Size { max(@arrive() - (@stop.booking.starts_at else return 0), 0) }
+pub fn Row.late_arriving(self) -> Size {
+  max(@arrive() - (@stop.booking.starts_at else return 0), 0)
+}
+
 pub fn Row.late_leaving(self) -> Size { max(@leave() - (@stop.booking.out_by else return 0), 0) }
+
+pub fn Row.is_too_late(self) -> Bool { @leave() > (@latest else return true) }
+
+// The last minute at which the class can set off for this stop, and be in time from then on.
+fn Row.latest_set_off(self) -> Int? {
+  must_begin = (try @latest) - @cost.queues - @cost.stay - @cost.head_count
+  begin: Int = @stop.booking.starts_at else must_begin
+  if begin > must_begin { none } else { begin - @cost.walk }
+}
 
 // Other files can't make or change one, so these hold of any timetable that the page is given.
 pub type Timetable {
@@ -86,9 +99,11 @@ pub type Timetable {
   }
   // The class never outwalks her.
   claim every row in @rows { row.cost.walk * 60 >= row.her_seconds }
-  // A class that leaves at the latest time, and does all the rest, is aboard just as the bus goes.
+  // The latest times are worked back from the bus. `the_latest_times_are_exact` says what they
+  // mean.
   claim every i in 0..@rows.size {
-    @rows[i].latest + @rows[i + 1..].sum(row => row.cost.total()) == @bus
+    onward = if i + 1 < @rows.size { @rows[i + 1].latest_set_off() } else { some(@bus) }
+    @rows[i].latest == @rows[i].stop.booking.latest_leaving(onward)
   }
 
 pub spec fn Row.is_for(self, leg: Leg, pace: Pace) -> Bool {
@@ -113,15 +128,40 @@ pub fn plan(legs: [Leg], pace: Pace, start: Size, bus: Int) -> Timetable {
       her_seconds: leg.her_seconds(),
       cost,
       set_off: finish,
-      latest: bus,
     })
 
     finish += cost.total()
   }
 
-  for edit row in rows { row.latest = bus - (finish - row.leave()) }
+  var onward: Int? = bus
+  for i in reverse 0..rows.size {
+    rows[i].latest = rows[i].stop.booking.latest_leaving(onward)
+    onward = rows[i].latest_set_off()
+  }
 
   Timetable { rows, start, finish, bus }
+}
+
+// Whether a class that sets off at this minute, and does the rest as planned, keeps each of its
+// bookings and catches the bus.
+spec fn gets_through(rest: [Row], set_off: Int, bus: Int) -> Bool {
+  row = rest.first() else return set_off <= bus
+  (cost, booking) = (row.cost, row.stop.booking)
+  arrive = set_off + cost.walk
+  leave = max(arrive, booking.starts_at else arrive) + cost.queues + cost.stay + cost.head_count
+  is_by(arrive, booking.starts_at)
+    and is_by(leave, booking.out_by)
+    and gets_through(rest[1..], leave, bus)
+}
+
+// Leaving at the latest time works, and so does any before it. No other time does.
+pub proof fn the_latest_times_are_exact(day: Timetable, i: Int, leave: Int) {
+  require 0 <= i < day.rows.size
+
+  spec row = day.rows[i]
+  spec works =
+    is_by(leave, row.stop.booking.out_by) and gets_through(day.rows[i + 1..], leave, day.bus)
+  claim works == (row.latest is some(latest) and leave <= latest)
 }
 
 pub fn Timetable.row_for(self, id: StopId) -> Row? { @rows.first_where(row => row.stop.id == id) }

@@ -18,7 +18,7 @@ test "a short day, worked out by hand" {
     Cost { walk: 11, queues: 3, stay: 0, head_count: 2 },
   ]
   times = day.rows.map(row => (row.arrive(), row.leave(), row.latest))
-  expect times == [(602, 614, 630), (626, 648, 664), (659, 664, 680)]
+  expect times == [(602, 614, some(630)), (626, 648, some(664)), (659, 664, some(680))]
   expect day.totals() == Cost { walk: 25, queues: 28, stay: 5, head_count: 6 }
 }
 

@@ -1,5 +1,5 @@
 import test_tabs { BrowserTab, css, open_tab, wait }
-import ../helpers { book, column, shown }
+import ../helpers { book, column, shown, type_time }
 
 with test_tabs
 
@@ -194,4 +194,55 @@ test "she's told of a broken booking in mid-leg, once the wait has been used up"
   wait(1s)
   expect shown(later, ".forecast li, .hers dd") == ["1 min late for Frog pond.", "17:47"]
   expect later.is_visible("All aboard at 12:17 pm, for the bus at 12:30 pm.")
+}
+
+fn latest_times(tab: BrowserTab) -> Text { shown(tab, ".latest").join(", ") }
+
+test "the latest times get them to a talk, and only those that they'd overstay are marked" {
+  (starts_at, before_the_pond, marked) = each(
+    ("11:00", "9:54 am, 10:17 am, 10:51 am", ""),
+    ("10:50", "9:44 am, 10:07 am, 10:41 am", ""),
+    ("10:47", "9:41 am, 10:04 am, 10:38 am", "9:41 am, 10:04 am, 10:38 am"),
+  )
+  tab = sample_at("Frog pond")
+  book(tab, "Frog pond", starts_at: starts_at)
+  tab.click("Timetable")
+  expect latest_times(tab) == "{before_the_pond}, 11:34 am, 12:14 pm, 12:30 pm"
+  expect shown(tab, ".too-late").join(", ") == marked
+}
+
+test "no time works before a lunch that doesn't fit its own booking" {
+  tab = sample_at("Lunch")
+  book(tab, "Lunch", starts_at: "11:30", out_by: "12:00")
+  tab.click("Timetable")
+  expect shown(tab, ".forecast li") == ["2 min late leaving Lunch."]
+  expect latest_times(tab) == "{"No time works, ".repeat(4)}12:00 pm, 12:30 pm"
+  expect tab.count(css(".too-late")) == 5
+  for number in 1..=4 {
+    expect copied_part(tab, number)[1..] == ["No time works.", "Not timed."]
+  }
+
+  expect copied_part(tab, 5) == [
+    "11:18 am to 12:02 pm: Lunch",
+    "Leave by 12:00 pm at the latest.",
+    "Not timed.",
+    "Starts at 11:30 am, after a wait of 12 min.",
+    "Out by 12:00 pm.",
+  ]
+
+  tab.click("Walk")
+  tab.click("Frog pond: Not timed")
+  type_time(tab, 5, 0)
+  expect shown(tab, ".leave")
+    == ["They'd leave at 11:10 am. No time works for the rest of the day."]
+}
+
+test "no time works before two bookings that are too close together" {
+  tab = open_tab("/")
+  tab.click("Route")
+  book(tab, "Frog pond", starts_at: "11:00")
+  book(tab, "Lunch", starts_at: "11:25")
+  tab.click("Timetable")
+  expect shown(tab, ".forecast li") == ["3 min late for Lunch."]
+  expect latest_times(tab) == "{"No time works, ".repeat(3)}11:17 am, 12:14 pm, 12:30 pm"
 }

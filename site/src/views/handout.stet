@@ -68,7 +68,11 @@ fn message(trip: Trip, day: Timetable) -> Text {
   lines.append(broken_times(day))
   for row in day.rows {
     lines.push("\n{words.clock(row.arrive())} to {words.clock(row.leave())}: {row.stop.name}")
-    lines.push("Leave by {words.clock(row.latest)} at the latest.")
+    lines.push(match row.latest {
+      some(latest) => "Leave by {words.clock(latest)} at the latest."
+      none => "{words.no_time_works}."
+    })
+
     if mark(trip.route, row.stop) is some(text) { lines.push("{text}.") }
     if inclusion(row) is some(text) { lines.push("{text}.") }
     for text in booked_times(row.stop.booking, row.cost.wait) { lines.push("{text}.") }

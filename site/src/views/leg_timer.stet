@@ -124,8 +124,11 @@ view Timed(stop: Stop, timing: Timing, on.type) {
   <p class="leave">
     "They'd leave at "
     <b>{words.clock(row.leave())}</b>
-    ". The latest they can is "
-    <b>{words.clock(row.latest)}</b> "."
+    if row.latest is some(latest) {
+      ". The latest they can is " <b>{words.clock(latest)}</b> "."
+    } else {
+      ". " <b>{words.no_time_works}</b> " for the rest of the day."
+    }
   </p>
   <div class="extras">
     <button on.click={dry_run.keep_timing(stop.id)}>"Not there yet"</button>

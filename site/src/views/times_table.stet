@@ -49,7 +49,7 @@ fn line_for(row: Row) -> Line {
     stay: words.minutes(row.cost.stay),
     head_count: words.minutes(row.cost.head_count),
     leave: words.clock(row.leave()),
-    latest: words.clock(row.latest),
+    latest: if row.latest is some(latest) { words.clock(latest) } else { words.no_time_works },
   }
 }
 
@@ -62,7 +62,9 @@ pub view TimesTable(day: Timetable) {
     view cell(line, field) {
       match field {
         "stop" => if day.row_for(line.id) is some(row) { <StopName row={row}/> }
-        "latest" => <b class="latest" class.too-late={day.verdict() == :missed}>{line.latest}</b>
+        "latest" => if day.row_for(line.id) is some(row) {
+          <b class="latest" class.too-late={row.is_too_late()}>{line.latest}</b>
+        }
         else => "{@lines.cell_text(line, field)}"
       }
     }
