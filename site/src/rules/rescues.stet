@@ -1,76 +1,82 @@
-// Single changes that would each get a late class onto the bus.
+// Single changes that would each get a late class to every booking, and onto the bus.
 import ./bookings { MinuteOfDay }
-import ./legs { Leg, goes_by }
-import ./stops { StayMinutes, Stop, StopId }
+import ./stops { StayMinutes, Stop }
 import ./timetable { Row, Timetable, comfortable_minutes }
-import ./trip { Trip, the_day_is_the_sum_of_the_saved_stops }
-
-part proofs/rescues
+import ./trip { Trip }
 
 pub type Remedy = shorten(Stop, StayMinutes) | drop(Stop) | later_bus(MinuteOfDay)
 
-// `spare` is how many minutes the class would then have in hand.
+// `spare` is how many minutes the class would then have in hand for the bus.
 pub data Rescue { remedy: Remedy, spare: Int }
 
 pub fn rescues(trip: Trip, now: Moment) -> List<Rescue> {
   claim every rescue in result { rescue.spare >= 0 }
-  claim every rescue in result { is_fair(rescue, trip, now) }
+  claim every rescue in result { is_fair(rescue.remedy, trip, now) }
 
-  // Only a late class is offered any. One always is, unless a later bus would be tomorrow's.
+  // Only a late class is offered any. One that's late for just the bus always is, unless a later
+  // bus would be tomorrow's.
   spec finish = trip.timetable(now).finish
-  claim if finish <= trip.bus { result.is_empty() }
-  claim if trip.bus < finish <= 23 * 60 + 45 { not result.is_empty() }
+  spec keeps_bookings = trip.timetable(now).keeps_bookings()
+  claim if keeps_bookings and finish <= trip.bus { result.is_empty() }
+  claim if keeps_bookings and trip.bus < finish <= 23 * 60 + 45 { not result.is_empty() }
 
   day = trip.timetable(now)
-  if day.verdict() != :missed { return [] }
+  if day.is_on_time() { return [] }
 
-  var found = day.rows.filter_map(row => shorter_stay(day, row))
-  for row in day.rows {
-    // Nobody is told to do without the toilets or lunch.
-    if row.stop.kind is :trail | :sight | :play and not trip.is_timing(row.stop.id) {
-      found.push(Rescue { remedy: :drop(row.stop), spare: spare_without(trip, row.stop.id, now) })
-    }
+  var remedies = List<Remedy>()
+  for i, row in day.rows {
+    if shorter_stay(row, day.rows[i + 1..], day.spare_minutes()) is some(cut) { remedies.push(cut) }
   }
 
-  if later_bus(day) is some(rescue) { found.push(rescue) }
+  for row in day.rows {
+    // Nobody is told to do without the toilets, lunch or what's booked.
+    is_optional = row.stop.kind is :trail | :sight | :play and row.stop.booking.is_empty()
+    if is_optional and not trip.is_timing(row.stop.id) { remedies.push(:drop(row.stop)) }
+  }
 
-  found.filter(rescue => rescue.spare >= 0)
+  if day.keeps_bookings() and later_bus(day) is some(moved) { remedies.push(moved) }
+
+  remedies.filter_map(remedy => try_out(remedy, trip, now))
 }
 
-// Whether it asks no more of the class than it should, and promises just what it saves.
-spec fn is_fair(rescue: Rescue, trip: Trip, now: Moment) -> Bool {
+// Whether it asks no more of the class than it should.
+spec fn is_fair(remedy: Remedy, trip: Trip, now: Moment) -> Bool {
   day = trip.timetable(now)
-  saved = rescue.spare - (day.bus - day.finish)
-  match rescue.remedy {
-    :shorten(stop, stay) => saved == stop.stay - stay
-      and stay * 2 >= stop.stay
+  match remedy {
+    :shorten(stop, stay) => stay < stop.stay <= stay * 2
       and any row in day.rows { identical(row.stop, stop) }
     :drop(stop) => stop.kind is not (:toilets | :lunch | :drop_off | :bus_home)
+      and stop.booking.starts_at is none
+      and stop.booking.out_by is none
       and trip.stopwatch?.to != stop.id
-      and rescue.spare == spare_without(trip, stop.id, now)
       and any row in day.rows { identical(row.stop, stop) }
-    :later_bus(bus) => saved == bus - day.bus and bus % 5 == 0
+    :later_bus(bus) => day.keeps_bookings() and bus > day.bus and bus % 5 == 0
   }
 }
 
-// A drop changes the next leg too, so it's tried out on a copy.
-fn spare_without(trip: Trip, id: StopId, now: Moment) -> Int {
+// A wait can use up what a change saves, and a drop changes the next leg too. So each remedy is
+// tried out on a copy.
+fn try_out(remedy: Remedy, trip: Trip, now: Moment) -> Rescue? {
   var tried = copy trip
-  tried.drop_stop(id)
-  tried.timetable(now).spare_minutes()
+  remedy.apply(edit tried)
+  day = tried.timetable(now)
+  if day.is_on_time() { Rescue { remedy, spare: day.spare_minutes() } } else { none }
 }
 
 // A stay is cut by no more than half, and by no more than it takes to be comfortable.
-fn shorter_stay(day: Timetable, row: Row) -> Rescue? {
-  cut = min(comfortable_minutes - day.spare_minutes(), row.stop.stay / 2)
-  stay = try StayMinutes.of(row.stop.stay - cut)
-  Rescue { remedy: :shorten(row.stop, stay), spare: day.spare_minutes() + cut }
+fn shorter_stay(row: Row, rest: [Row], spare: Int) -> Remedy? {
+  (least, most) = (row.leave() - (try row.latest), row.stop.stay / 2)
+  if not (0 < least <= most) { return none }
+
+  // With a "Starts at" still to come, any more would only be spent in waiting for it.
+  is_held_up = rest.any(it => it.stop.booking.starts_at is not none)
+  cut = if is_held_up { least } else { (comfortable_minutes - spare).clamp(least, most) }
+  :shorten(row.stop, row.stop.stay - cut)
 }
 
 // A bus is booked for a round five minutes.
-fn later_bus(day: Timetable) -> Rescue? {
-  bus = try MinuteOfDay.of((day.finish + comfortable_minutes).ceil_div(5) * 5)
-  Rescue { remedy: :later_bus(bus), spare: bus - day.finish }
+fn later_bus(day: Timetable) -> Remedy? {
+  :later_bus(try MinuteOfDay.of((day.finish + comfortable_minutes).ceil_div(5) * 5))
 }
 
 // Whether it has done what it says to the trip, and nothing else.
@@ -95,15 +101,14 @@ pub fn Remedy.apply(self, edit trip: Trip) {
   }
 }
 
-// Each rescue leaves just the time to spare that it says. Nothing calls this. It's a function only
-// because a claim can't make a call that edits.
+// Each rescue keeps the bus and every booking, and leaves just the time to spare that it says.
+// Nothing calls this. It's a function only because a claim can't make a call that edits.
 pub fn keeps_its_promise(trip: Trip, now: Moment, choice: Size) -> Bool {
   claim result
 
   rescue = rescues(trip, now).get(choice) else return true
   var mended = copy trip
   rescue.remedy.apply(edit mended)
-  spare = mended.timetable(now).spare_minutes()
-  proof saves_what_it_says(trip, mended, now, rescue)
-  spare == rescue.spare
+  day = mended.timetable(now)
+  day.keeps_bookings() and day.finish <= day.bus and day.bus - day.finish == rescue.spare
 }

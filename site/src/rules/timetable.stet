@@ -201,6 +201,8 @@ pub fn Timetable.keeps_bookings(self) -> Bool {
   @rows.all(row => row.late_arriving() == 0 and row.late_leaving() == 0)
 }
 
+pub fn Timetable.is_on_time(self) -> Bool { @finish <= @bus and @keeps_bookings() }
+
 spec fn is_by(minute: Int, booked: MinuteOfDay?) -> Bool {
   if booked is some(limit) { minute <= limit } else { true }
 }

@@ -1,4 +1,4 @@
-// Ways to catch the bus. This draws nothing unless the class would miss it.
+// Ways to keep the bus and the bookings. This draws nothing unless the class would miss one.
 import widgets/toasts
 import ../dry_run
 import ../rules/rescues { Remedy }
@@ -9,7 +9,12 @@ pub view RescueList() {
 
   if not @offered.is_empty() {
     <section class="panel rescues">
-      <h2>"Any one of these would catch the bus"</h2>
+      <h2>
+        "Any one of these would catch the bus"
+        if dry_run.day.rows.any(row => not row.stop.booking.is_empty()) {
+          " and keep every booking"
+        }
+      </h2>
       <div>
         for rescue in @offered key identify(rescue.remedy) {
           <button
@@ -23,6 +28,11 @@ pub view RescueList() {
           </button>
         }
       </div>
+    </section>
+  } else if not dry_run.day.is_on_time() {
+    <section class="panel rescues">
+      <h2>"No single change would do it."</h2>
+      <p class="muted">"Try a few together. The forecast will follow each one."</p>
     </section>
   }
 }

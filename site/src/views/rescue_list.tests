@@ -1,5 +1,5 @@
-import test_tabs { open_tab, wait }
-import ../helpers { answer, shown, type_time }
+import test_tabs { BrowserTab, open_tab, wait }
+import ../helpers { answer, book, enter, shown, type_time }
 
 test "one stall misses the bus, and each remedy does what it says" with test_tabs {
   tab = open_tab("/")
@@ -79,4 +79,48 @@ test "only an offer to drop a timed stop says that a shorter way could save more
     "Drop Frog pond",
     "Move the bus to 12:50 pm",
   ]
+}
+
+const no_offer = "No single change would do it."
+
+fn offers(tab: BrowserTab) -> List<Text> {
+  shown(tab, ".rescues span, .rescues .success").chunks(2).map(pair => pair.join(": "))
+}
+
+test "a lunch that overruns its booking is cut by just enough" with test_tabs {
+  tab = open_tab("/")
+  tab.click("Route")
+  book(tab, "Lunch", starts_at: "11:30", out_by: "12:00")
+  tab.click("Timetable")
+  expect tab.is_visible("Any one of these would catch the bus and keep every booking")
+  expect offers(tab) == ["Cut Lunch to 28 min: 14 min to spare"]
+
+  tab.click("Cut Lunch to 28 min")
+  expect shown(tab, ".latest")
+    == ["9:56 am", "10:19 am", "10:53 am", "11:22 am", "12:00 pm", "12:30 pm"]
+  expect shown(tab, ".rescues, .too-late").is_empty()
+}
+
+test "a drop is offered only if it would get them to the talk in time" with test_tabs {
+  tab = open_tab("/")
+  tab.click("Show a finished example")
+  tab.click("Frog pond: Complete")
+  book(tab, "Frog pond", starts_at: "11:00")
+  expect shown(tab, ".forecast [role=status], .forecast li, .rescues h2")
+    == ["They'd miss the bus by 7 min", "16 min late for Frog pond.", no_offer]
+
+  book(tab, "Frog pond", starts_at: "11:05")
+  expect offers(tab) == ["Drop Woodland trail: 4 min to spare"] and not tab.is_visible(no_offer)
+  tab.click("Drop Woodland trail")
+  expect shown(tab, ".their-clock time, .booking b")
+    == ["11:27 am", "Starts at 11:05 am, after a wait of 4 min"]
+  expect tab.is_visible("It's tight, with 4 min to spare")
+}
+
+test "she's told that nothing would do if the day ends too late for any bus" with test_tabs {
+  tab = open_tab("/")
+  tab.click("Class")
+  enter(tab, "The bus drops you off", "22:00")
+  tab.click("Walk")
+  expect tab.is_visible(no_offer)
 }
