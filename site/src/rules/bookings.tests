@@ -47,3 +47,9 @@ test "a trip that was saved before there were bookings opens as it was" {
   trip.change_stop(2, :answer(:in_sight, :yes))
   expect json.decode<Trip>(older_trip) == trip
 }
+
+test "a booking moves as a whole, and only within the day" {
+  expect lunch_room.later_by(-690) == Booking { starts_at: 0, out_by: 30 }
+  expect lunch_room.later_by(719) == Booking { starts_at: 1409, out_by: 1439 }
+  expect lunch_room.later_by(-691) is none and lunch_room.later_by(720) is none
+}

@@ -1,10 +1,15 @@
 // Single changes that would each get a late class to every booking, and onto the bus.
-import ./bookings { MinuteOfDay }
+import ./bookings { Booking, MinuteOfDay }
 import ./stops { StayMinutes, Stop }
 import ./timetable { Row, Timetable, comfortable_minutes }
 import ./trip { Trip }
 
-pub type Remedy = shorten(Stop, StayMinutes) | drop(Stop) | later_bus(MinuteOfDay)
+// `later_by` is in minutes, and is negative if the new booking is earlier.
+pub type Remedy =
+  | shorten(Stop, StayMinutes)
+  | drop(Stop)
+  | rebook(Stop, Booking, later_by: Int)
+  | later_bus(MinuteOfDay)
 
 // `spare` is how many minutes the class would then have in hand for the bus.
 pub data Rescue { remedy: Remedy, spare: Int }
@@ -34,6 +39,7 @@ pub fn rescues(trip: Trip, now: Moment) -> List<Rescue> {
     if is_optional and not trip.is_timing(row.stop.id) { remedies.push(:drop(row.stop)) }
   }
 
+  remedies.append(day.rows.filter_map(rebooking))
   if day.keeps_bookings() and later_bus(day) is some(moved) { remedies.push(moved) }
 
   remedies.filter_map(remedy => try_out(remedy, trip, now))
@@ -49,6 +55,10 @@ spec fn is_fair(remedy: Remedy, trip: Trip, now: Moment) -> Bool {
       and stop.booking.starts_at is none
       and stop.booking.out_by is none
       and trip.stopwatch?.to != stop.id
+      and any row in day.rows { identical(row.stop, stop) }
+    :rebook(stop, booking, later_by) => booking.is_later_by(stop.booking, later_by)
+      and later_by % 5 == 0
+      and later_by != 0
       and any row in day.rows { identical(row.stop, stop) }
     :later_bus(bus) => day.keeps_bookings() and bus > day.bus and bus % 5 == 0
   }
@@ -74,9 +84,26 @@ fn shorter_stay(row: Row, rest: [Row], spare: Int) -> Remedy? {
   :shorten(row.stop, row.stop.stay - cut)
 }
 
+// A booking that they're late for has to move later, and one that holds them up, earlier.
+fn rebooking(row: Row) -> Remedy? {
+  later_by = if row.late_arriving() > 0 {
+    up_to_five(row.late_arriving())
+  } else if row.late_leaving() > 0 {
+    up_to_five(row.late_leaving())
+  } else if row.cost.wait > 0 and row.is_too_late() {
+    -up_to_five(row.leave() - (try row.latest))
+  } else {
+    return none
+  }
+
+  :rebook(row.stop, try row.stop.booking.later_by(later_by), later_by)
+}
+
+fn up_to_five(minutes: Int) -> Int { minutes.ceil_div(5) * 5 }
+
 // A bus is booked for a round five minutes.
 fn later_bus(day: Timetable) -> Remedy? {
-  :later_bus(try MinuteOfDay.of((day.finish + comfortable_minutes).ceil_div(5) * 5))
+  :later_bus(try MinuteOfDay.of(up_to_five(day.finish + comfortable_minutes)))
 }
 
 // Whether it has done what it says to the trip, and nothing else.
@@ -87,6 +114,14 @@ spec fn Remedy.turns(self, was: Trip, mended: Trip) -> Bool {
       stay,
     }) and mended.is_replanned(was, mended.route, was.bus)
     :drop(stop) => mended.is_after_dropping(was, stop.id)
+    :rebook(stop, booking, _) => mended.route.differs_only_by(was.route, stop.id, it => Stop {
+      ..it,
+      booking: if it.booking == stop.booking and not it.kind.is_at_bus() {
+        booking
+      } else {
+        it.booking
+      },
+    }) and mended.is_replanned(was, mended.route, was.bus)
     :later_bus(bus) => mended.is_replanned(was, was.route, bus)
   }
 }
@@ -97,6 +132,10 @@ pub fn Remedy.apply(self, edit trip: Trip) {
   match self {
     :shorten(stop, stay) => trip.change_stop(stop.id, :stay(stay))
     :drop(stop) => trip.drop_stop(stop.id)
+    // Another tab may have changed the booking since this was offered.
+    :rebook(stop, booking, _) => if trip.route.find(stop.id)?.booking == stop.booking {
+      trip.change_stop(stop.id, :book(booking))
+    }
     :later_bus(bus) => trip.bus = bus
   }
 }

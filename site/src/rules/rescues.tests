@@ -30,6 +30,7 @@ test "the ways to make up two minutes, worked out by hand" {
   offered = rescues(trip, Moment.from_ms(0)).map(rescue => match rescue.remedy {
     :shorten(stop, stay) => "{stop.name} for {stay} leaves {rescue.spare}"
     :drop(stop) => "No {stop.name} leaves {rescue.spare}"
+    :rebook(stop, _, later_by) => "{stop.name} moved by {later_by} leaves {rescue.spare}"
     :later_bus(bus) => "A bus at {bus / 60}:{bus % 60} leaves {rescue.spare}"
   })
 

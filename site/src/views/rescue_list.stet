@@ -3,6 +3,7 @@ import widgets/toasts
 import ../dry_run
 import ../rules/rescues { Remedy }
 import ../words
+import ./booking { booked_times }
 
 pub view RescueList() {
   live offered = rescues.rescues(dry_run.trip, dry_run.now)
@@ -42,6 +43,7 @@ fn identify(remedy: Remedy) -> Text {
   match remedy {
     :shorten(stop, _) => "shorten {stop.id}"
     :drop(stop) => "drop {stop.id}"
+    :rebook(stop, _, _) => "rebook {stop.id}"
     :later_bus(_) => "later bus"
   }
 }
@@ -50,11 +52,13 @@ fn describe(remedy: Remedy) -> Text {
   match remedy {
     :shorten(stop, stay) => "Cut {stop.name} to {words.minutes(stay)}"
     :drop(stop) => "Drop {stop.name}"
+    :rebook(stop, _, later_by) => "Rebook {stop.name} {words.minutes(later_by.abs())} {if later_by > 0 { "later" } else { "earlier" }}"
     :later_bus(bus) => "Move the bus to {words.clock(bus)}"
   }
 }
 
 fn hint(remedy: Remedy) -> Text? {
+  if remedy is :rebook(_, _, _) { return "You'd have to arrange it." }
   :drop(stop) = remedy else return none
   if stop.timing is none { none } else { "A shorter way, once timed, could save more." }
 }
@@ -65,6 +69,11 @@ fn choose(remedy: Remedy) {
     :shorten(stop, stay) =>
       "{stop.name} now has {words.minutes(stay)}, down from {words.minutes(stop.stay)}."
     :drop(stop) => "Dropped {stop.name}. You can put it back under Route."
+    :rebook(stop, moved, _) => if dry_run.trip.route.find(stop.id)?.booking == moved {
+      "Remember to arrange the new booking for {stop.name}. {booked_times(moved, 0).join(". ")}."
+    } else {
+      "The booking for {stop.name} was changed in another tab, so it hasn't been moved."
+    }
     :later_bus(bus) => "Remember to book the bus for {words.clock(bus)}."
   })
 }

@@ -124,3 +124,82 @@ test "she's told that nothing would do if the day ends too late for any bus" wit
   tab.click("Walk")
   expect tab.is_visible(no_offer)
 }
+
+test "each offer around a booking leaves just the time that it says" with test_tabs {
+  set_time_limit(120s)
+  (pond, lunch, expected) = each(
+    (
+      "10:47",
+      "",
+      [
+        ("Cut Woodland trail to 7 min", 27),
+        ("Drop Woodland trail", 27),
+        ("Rebook Frog pond 5 min later", 22),
+      ],
+    ),
+    (
+      "",
+      "11:50",
+      [
+        ("Cut Lunch to 15 min", 7),
+        ("Rebook Lunch 10 min earlier", 2),
+        ("Move the bus to 12:50 pm", 12),
+      ],
+    ),
+    (
+      "11:00",
+      "11:25",
+      [
+        ("Cut Frog pond to 12 min", 17),
+        ("Rebook Frog pond 5 min earlier", 17),
+        ("Rebook Lunch 5 min later", 12),
+      ],
+    ),
+  )
+  tab = open_tab("/")
+  tab.click("Route")
+  book(tab, "Frog pond", starts_at: pond)
+  book(tab, "Lunch", starts_at: lunch)
+  tab.click("Walk")
+  expect offers(tab) == expected.map(((label, spare)) => "{label}: {spare} min to spare")
+
+  (chosen, promised) = expected[each(0..3)]
+  tab.click(chosen)
+  expect shown(tab, ".forecast p")[0].ends_with("with {promised} min to spare")
+  expect shown(tab, ".rescues, .forecast li").is_empty()
+}
+
+fn late_lunch() -> BrowserTab {
+  tab = open_tab("/")
+  tab.click("Lunch: Not timed")
+  book(tab, "Lunch", starts_at: "11:50")
+  tab
+}
+
+test "rebooking moves both times, and reminds her to arrange it" with test_tabs {
+  tab = late_lunch()
+  expect tab.is_visible("Starts at 11:50 am, after a wait of 32 min")
+  expect tab.is_visible("They'd miss the bus by 8 min")
+
+  book(tab, "Lunch", out_by: "12:25")
+  tab.click("Rebook Lunch 10 min earlier")
+  expect shown(tab, ".booking b")
+    == ["Starts at 11:40 am, after a wait of 22 min", "Out by 12:15 pm"]
+  expect tab.is_visible(
+    "Remember to arrange the new booking for Lunch. Starts at 11:40 am. Out by 12:15 pm."
+  )
+}
+
+test "an offer that's out of date doesn't undo a newer booking" with test_tabs {
+  tab = late_lunch()
+  book(tab, "Lunch", out_by: "12:25")
+  newer = tab.stored(:unsent, "trip")
+  book(tab, "Lunch", out_by: "")
+  tab.store(:unsent, "trip", newer, is_heard: false)
+  tab.click("Rebook Lunch 10 min earlier")
+  expect shown(tab, ".booking b")
+    == ["Starts at 11:50 am, after a wait of 32 min", "Out by 12:25 pm"]
+  expect tab.is_visible(
+    "The booking for Lunch was changed in another tab, so it hasn't been moved."
+  )
+}
