@@ -46,3 +46,10 @@ test "the ways to make up two minutes, worked out by hand" {
     "A bus at 12:40 leaves 10",
   ]
 }
+
+test "a booking isn't offered a move that would take it past midnight" {
+  (out_by, moves) = each((23 * 60 + 54, 1), (23 * 60 + 55, 0))
+  var trip = sample.unwalked()
+  trip.change_stop(4, :book(Booking { starts_at: 10 * 60 + 47, out_by }))
+  expect rescues(trip, Moment.from_ms(0)).count(it => it.remedy is :rebook(_, _, _)) == moves
+}
