@@ -96,6 +96,10 @@ action delete(stop: Stop) {
 
   dry_run.catch_up()
   var detail = "Its time, answers and notes will be lost."
+  if dry_run.trip.route.find(stop.id) is some(newest) and not newest.booking.is_empty() {
+    detail.add(" So will its booking.")
+  }
+
   if deletion_warning(dry_run.trip, stop.id, Clock.now()) is some(warning) {
     detail.add(" {warning}")
   }

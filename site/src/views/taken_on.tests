@@ -1,5 +1,5 @@
 import test_tabs { BrowserTab, css, open_tab, wait }
-import ../helpers { column, load, shown, type_time }
+import ../helpers { book, column, load, shown, type_time }
 import ../rules/sample
 
 with test_tabs
@@ -74,6 +74,46 @@ test "she's told of any other walk that would go with a deleted stop" {
   expect tab.is_visible("{deleting} {warning} {shortens_by(41)}")
   tab.click("Delete")
   expect tab.is_visible("They'd make it, with 1 h 12 min to spare")
+}
+
+const walk_is_lost =
+  "Its walk will no longer count, though the class may still have to go that way."
+
+test "she's warned of a lost walk even if waiting takes up the difference" {
+  tab = example_without(["Woodland trail"])
+  book(tab, "Frog pond", starts_at: "11:05")
+  tab.click("Route")
+  tab.click("Delete Woodland trail")
+  expect tab.is_visible("{deleting} {walk_is_lost}")
+  tab.click("Delete")
+  tab.click("Timetable")
+  expect column(tab, 3) == "9:33 am, 9:49 am, 10:29 am, 11:35 am, 12:21 pm"
+  expect column(tab, 4) == "0 min, 0 min, 36 min, 0 min, 0 min"
+  expect tab.is_visible("It's tight, with 4 min to spare")
+}
+
+test "if waiting takes up part of a lost walk, she's told only of the rest" {
+  tab = example_without(["Woodland trail"])
+  book(tab, "Frog pond", starts_at: "10:55")
+  tab.click("Route")
+  book(tab, "Woodland trail", out_by: "11:00")
+  tab.click("Delete Woodland trail")
+  expect tab.is_visible(
+    "{deleting} So will its booking. Its walk will no longer count. {shortens_by(6)}"
+  )
+}
+
+test "she's warned of a lost walk that rounding hides, or whose place a longer one takes" {
+  (trail, pond) = (3, 4)
+  var trip = sample.unwalked()
+  if each(false, true) {
+    trip.enter_time(trail, 900)
+    trip.drop_stop(trail)
+  }
+
+  trip.enter_time(pond, 10)
+  trip.drop_stop(pond)
+  expect deletion_warning(trip, pond, Moment.from_ms(0)) == walk_is_lost
 }
 
 test "deleting a stop whose walk isn't counted brings no warning" {
