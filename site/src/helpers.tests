@@ -1,6 +1,8 @@
 import json
 import test_tabs { BrowserTab, css, in_row }
+import ./rules/bookings { Booking }
 import ./rules/checks { Question }
+import ./rules/sample
 import ./rules/trip { Trip }
 
 pub fn shown(tab: BrowserTab, selector: Str) -> List<Text> { tab.texts(css(selector)) }
@@ -53,6 +55,16 @@ fn survey(tab: BrowserTab, stop: Str, seconds: Int, replies: [(Question, Str)]) 
   tab.click("{stop}: Not timed")
   type_time(tab, seconds / 60, seconds % 60)
   for (question, reply) in replies { answer(tab, question, reply) }
+}
+
+// The example with a wait at the pond, two broken times at lunch, and stops where no time works.
+pub fn booked_example() -> Trip {
+  var trip = sample.walked()
+  trip.change_stop(4, :book(Booking { starts_at: 11 * 60 + 20 }))
+  trip.change_stop(5, :book(Booking { starts_at: 11 * 60 + 47, out_by: 12 * 60 + 20 }))
+  trip.bus = 12 * 60 + 50
+  trip.open(4)
+  trip
 }
 
 // Loads the page afresh, with this as its saved trip.

@@ -1,5 +1,7 @@
 import test_tabs { BrowserTab, css, open_tab, wait }
-import ../helpers { book, column, shown, type_time }
+import ../helpers { book, booked_example, column, load, shown, type_time }
+import ../rules/sample
+import ../screens { Screen }
 
 with test_tabs
 
@@ -245,4 +247,52 @@ test "no time works before two bookings that are too close together" {
   tab.click("Timetable")
   expect shown(tab, ".forecast li") == ["3 min late for Lunch."]
   expect latest_times(tab) == "{"No time works, ".repeat(3)}11:17 am, 12:14 pm, 12:30 pm"
+}
+
+test "with bookings and a long name, every screen and the form fit a small phone" {
+  set_time_limit(120s)
+  name = "Sandwichesandapples".repeat(3)
+  var trip = booked_example()
+  trip.change_stop(5, :rename(name))
+  tab = open_tab("/")
+  tab.resize(340, 640)
+  load(tab, trip)
+  for screen in Screen.all {
+    tab.click(screen.label)
+    expect not tab.overflows_horizontally(css("html, .forecast, .cost-sum, .booking"))
+  }
+
+  tab.click("Route")
+  tab.press_in("Booking for {name}", "enter")
+  form = tab.bounding_box(css("dialog"))
+  expect form.x >= 0
+    and form.x + form.width <= 340
+    and not tab.overflows_horizontally(css("dialog"))
+}
+
+test "on a phone, news of a broken booking leaves the big button in reach" {
+  set_time_limit(120s)
+  var trip = sample.unwalked()
+  trip.change_stop(4, :book(Booking { starts_at: 10 * 60 + 47 }))
+  tab = open_tab("/")
+  tab.resize(375, 660)
+  load(tab, trip)
+  start = tab.bounding_box("Start walking")
+  expect start.y + start.height < tab.bounding_box(css(".screens")).y
+}
+
+test "on a phone, a long list of broken times scrolls out of the way" {
+  set_time_limit(120s)
+  var trip = sample.unwalked()
+  for id in 2..=5 {
+    trip.change_stop(id, :book(Booking { starts_at: 570, out_by: 580 }))
+  }
+
+  tab = open_tab("/")
+  tab.resize(375, 660)
+  load(tab, trip)
+  (screen, last_field) = each(("Walk", "Notes"), ("Class", "Having a look"))
+  tab.click(screen)
+  tab.focus(last_field)
+  expect tab.bounding_box(css(".forecast")).y < 0
 }

@@ -40,3 +40,9 @@ dd {
   font-weight: 800;
   line-height: 1.3;
 }
+
+/* On a small phone, six parts need smaller type. */
+@media (max-width: 26rem) {
+  .cost-sum:has(.part-wait) dt { font-size: 0.62rem; }
+  .cost-sum:has(.part-wait) dd { font-size: 1.1rem; line-height: 1.55; }
+}

@@ -1,5 +1,5 @@
 import test_tabs { BrowserTab, css, open_tab, wait }
-import ../helpers { column, enter, shown, type_time, walk_whole_route }
+import ../helpers { booked_example, column, enter, load, shown, type_time, walk_whole_route }
 
 with test_tabs
 
@@ -107,4 +107,42 @@ test "the whole timetable is in sight at any width, on a screen or on paper" {
   }
 
   expect too_narrow == [] and shown(tab, ".latest").size == 6
+}
+
+test "with bookings and waiting, it still fits any width, and leaves the names room" {
+  set_time_limit(120s)
+  tab = open_tab("/")
+  load(tab, booked_example())
+  tab.click("Timetable")
+  (is_printing, narrowest) = each((false, 340), (true, 560))
+  tab.set_printing(is_printing)
+
+  var too_narrow = List<Int>()
+  for width in narrowest..1200 by 20 {
+    tab.resize(width, 900)
+    name = tab.bounding_box(css(".times .stop b", text: "Frog pond"))
+    if tab.overflows_horizontally(css("html, .times")) or name.height > 25 {
+      too_narrow.push(width)
+    }
+  }
+
+  expect too_narrow == [] and shown(tab, ".times .booked").size == 3
+}
+
+// Inside the usual margins, A4 is 718 pixels wide and Letter is 980 high.
+test "the printout has the bookings and the broken times, on one sheet" {
+  set_time_limit(120s)
+  tab = open_tab("/")
+  load(tab, booked_example())
+  tab.click("Timetable")
+  tab.resize(718, 600)
+  tab.set_printing(true)
+  expect tab.bounding_box(css(".page")).height <= 980
+  expect shown(tab, ".forecast li, .times .booked") == [
+    "3 min late for Lunch.",
+    "2 min late leaving Lunch.",
+    "Starts at 11:20 am, after a wait of 4 min",
+    "Starts at 11:47 am",
+    "Out by 12:20 pm",
+  ]
 }

@@ -9,6 +9,9 @@
 .overview { display: contents; }
 .overview :global(.forecast) { position: sticky; z-index: 2; top: 0.3rem; }
 
+/* A long list of broken times would cover the checks. */
+.overview :global(.forecast:has(li:nth-child(4))) { position: static; }
+
 /* On a short phone, the path gives up its place to the stopwatch. */
 @media (max-width: 55.99rem) and (max-height: 46rem) {
   .overview :global(.trail), .stack { order: 1; }
