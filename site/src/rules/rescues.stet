@@ -2,7 +2,7 @@
 import ./bookings { Booking, MinuteOfDay }
 import ./stops { StayMinutes, Stop }
 import ./timetable { Row, Timetable, comfortable_minutes }
-import ./trip { Trip }
+import ./trip { Trip, moving_the_bus_delays_nobody }
 
 // `later_by` is in minutes, and is negative if the new booking is earlier.
 pub type Remedy =
@@ -16,7 +16,8 @@ pub data Rescue { remedy: Remedy, spare: Int }
 
 pub fn rescues(trip: Trip, now: Moment) -> List<Rescue> {
   claim every rescue in result { rescue.spare >= 0 }
-  claim every rescue in result { is_fair(rescue.remedy, trip, now) }
+  claim every rescue in result { try_out(rescue.remedy, trip, now)?.spare == rescue.spare }
+  claim every rescue in result { is_fair(rescue.remedy, trip, trip.timetable(now)) }
 
   // Only a late class is offered any. One that's late for just the bus always is, unless a later
   // bus would be tomorrow's.
@@ -28,26 +29,44 @@ pub fn rescues(trip: Trip, now: Moment) -> List<Rescue> {
   day = trip.timetable(now)
   if day.is_on_time() { return [] }
 
+  worth_trying(trip, day).filter_map(remedy => try_out(remedy, trip, now))
+}
+
+fn worth_trying(trip: Trip, day: Timetable) -> List<Remedy> {
+  proved require not day.is_on_time()
+  claim every remedy in result { is_fair(remedy, trip, day) }
+  claim if day.keeps_bookings() and 0 <= day.finish <= 23 * 60 + 45 {
+    result.last() is some(:later_bus(bus)) and day.finish <= bus
+  }
+
   var remedies = List<Remedy>()
   for i, row in day.rows {
+    invariant every remedy in remedies { is_fair(remedy, trip, day) }
+
     if shorter_stay(row, day.rows[i + 1..], day.spare_minutes()) is some(cut) { remedies.push(cut) }
   }
 
   for row in day.rows {
+    invariant every remedy in remedies { is_fair(remedy, trip, day) }
+
     // Nobody is told to do without the toilets, lunch or what's booked.
     is_optional = row.stop.kind is :trail | :sight | :play and row.stop.booking.is_empty()
     if is_optional and not trip.is_timing(row.stop.id) { remedies.push(:drop(row.stop)) }
   }
 
-  remedies.append(day.rows.filter_map(rebooking))
+  for row in day.rows {
+    invariant every remedy in remedies { is_fair(remedy, trip, day) }
+
+    if rebooking(row) is some(moved) { remedies.push(moved) }
+  }
+
   if day.keeps_bookings() and later_bus(day) is some(moved) { remedies.push(moved) }
 
-  remedies.filter_map(remedy => try_out(remedy, trip, now))
+  remedies
 }
 
 // Whether it asks no more of the class than it should.
-spec fn is_fair(remedy: Remedy, trip: Trip, now: Moment) -> Bool {
-  day = trip.timetable(now)
+spec fn is_fair(remedy: Remedy, trip: Trip, day: Timetable) -> Bool {
   match remedy {
     :shorten(stop, stay) => stay < stop.stay <= stay * 2
       and any row in day.rows { identical(row.stop, stop) }
@@ -67,9 +86,23 @@ spec fn is_fair(remedy: Remedy, trip: Trip, now: Moment) -> Bool {
 // A wait can use up what a change saves, and a drop changes the next leg too. So each remedy is
 // tried out on a copy.
 fn try_out(remedy: Remedy, trip: Trip, now: Moment) -> Rescue? {
+  claim if result is some(rescue) { identical(rescue.remedy, remedy) and rescue.spare >= 0 }
+
+  // A bus that waits for them always works.
+  claim if remedy is :later_bus(bus)
+      and trip.timetable(now) returns was
+      and was.finish <= bus
+      and was.keeps_bookings() {
+    result is not none
+  }
+
   var tried = copy trip
   remedy.apply(edit tried)
   day = tried.timetable(now)
+  if remedy is :later_bus(_) {
+    proof moving_the_bus_delays_nobody(trip, tried, now)
+  }
+
   if day.is_on_time() { Rescue { remedy, spare: day.spare_minutes() } } else { none }
 }
 
@@ -86,6 +119,14 @@ fn shorter_stay(row: Row, rest: [Row], spare: Int) -> Remedy? {
 
 // A booking that they're late for has to move later, and one that holds them up, earlier.
 fn rebooking(row: Row) -> Remedy? {
+  claim if result is some(remedy) {
+    remedy is :rebook(stop, booking, minutes)
+      and identical(stop, row.stop)
+      and booking.is_later_by(stop.booking, minutes)
+      and minutes % 5 == 0
+      and minutes != 0
+  }
+
   later_by = if row.late_arriving() > 0 {
     up_to_five(row.late_arriving())
   } else if row.late_leaving() > 0 {
@@ -146,6 +187,7 @@ pub fn keeps_its_promise(trip: Trip, now: Moment, choice: Size) -> Bool {
   claim result
 
   rescue = rescues(trip, now).get(choice) else return true
+  prove try_out(rescue.remedy, trip, now)?.spare == rescue.spare
   var mended = copy trip
   rescue.remedy.apply(edit mended)
   day = mended.timetable(now)

@@ -162,7 +162,10 @@ pub fn Stop.apply(edit self, change: Change) {
 
   // Any stop can be booked, but for the two ends.
   claim if change is :book(booking) {
-    identical(self, if @kind is :drop_off | :bus_home { old self } else { Stop { ..old self, booking } })
+    identical(
+      self,
+      if @kind is :drop_off | :bus_home { old self } else { Stop { ..old self, booking } },
+    )
   }
 
   match change {

@@ -5,6 +5,8 @@ import ./legs { Leg }
 import ./pace { Pace }
 import ./stops { Stop, StopId }
 
+part proofs/timetable
+
 // With less than this to spare, one lost shoe would miss the bus.
 pub const comfortable_minutes = 10
 
@@ -61,16 +63,23 @@ pub fn Row.leave(self) -> Int {
 }
 
 // These two are in minutes, and are 0 unless that time of its booking is broken.
-pub fn Row.late_arriving(self) -> Size {
+pub fn Row.late_arriving(self) -> Int {
   max(@arrive() - (@stop.booking.starts_at else return 0), 0)
 }
 
-pub fn Row.late_leaving(self) -> Size { max(@leave() - (@stop.booking.out_by else return 0), 0) }
+pub fn Row.late_leaving(self) -> Int { max(@leave() - (@stop.booking.out_by else return 0), 0) }
 
 pub fn Row.is_too_late(self) -> Bool { @leave() > (@latest else return true) }
 
 // The last minute at which the class can set off for this stop, and be in time from then on.
 fn Row.latest_set_off(self) -> Int? {
+  claim every set_off: Int {
+    works = is_by(set_off + @cost.walk, @stop.booking.starts_at)
+      and @latest is some(last)
+      and @leave_after(set_off) <= last
+    works == (result is some(latest) and set_off <= latest)
+  }
+
   must_begin = (try @latest) - @cost.queues - @cost.stay - @cost.head_count
   begin: Int = @stop.booking.starts_at else must_begin
   if begin > must_begin { none } else { begin - @cost.walk }
@@ -99,12 +108,8 @@ pub type Timetable {
   }
   // The class never outwalks her.
   claim every row in @rows { row.cost.walk * 60 >= row.her_seconds }
-  // The latest times are worked back from the bus. `the_latest_times_are_exact` says what they
-  // mean.
-  claim every i in 0..@rows.size {
-    onward = if i + 1 < @rows.size { @rows[i + 1].latest_set_off() } else { some(@bus) }
-    @rows[i].latest == @rows[i].stop.booking.latest_leaving(onward)
-  }
+  // Leaving at the latest time works, and so does any before it. No other time does.
+  claim every i in 0..@rows.size { has_exact_latest(@rows[i], @rows[i + 1..], @bus) }
 
 pub spec fn Row.is_for(self, leg: Leg, pace: Pace) -> Bool {
   identical(@stop, leg.stop)
@@ -135,8 +140,21 @@ pub fn plan(legs: [Leg], pace: Pace, start: Size, bus: Int) -> Timetable {
 
   var onward: Int? = bus
   for i in reverse 0..rows.size {
+    invariant every j in i..rows.size { has_exact_latest(rows[j], rows[j + 1..], bus) }
+    invariant every set_off: Int {
+      gets_through(rows[i..], set_off, bus) == (onward is some(latest) and set_off <= latest)
+    }
+
+    spec before = rows
     rows[i].latest = rows[i].stop.booking.latest_leaving(onward)
+    prove every j in i..rows.size { identical(rows[j + 1..], before[j + 1..]) }
+    prove has_exact_latest(rows[i], rows[i + 1..], bus)
     onward = rows[i].latest_set_off()
+    prove every set_off: Int {
+      gets_through(rows[i..], set_off, bus) == (onward is some(latest) and set_off <= latest)
+    } by {
+      the_first_stop_decides(rows[i..], set_off, bus)
+    }
   }
 
   Timetable { rows, start, finish, bus }
@@ -145,23 +163,48 @@ pub fn plan(legs: [Leg], pace: Pace, start: Size, bus: Int) -> Timetable {
 // Whether a class that sets off at this minute, and does the rest as planned, keeps each of its
 // bookings and catches the bus.
 spec fn gets_through(rest: [Row], set_off: Int, bus: Int) -> Bool {
+  claim if result { set_off <= bus }
+
   row = rest.first() else return set_off <= bus
-  (cost, booking) = (row.cost, row.stop.booking)
-  arrive = set_off + cost.walk
-  leave = max(arrive, booking.starts_at else arrive) + cost.queues + cost.stay + cost.head_count
-  is_by(arrive, booking.starts_at)
-    and is_by(leave, booking.out_by)
+  leave = row.leave_after(set_off)
+  is_by(set_off + row.cost.walk, row.stop.booking.starts_at)
+    and is_by(leave, row.stop.booking.out_by)
     and gets_through(rest[1..], leave, bus)
 }
 
-// Leaving at the latest time works, and so does any before it. No other time does.
-pub proof fn the_latest_times_are_exact(day: Timetable, i: Int, leave: Int) {
+spec fn Row.leave_after(self, set_off: Int) -> Int {
+  arrive = set_off + @cost.walk
+  max(arrive, @stop.booking.starts_at else arrive) + @cost.queues + @cost.stay + @cost.head_count
+}
+
+spec fn has_exact_latest(row: Row, rest: [Row], bus: Int) -> Bool {
+  every leave: Int {
+    works = is_by(leave, row.stop.booking.out_by) and gets_through(rest, leave, bus)
+    works == (row.latest is some(latest) and leave <= latest)
+  }
+}
+
+// A latest time is marked just when the timetable has them late for something from then on.
+pub proof fn a_mark_means_that_they_are_late(day: Timetable, i: Int) {
   require 0 <= i < day.rows.size
 
-  spec row = day.rows[i]
-  spec works =
-    is_by(leave, row.stop.booking.out_by) and gets_through(day.rows[i + 1..], leave, day.bus)
-  claim works == (row.latest is some(latest) and leave <= latest)
+  spec are_in_time = day.finish <= day.bus and every j in i..day.rows.size {
+    row = day.rows[j]
+    is_by(row.leave(), row.stop.booking.out_by)
+      and (j == i or is_by(row.arrive(), row.stop.booking.starts_at))
+  }
+
+  claim day.rows[i].is_too_late() == not are_in_time
+
+  (row, rest) = (day.rows[i], day.rows[i + 1..])
+  prove has_exact_latest(row, rest, day.bus)
+  prove row.is_too_late()
+    != (is_by(row.leave(), row.stop.booking.out_by) and gets_through(rest, row.leave(), day.bus))
+  if i + 1 < day.rows.size {
+    a_mark_means_that_they_are_late(day, i + 1)
+    the_first_stop_decides(rest, row.leave(), day.bus)
+    prove rest[0].leave_after(row.leave()) == rest[0].leave()
+  }
 }
 
 pub fn Timetable.row_for(self, id: StopId) -> Row? { @rows.first_where(row => row.stop.id == id) }
@@ -193,6 +236,8 @@ pub fn Timetable.spare_minutes(self) -> Int {
 }
 
 pub fn Timetable.keeps_bookings(self) -> Bool {
+  claim never panics
+
   // The very minute is on time.
   claim result == every row in @rows {
     is_by(row.arrive(), row.stop.booking.starts_at) and is_by(row.leave(), row.stop.booking.out_by)

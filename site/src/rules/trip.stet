@@ -306,9 +306,25 @@ pub proof fn walking_on_never_shortens_the_day(trip: Trip, earlier: Moment, late
   require earlier <= later
   require trip.timetable(earlier) returns _ and trip.timetable(later) returns _
   claim trip.timetable(earlier).finish <= trip.timetable(later).finish
+  claim if trip.timetable(later).keeps_bookings() { trip.timetable(earlier).keeps_bookings() }
 
   (short, long) = (trip.timetable(earlier).rows, trip.timetable(later).rows)
   prove every i in 0..short.size { short[i].her_seconds <= long[i].her_seconds }
   prove every i in 0..short.size { short[i].cost.walk <= long[i].cost.walk }
-  longer_stops_make_a_longer_day(short, long)
+  longer_walks_never_help(trip.timetable(earlier), trip.timetable(later))
+}
+
+pub proof fn moving_the_bus_delays_nobody(trip: Trip, moved: Trip, now: Moment) {
+  require moved.is_replanned(trip, trip.route, moved.bus)
+  require moved.timetable(now) returns _
+  claim if trip.timetable(now) returns was {
+    day = moved.timetable(now)
+    day.finish <= was.finish and (day.keeps_bookings() or not was.keeps_bookings())
+  }
+
+  if not (trip.timetable(now) returns _) { return }
+  (after, before) = (moved.timetable(now).rows, trip.timetable(now).rows)
+  prove every i in 0..after.size { after[i].her_seconds == before[i].her_seconds }
+  prove every i in 0..after.size { after[i].cost.walk == before[i].cost.walk }
+  longer_walks_never_help(moved.timetable(now), trip.timetable(now))
 }

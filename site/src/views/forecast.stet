@@ -12,7 +12,9 @@ pub view Forecast() {
     <span class="bus"><Icon name={icons.bus}/></span>
     <div>
       <p role="status">{headline(day)}</p>
-      <ul aria-live="polite">for i, line in broken_times(day) key i { <li>{line}</li> }</ul>
+      <ul aria-live="polite">
+        for i, line in broken_times(day) key i { <li>{line}</li> }
+      </ul>
       <p>"All aboard at {words.clock(day.finish)}, for the bus at {words.clock(day.bus)}."</p>
       <p class="muted">{certainty(dry_run.trip)}</p>
     </div>
@@ -33,8 +35,13 @@ pub fn broken_times(day: Timetable) -> List<Text> {
   var lines = List<Text>()
   for row in day.rows {
     (arriving, leaving) = (row.late_arriving(), row.late_leaving())
-    if arriving > 0 { lines.push("{words.minutes(arriving)} late for {row.stop.name}.") }
-    if leaving > 0 { lines.push("{words.minutes(leaving)} late leaving {row.stop.name}.") }
+    if arriving > 0 {
+      lines.push("{words.minutes(arriving)} late for {row.stop.name}.")
+    }
+
+    if leaving > 0 {
+      lines.push("{words.minutes(leaving)} late leaving {row.stop.name}.")
+    }
   }
 
   lines

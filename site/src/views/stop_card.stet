@@ -22,7 +22,9 @@ pub view StopCard(stop: Stop) {
       <span class="badge" class.success={stop.is_complete()}>{progress(stop)}</span>
     </header>
     <LegTimer stop={stop}/>
-    if dry_run.day.row_for(stop.id) is some(row) { <BookingButton stop={stop} wait={row.cost.wait}/> }
+    if dry_run.day.row_for(stop.id) is some(row) {
+      <BookingButton stop={stop} wait={row.cost.wait}/>
+    }
     <Checklist stop={stop}/>
     if stop.timing is not none and dry_run.trip.stopwatch is none { <Onward stop={stop}/> }
     if not stop.kind.is_at_bus() and not dry_run.trip.is_timing(stop.id) {

@@ -78,7 +78,9 @@ view StopName(row: Row) {
       <b>{row.stop.name}</b>
       if mark(dry_run.trip.route, row.stop) is some(text) { <small class="warning">{text}</small> }
       if inclusion(row) is some(text) { <small class="muted">{text}</small> }
-      for text in booked_times(row.stop.booking, row.cost.wait) { <small class="booked">{text}</small> }
+      for text in booked_times(row.stop.booking, row.cost.wait) {
+        <small class="booked">{text}</small>
+      }
     </div>
   </div>
 }

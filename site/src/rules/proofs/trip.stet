@@ -1,12 +1,37 @@
-// Facts about sums, which the lemmas in trip.stet use.
+// Facts that the lemmas in trip.stet use.
 part of trip
 
-proof fn longer_stops_make_a_longer_day(short: [Row], long: [Row]) {
-  require short.size == long.size
-  require every i in 0..short.size { short[i].cost.total() <= long[i].cost.total() }
-  claim short.sum(row => row.cost.total()) <= long.sum(row => row.cost.total())
+spec fn differ_by_longer_walks(short: Timetable, long: Timetable) -> Bool {
+  short.start == long.start
+    and short.rows.size == long.rows.size
+    and every i in 0..short.rows.size {
+      (a, b) = (short.rows[i], long.rows[i])
+      a.cost.walk <= b.cost.walk
+        and a.stop.booking == b.stop.booking
+        and a.cost == Cost { ..b.cost, walk: a.cost.walk, wait: a.cost.wait }
+    }
+}
 
-  if short.size > 0 { longer_stops_make_a_longer_day(short[1..], long[1..]) }
+proof fn longer_walks_never_help(short: Timetable, long: Timetable) {
+  require differ_by_longer_walks(short, long)
+  claim short.finish <= long.finish
+  claim if long.keeps_bookings() { short.keeps_bookings() }
+
+  prove every i in 0..short.rows.size {
+    short.rows[i].arrive() <= long.rows[i].arrive()
+      and short.rows[i].leave() <= long.rows[i].leave()
+  } by {
+    longer_walks_never_leave_sooner(short, long, i)
+  }
+}
+
+// A wait can take up a longer walk, but never more than all of it.
+proof fn longer_walks_never_leave_sooner(short: Timetable, long: Timetable, at: Int) {
+  require differ_by_longer_walks(short, long) and 0 <= at < short.rows.size
+  claim short.rows[at].arrive() <= long.rows[at].arrive()
+  claim short.rows[at].leave() <= long.rows[at].leave()
+
+  if at > 0 { longer_walks_never_leave_sooner(short, long, at - 1) }
 }
 
 // Each of the first `n` walks is in a leg by then, or is on its way to the next one.
