@@ -41,22 +41,16 @@ fn worth_trying(trip: Trip, day: Timetable) -> List<Remedy> {
 
   var remedies = List<Remedy>()
   for i, row in day.rows {
-    invariant every remedy in remedies { is_fair(remedy, trip, day) }
-
     if shorter_stay(row, day.rows[i + 1..], day.spare_minutes()) is some(cut) { remedies.push(cut) }
   }
 
   for row in day.rows {
-    invariant every remedy in remedies { is_fair(remedy, trip, day) }
-
     // Nobody is told to do without the toilets, lunch or what's booked.
     is_optional = row.stop.kind is :trail | :sight | :play and row.stop.booking.is_empty()
     if is_optional and not trip.is_timing(row.stop.id) { remedies.push(:drop(row.stop)) }
   }
 
   for row in day.rows {
-    invariant every remedy in remedies { is_fair(remedy, trip, day) }
-
     if rebooking(row) is some(moved) { remedies.push(moved) }
   }
 

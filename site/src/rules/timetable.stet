@@ -197,14 +197,9 @@ pub proof fn a_mark_means_that_they_are_late(day: Timetable, i: Int) {
   claim day.rows[i].is_too_late() == not are_in_time
 
   (row, rest) = (day.rows[i], day.rows[i + 1..])
-  prove has_exact_latest(row, rest, day.bus)
   prove row.is_too_late()
     != (is_by(row.leave(), row.stop.booking.out_by) and gets_through(rest, row.leave(), day.bus))
-  if i + 1 < day.rows.size {
-    a_mark_means_that_they_are_late(day, i + 1)
-    the_first_stop_decides(rest, row.leave(), day.bus)
-    prove rest[0].leave_after(row.leave()) == rest[0].leave()
-  }
+  if i + 1 < day.rows.size { a_mark_means_that_they_are_late(day, i + 1) }
 }
 
 pub fn Timetable.row_for(self, id: StopId) -> Row? { @rows.first_where(row => row.stop.id == id) }

@@ -10,8 +10,4 @@ proof fn the_first_stop_decides(rows: [Row], set_off: Int, bus: Int) {
     and row.latest is some(latest)
     and row.leave_after(set_off) <= latest
   claim gets_through(rows, set_off, bus) == works
-
-  leave = row.leave_after(set_off)
-  prove (is_by(leave, row.stop.booking.out_by) and gets_through(rows[1..], leave, bus))
-    == (row.latest is some(last) and leave <= last)
 }

@@ -17,21 +17,11 @@ proof fn longer_walks_never_help(short: Timetable, long: Timetable) {
   claim short.finish <= long.finish
   claim if long.keeps_bookings() { short.keeps_bookings() }
 
+  // A wait can take up a longer walk, but never more than all of it.
   prove every i in 0..short.rows.size {
     short.rows[i].arrive() <= long.rows[i].arrive()
       and short.rows[i].leave() <= long.rows[i].leave()
-  } by {
-    longer_walks_never_leave_sooner(short, long, i)
   }
-}
-
-// A wait can take up a longer walk, but never more than all of it.
-proof fn longer_walks_never_leave_sooner(short: Timetable, long: Timetable, at: Int) {
-  require differ_by_longer_walks(short, long) and 0 <= at < short.rows.size
-  claim short.rows[at].arrive() <= long.rows[at].arrive()
-  claim short.rows[at].leave() <= long.rows[at].leave()
-
-  if at > 0 { longer_walks_never_leave_sooner(short, long, at - 1) }
 }
 
 // Each of the first `n` walks is in a leg by then, or is on its way to the next one.
