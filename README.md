@@ -4,11 +4,12 @@ A web page for a teacher who is scouting a trip alone. She walks the route with 
 works out how long the same day would take a whole class, and whether they'd make the bus home.
 
 - **Walk.** Press *Start walking*, then *I'm here*, and answer a question or two. The apple clock is
-  yours and the flower clock is the children's. If they'd miss the bus you're told at once, even in
-  the middle of a leg, and offered ways to catch it.
+  yours and the flower clock is the children's. If they'd miss the bus or a booking you're told at
+  once, even in the middle of a leg, and offered ways to keep them.
 - **Timetable** has the times at each stop, the latest time to leave it, and what to remember. Print
   it, or copy it as text. The text has the timetable's marks, and says if it's only the example.
-- **Route** is where you rename, add, reorder and drop stops.
+- **Route** is where you rename, add, reorder and drop stops. Press *Add a booking*, there or on a
+  stop's card, for a talk that starts at a set time or a room that you have to be out of.
 - **Class** has the number of children, the bus times and the pace allowances.
 
 To try it from a chair, press *Show a finished example*, or *Type a time* in place of walking. One
@@ -78,7 +79,8 @@ by it, so the next leg **takes on** its timed walk.
 - A dropped stop keeps its booking, which doesn't count until it's put back. A booking has no part in
   whether a stop is complete.
 - Waiting shows in the timetable, the chart and every sum if the day has any, and otherwise in none.
-- The forecast lists each broken time, in the route's order.
+- The forecast lists each broken time, in the route's order. With four or more it's no longer pinned
+  to the top of the screen, where it would cover what she's working on.
 - A stop's **latest time** is the last minute of leaving that keeps its own *Out by*, every later
   booking and the bus, doing the rest as planned. If there's none, it reads "No time works". It's marked
   as too late then, or if the class leaves after it.
@@ -92,7 +94,8 @@ the time that it leaves to spare for the bus. If there's none, she's told so.
   the smallest that works and leaves the most.
 - **Drop** a stop, but never the toilets, lunch or one that has a booking.
 - **Rebook** a stop, moving its times together by the smallest multiple of 5 minutes that works,
-  within the same day. She's reminded to arrange it.
+  within the same day. She's reminded to arrange it. If another tab has changed that booking since the
+  offer, it's left alone, and she's told.
 - **Move the bus** to the first round 5 minutes that leaves 10 to spare, if no booking is broken.
 
 ## The rules that it keeps
@@ -100,11 +103,12 @@ the time that it leaves to spare for the bus. If there's none, she's told so.
 These are proved of the functions in site/src/rules, for every call that returns.
 
 - **The timetable adds up.** It has each stop that isn't dropped, once and in order, and no other.
-  Each leg begins as the stop before it is left. A stop is left after its walk, queues, time there
-  and head count, and the day is the sum of those.
+  Each leg begins as the stop before it is left. A stop is left after its walk, waiting, queues, time
+  there and head count, and the day is the sum of those.
+- **Nothing begins before its *Starts at*,** and nobody waits past it, or at a stop that has none.
 - **It adds up while a leg is being timed too.** Only that leg's walk changes, to the longer of what
-  was expected and what it has taken so far. Walking on never shortens the day, and a leg doesn't
-  count as timed until she arrives.
+  was expected and what it has taken so far. Walking on never shortens the day, or takes back the
+  news that they'd miss a booking. A leg doesn't count as timed until she arrives.
 - **Each part is exact, and rounded up to a minute.** A walk is her time, or the guess, plus what it
   took on, stretched to class pace. A head count has time for every child, and a queue for every
   round. So the class never outwalks her, and a longer walk or a narrower queue is never quicker. A
@@ -116,9 +120,12 @@ These are proved of the functions in site/src/rules, for every call that returns
 - **No drop loses her walking.** If every leg was timed in the route's order, the timetable counts the
   sum of all her walks, whichever stops are dropped. While a stopwatch is on, that's only tested.
 - **Dropping a stop and putting it straight back restores the timetable.**
-- **The latest times are exact.** A class that leaves a stop at its latest time, and does the rest as
-  planned, is aboard just as the bus goes. The verdict is "missed" exactly when the day ends later,
-  and "tight" exactly when it ends with under 10 minutes to spare.
+- **The latest times are exact.** A class that leaves a stop by its latest time, and does the rest as
+  planned, keeps that stop's *Out by*, every later booking and the bus. A minute later, it doesn't. A
+  stop has no latest time only if no time would do. It counts as too late exactly when the timetable
+  has them late for one of those things.
+- **The verdict** is "missed" exactly when the day ends after the bus goes. Otherwise it's "miss a
+  booking" exactly when one is broken, and if none is, "tight" exactly when under 10 minutes are spare.
 - **A stop is complete exactly when** it has been timed and each of its one or two checks has a
   fitting answer: any count for "how many", and otherwise yes or no. Toilets are asked about stalls,
   and lunch about shelter. Where the other questions are asked is only tested.
@@ -128,10 +135,12 @@ These are proved of the functions in site/src/rules, for every call that returns
   changes that stop's timing, ends that leg's stopwatch, and changes nothing else in the trip.
   Vouching for a walk keeps its seconds. A drop only marks the stop, and moves her on if she was at
   it. It spares the drop-off, the bus home and the stop that she's walking to.
-- **So does every other edit of the route.** An answer, a stay, a note or a name changes just itself.
-  Adding, moving or deleting a stop keeps the rest as they were and in order, and only a dropped
-  stop can be deleted. That a trip passes those three on to its route, and a pause on to its
+- **So does every other edit of the route.** An answer, a stay, a note, a name or a booking changes
+  just itself. Adding, moving or deleting a stop keeps the rest as they were and in order, and only a
+  dropped stop can be deleted. That a trip passes those three on to its route, and a pause on to its
   stopwatch, is only tested.
+- **Any stop can be booked but the two ends,** which never are. That *Out by* is later than *Starts
+  at* is checked whenever a booking is made or read.
 - **The route runs from the drop-off to the bus home,** and a walk that's being timed always leads to
   a stop that's on it. No code outside trip.stet can edit a trip's route or its stopwatch.
 - **She keeps her place.** No step takes her to a stop that's dropped or deleted, or leaves her at one.
@@ -140,10 +149,15 @@ These are proved of the functions in site/src/rules, for every call that returns
   loses nothing. It goes by the device's clock, so changing that during a leg changes the reading.
 - **The children's clock agrees with the timetable,** and is never earlier than hers. What hers reads,
   and theirs to the second in the middle of a leg, are only tested.
-- **Each way to catch the bus does catch it,** with just the time to spare that it says, and changes
-  nothing else. That's by the timetable, for the trip and the moment at which it was offered. None
-  drops the toilets or lunch, or cuts a stay by more than half. A late class is offered one if its day
-  ends by 11:45 pm. Which ones are offered is only tested.
+- **Each offer keeps the bus and every booking,** with just the time to spare that it says. That's
+  checked on every call, by trying the offer on a copy of the trip, and holds for the trip and the
+  moment at which it was offered.
+- **An offer changes only what it names,** and so none of her measurements. None drops the toilets,
+  lunch or a booked stop, cuts a stay by more than half, or moves the bus while a booking is broken. A
+  rebooking moves a stop's times together, by a multiple of 5 minutes. A class that's on time is offered
+  nothing, and one that's late for just the bus is offered something if its day ends by 11:45 pm. That
+  no offer is left out, and that each is the smallest, are only tested, against a model that tries every
+  change.
 
 These are proved of every handler on the page, on Stet's experimental model of how a page runs. They
 cover the calls that site/src/app.stet names, so a new way to erase something needs its own claim.
@@ -158,17 +172,18 @@ These are only tested, against figures that were worked out by hand and against 
 
 - The sample route, the default allowances, the guesses, and the advice that an answer brings.
 - The flag on a leg whose start has changed.
-- What's said of a walk that's taken on, the warning before a deletion that shortens the day, and that
-  the copied text has the same notice and marks as the page.
-- That the trip reads back as it was saved.
+- Which broken times the forecast lists, and by how many minutes.
+- What's said of a walk that's taken on, the warning before a deletion that removes walking, and that
+  the copied text has the same notice, marks, bookings and broken times as the page.
+- That the trip reads back as it was saved, and that one from before bookings still opens.
 - That each button calls the right rule with the right stop, and that the page shows what the rules
   return. That includes reloading, even while she types, two tabs at once, a tab that's out of date,
   double taps, fitting a phone's screen, and that the timetable fits a tablet or a sheet of paper. If
   two tabs save within a few milliseconds, the browser may still lose one change.
 
 A saved trip is checked at run time, as it's read. If a number is out of range, the route has lost an
-end or repeats an id, or the stopwatch leads to no stop, the page says that it couldn't be read, and
-shows the sample.
+end or repeats an id, a booking is out of order or on an end, or the stopwatch leads to no stop, the
+page says that it couldn't be read, and shows the sample.
 
 The page also opens with no network once it has been visited over HTTPS or on the same machine. That,
 the rest of the printed layout and dark mode were only checked by hand.
