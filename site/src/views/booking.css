@@ -14,6 +14,6 @@
 h2 { overflow-wrap: anywhere; }
 input { width: 8.8rem; height: 2.75rem; font-weight: 700; }
 
-/* On a phone, the field goes under its words. */
+/* The field and its button go under their words. */
 .settings > li { flex-wrap: wrap; gap: 0.4rem; }
-.settings > li > div:first-child { flex-basis: 12rem; }
+.settings > li > div:first-child { flex-basis: 100%; }
