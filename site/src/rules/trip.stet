@@ -276,6 +276,34 @@ pub fn Trip.timetable(self, now: Moment) -> Timetable {
   plan(all, @pace, @start, @bus)
 }
 
+// What a leg and its stop add to the day, apart from any waiting.
+pub spec fn Trip.minutes_for(self, leg: Leg, now: Moment) -> Int {
+  hers = if @stopwatch is some(watch) and watch.to == leg.stop.id {
+    passed = goes_by(@route.above(watch.to), watch.from)
+    max(leg.total_seconds(), watch.seconds(now) + passed.sum(stop => Int(stop.her_seconds())))
+  } else {
+    leg.total_seconds()
+  }
+
+  (hers * @pace.stretch_percent).ceil_div(60 * 100)
+    + leg.stop.queues().sum(queue => queue.minutes(@pace))
+    + leg.stop.stay
+    + @pace.head_count_minutes()
+}
+
+pub proof fn the_day_is_the_sum_of_the_saved_stops(trip: Trip, now: Moment) {
+  require trip.timetable(now) returns _
+
+  spec minutes = trip.route.legs().sum(leg => trip.minutes_for(leg, now))
+  spec waiting = trip.timetable(now).rows.sum(row => Int(row.cost.wait))
+  claim trip.timetable(now).finish == trip.start + minutes + waiting
+
+  (all, rows) = (trip.route.legs(), trip.timetable(now).rows)
+  prove every i in 0..rows.size {
+    rows[i].cost.total() == trip.minutes_for(all[i], now) + rows[i].cost.wait
+  }
+}
+
 // If she timed the route in its order, all of her walking counts once, whichever stops are dropped.
 pub proof fn no_drop_loses_her_walking(trip: Trip, now: Moment) {
   require trip.route.was_timed_in_order() and trip.stopwatch is none
