@@ -5,7 +5,8 @@ works out how long the same day would take a whole class, and whether they'd mak
 
 - **Walk.** Press *Start walking*, then *I'm here*, and answer a question or two. The apple clock is
   yours and the flower clock is the children's. If they'd miss the bus or a booking you're told at
-  once, even in the middle of a leg, and offered ways to keep them.
+  once, even in the middle of a leg, and offered ways to keep them. If the route goes out and back,
+  press *Same way back* at Bus home, and you needn't walk back to find out.
 - **Timetable** has the times at each stop, the latest time to leave it, and what to remember. Print
   it, or copy it as text. The text has the timetable's marks, and says if it's only the example.
 - **Route** is where you rename, add, reorder and drop stops. Press *Add a booking*, there or on a
@@ -68,11 +69,29 @@ by it, so the next leg **takes on** its timed walk.
   takes up the difference. If the day gets shorter, it says by how much. A leg that was timed from the
   deleted stop then takes on nothing, so the question names any other walks that go with it.
 
+## Same way back
+
+The card for Bus home has this button wherever it has *Type a time*, and no other card does.
+
+- It sets her walk to Bus home to the sum of her walks to all the earlier stops, as the timetable counts
+  them. So it has the first walk from the bus, whatever a leg took on, and the guess for a leg that
+  isn't timed yet. It leaves out whatever the walk to Bus home had taken on.
+- Her seconds are added first, and then stretched and rounded up once. Waiting, queues, time there and
+  head counts aren't repeated.
+- The result is just like a time that she typed. It doesn't follow later changes to the route, even
+  the timing of a leg that was guessed, until she presses the button again.
+- If Bus home already has a time, she's asked first, and shown the old time and the new. The old time
+  is her own, as on the card, without what it took on.
+- If the sum is over 24 hours, she's told so, and nothing changes.
+- If another tab has started a stopwatch, or changed either time since she was shown it, nothing
+  changes, and she's told.
+
 ## Bookings
 
 - Any stop but the drop-off and the bus home can have a **Starts at**, an **Out by** or both. With
   both, *Out by* must be later. She sets them from the stop's card or from Route, and the two are saved
-  together when she presses *Save booking*.
+  together when she presses *Save booking*. If another tab changes the booking while her form is open,
+  her save wins.
 - A class that's early waits for *Starts at*, and then come its queues, time there and head count.
   Arriving after it, or leaving after *Out by*, breaks the booking. The very minute is on time, and a
   late class carries on with nothing cut.
