@@ -34,6 +34,7 @@ type Step =
   | arrive(Id)
   | finish_leg
   | enter_time(Id, Seconds)
+  | same_way_back
   | vouch_for(Id)
   | answer(Id, is_first: Bool, Reply)
   | unanswer(Id, is_first: Bool)
@@ -144,6 +145,14 @@ fn Model.step(edit self, step: Step) {
     :arrive(id) => if @leg is some(leg) and leg.to == id and leg.seconds > 0 { @record(leg) }
     :finish_leg => if @leg is some(leg) and leg.seconds > 0 { @record(leg) }
     :enter_time(id, seconds) => @record(Leg { from: @previous(id), to: id, seconds })
+    :same_way_back => if @leg is none {
+      var seconds = 0
+      for place in @places {
+        if place.id != 1 and not place.is_dropped { seconds += @counted(place) }
+      }
+
+      if seconds <= 86_400 { @record(Leg { from: @previous(1), to: 1, seconds }) }
+    }
     :vouch_for(id) => {
       from = @previous(id)
       @places[@position(id) else return].timed_from = from
@@ -257,6 +266,7 @@ fn take_step(edit trip: Trip, edit now: Moment, step: Step) {
     :arrive(id) => trip.arrive(id, now)
     :finish_leg => trip.arrive(trip.stopwatch?.to else return, now)
     :enter_time(id, seconds) => trip.enter_time(id, seconds)
+    :same_way_back => _ = trip.go_same_way_back(trip.way_back() else return)
     :vouch_for(id) => trip.vouch_for(id)
     :answer(id, is_first, reply) => {
       question = pick((trip.route.find(id) else return).kind.questions(), is_first)
@@ -358,6 +368,7 @@ type Rethink =
   | delete(Middle)
   | move(Middle, before: Middle)
   | enter_time(Middle, Seconds)
+  | same_way_back
   | vouch_for(Middle)
   | retime(Middle, Seconds)
   | walk_on(Middle, Seconds)
@@ -370,6 +381,7 @@ fn Rethink.steps(self) -> List<Step> {
     :delete(id) => [:delete(id)]
     :move(id, before) => [:move(id, before)]
     :enter_time(id, seconds) => [:enter_time(id, seconds)]
+    :same_way_back => [:same_way_back]
     :vouch_for(id) => [:vouch_for(id)]
     :retime(id, seconds) => [:set_off(id), :wait(seconds)]
     :walk_on(id, seconds) => [:keep_timing(id), :wait(seconds)]

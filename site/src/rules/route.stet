@@ -67,6 +67,18 @@ pub fn Route.legs(self) -> List<Leg> {
   found
 }
 
+pub fn Route.bus_home(self) -> Stop {
+  claim result.kind == :bus_home and @keeps(result.id)
+
+  @stops[@stops.size - 1]
+}
+
+// Her seconds for every leg but the last, which is the one to the bus home.
+pub fn Route.walk_out(self) -> Size {
+  all = @legs()
+  all[..all.size - 1].sum(leg => Int(leg.her_seconds()))
+}
+
 // All the stops that precede this one, dropped or not.
 pub fn Route.above(self, id: StopId) -> [Stop] {
   claim every i in 0..@stops.size { @stops[i].id != id or identical(result, @stops[..i]) }

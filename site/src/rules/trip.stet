@@ -148,6 +148,40 @@ pub fn Trip.enter_time(edit self, id: StopId, seconds: WalkSeconds) {
   if @is_timing(id) { @stopwatch = none }
 }
 
+// Her walk to the bus home would be `seconds`, in place of any time that it has.
+pub data WayBack { seconds: WalkSeconds, replaces: WalkSeconds? }
+
+// This is none if the walks out come to over 24 hours.
+pub fn Trip.way_back(self) -> WayBack? {
+  claim (result is none) == (@route.walk_out() > 24 * 60 * 60)
+  claim if result is some(way) {
+    way.seconds == @route.walk_out() and way.replaces == @route.bus_home().timing?.seconds
+  }
+
+  seconds = try WalkSeconds.of(@route.walk_out())
+  WayBack { seconds, replaces: @route.bus_home().timing?.seconds }
+}
+
+// `agreed` is what she agreed to. This returns false if another tab has since changed either of its
+// times, or started a stopwatch.
+pub fn Trip.go_same_way_back(edit self, agreed: WayBack) -> Bool {
+  claim result == (old @stopwatch is none and (old self).way_back() == agreed)
+
+  spec home = (old @route).bus_home().id
+  claim if result {
+    timing = Timing { seconds: agreed.seconds, from: (old @route).before(home)?.id }
+    agreed.seconds == (old @route).walk_out()
+      and @route.differs_only_by(old @route, home, stop => Stop { ..stop, timing })
+      and identical(self, Trip { ..old self, route: @route })
+  } else {
+    identical(self, old self)
+  }
+
+  if @stopwatch is not none or @way_back() != agreed { return false }
+  @enter_time(@route.bus_home().id, agreed.seconds)
+  true
+}
+
 // She says that this walk takes about as long from where it now begins.
 pub fn Trip.vouch_for(edit self, id: StopId) {
   spec from = (old @route).before(id)?.id

@@ -92,3 +92,35 @@ test "walks that add up to more than a day all count" {
   for id in [toilets, trail] { trip.drop_stop(id) }
   expect trip.timetable(at(0)).row_for(pond)?.cost.walk == 3 * 2592
 }
+
+test "the way back counts a guess for a leg that's kept, and none for one that's dropped" {
+  var trip = sample.unwalked()
+  trip.enter_time(toilets, 131)
+  expect trip.way_back() == WayBack { seconds: 60 + 131 + 720 + 300 + 240, replaces: none }
+  trip.drop_stop(trail)
+  expect trip.way_back()?.seconds == 60 + 131 + 300 + 240
+}
+
+test "with no stops on the way, the way back is the first walk from the bus" {
+  var trip = Trip("The park", 570, 630)
+  trip.enter_time(drop_off_id, 74)
+  expect trip.way_back()?.seconds == 74
+}
+
+test "the way back can be 24 hours, and not a second more" {
+  var trip = sample.unwalked()
+  trip.enter_time(trail, 86_400 - 720)
+  expect trip.way_back()?.seconds == 86_400
+  trip.enter_time(trail, 86_400 - 719)
+  expect trip.way_back() is none
+}
+
+test "a way back that's out of date changes nothing" {
+  var trip = sample.walked()
+  agreed = trip.way_back() else panic("the example has one")
+  id = each(trail, route.bus_home_id)
+  if each(false, true) { trip.enter_time(id, 600) } else { trip.set_off(id, at(0)) }
+  changed = copy trip
+  expect not trip.go_same_way_back(agreed)
+  expect trip == changed
+}
