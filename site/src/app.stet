@@ -18,6 +18,11 @@ const config = site.Config { offline: site.Offline { files: ["icon.svg"] } }
 claim before dry_run.delete_stop(_) { dialog.confirm returned true }
 claim before dry_run.cancel_timing(_) { dialog.confirm returned true }
 
+// The same way back replaces a time only once she has said yes.
+claim before dry_run.go_same_way_back(agreed) {
+  agreed.replaces is none or dialog.confirm returned true
+}
+
 // An untouched sample can go without asking.
 claim before dry_run.replace_trip(_) {
   dialog.confirm returned true or starting.is_unchanged returned true

@@ -6,7 +6,7 @@ import ./rules/rescues { Remedy }
 import ./rules/sample
 import ./rules/stops { Change, Kind, StopId }
 import ./rules/stopwatch { Stopwatch }
-import ./rules/trip { Trip }
+import ./rules/trip { Trip, WayBack }
 
 // A phone may kill the browser at any moment, and only this area is safe from that.
 live saved = storage.slot("trip", sample.unwalked(), area: :unsent)
@@ -60,6 +60,10 @@ pub fn vouch_for(id: StopId) { @saved.change(it => it.vouch_for(id)) }
 
 pub fn enter_time(id: StopId, seconds: WalkSeconds) {
   @saved.change(it => it.enter_time(id, seconds))
+}
+
+pub fn go_same_way_back(agreed: WayBack) -> Bool {
+  @saved.change(it => it.go_same_way_back(agreed))
 }
 
 pub fn set_start(minute: MinuteOfDay) { @saved.change(it => it.start = minute) }

@@ -8,6 +8,7 @@ import ../words
 import ./cost_sum { CostSum }
 import ./taken_on { TakenOn }
 import ./time_entry { TimeEntry }
+import ./way_back { SameWayBack }
 
 pub view LegTimer(stop: Stop) {
   var is_typing = false
@@ -59,6 +60,7 @@ view Ready(stop: Stop, on.type) {
   </button>
   <div class="extras">
     <button class="ghost" on.click={on.type()}><Icon name={icons.pencil}/>"Type a time"</button>
+    <SameWayBack stop={stop} class="ghost"/>
   </div>
 }
 
@@ -134,6 +136,7 @@ view Timed(stop: Stop, timing: Timing, on.type) {
     <button on.click={dry_run.keep_timing(stop.id)}>"Not there yet"</button>
     <button on.click={dry_run.set_off(stop.id)}>"Retime"</button>
     <button on.click={on.type()}>"Type a time"</button>
+    <SameWayBack stop={stop}/>
   </div>
   if dry_run.trip.route.was_timed_from_elsewhere(stop) {
     <RouteChanged stop={stop} timing={timing}/>

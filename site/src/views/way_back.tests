@@ -1,0 +1,169 @@
+import test_tabs { BrowserTab, css, open_tab, wait }
+import ../helpers { answer, book, column, load, saved_trip, shown, type_time }
+import ../rules/sample
+
+with test_tabs
+
+// The example opens at Bus home. Her walks out are 1:14, 2:11, 17:25, 5:22 and 4:25.
+fn example() -> BrowserTab {
+  tab = open_tab("/")
+  tab.click("Show a finished example")
+  tab
+}
+
+fn go_back(tab: BrowserTab, sum: Str) {
+  tab.click(css(".trail li:last-child button"))
+  tab.click("Same way back")
+  tab.click("Use {sum}")
+}
+
+fn card(tab: BrowserTab) -> List<Text> { shown(tab, ".stop-card .badge, .comparison dd") }
+
+fn question(earlier: Str, sum: Str) -> Text {
+  "Your walks out add up to {sum}. That would replace your {earlier} for the walk back."
+}
+
+test "she's shown both times first, and nothing changes if she declines" {
+  tab = example()
+  tab.click("Same way back")
+  expect tab.is_visible(question("7:38", "30:37"))
+  if each(false, true) { tab.press("escape") } else { tab.click("Keep my time") }
+  expect tab.is_visible("They'd miss the bus by 7 min")
+  expect saved_trip(tab) == sample.walked()
+}
+
+test "the way back takes as long as the walks out, and is saved" {
+  tab = example()
+  tab.click("Same way back")
+  tab.click("Keep my time")
+  go_back(tab, "30:37")
+  if each(false, true) { tab.reload() }
+  expect card(tab) == ["Complete", "30:37", "56 min"]
+  expect tab.is_visible("All aboard at 1:19 pm, for the bus at 12:30 pm.")
+  expect tab.is_visible("They'd miss the bus by 49 min")
+  tab.click("Timetable")
+  expect column(tab, 8) == "8:56 am, 9:30 am, 10:17 am, 10:49 am, 11:29 am, 12:30 pm"
+}
+
+test "it follows a later change only when she presses it again" {
+  tab = example()
+  go_back(tab, "30:37")
+  tab.click("Woodland trail: Complete")
+  type_time(tab, 10, 0)
+  tab.click("Bus home: Complete")
+  expect card(tab) == ["Complete", "30:37", "56 min"]
+  expect tab.is_visible("They'd miss the bus by 35 min")
+
+  go_back(tab, "23:12")
+  expect card(tab) == ["Complete", "23:12", "42 min"]
+  expect tab.is_visible("They'd miss the bus by 21 min")
+}
+
+test "it counts a walk that an earlier leg took on, until that stop is deleted" {
+  tab = example()
+  tab.click("Woodland trail: Complete")
+  tab.click("Drop this stop")
+  go_back(tab, "30:37")
+  expect tab.is_visible("They'd miss the bus by 34 min")
+  tab.click("Route")
+  expect shown(tab, ".about small").filter(it => it.starts_with("Needs"))
+    == ["Needs retiming · 5:22"]
+
+  for label in ["Delete Woodland trail", "Delete", "Walk"] { tab.click(label) }
+  go_back(tab, "13:12")
+  expect card(tab) == ["Complete", "13:12", "24 min"]
+  expect tab.is_visible("They'd make it, with 30 min to spare")
+}
+
+test "it leaves out what the walk back had taken on, and is timed from the kept stop before it" {
+  tab = example()
+  tab.click("Lunch: Complete")
+  tab.click("Drop this stop")
+  expect tab.count(css(".stop-card .alert, .taken-on")) == 2
+  tab.click("Same way back")
+  expect tab.is_visible(question("7:38", "26:12"))
+  tab.click("Use 26:12")
+  expect card(tab) == ["Complete", "26:12", "48 min"]
+  expect tab.is_visible("They'd miss the bus by 1 min")
+  expect tab.count(css(".stop-card .alert, .taken-on")) == 0
+
+  tab.click("Route")
+  tab.click("Put back Lunch")
+  expect shown(tab, ".fixed small") == ["Complete · 1:14", "Needs retiming · 26:12"]
+}
+
+test "waiting isn't repeated" {
+  tab = example()
+  tab.click("Lunch: Complete")
+  book(tab, "Lunch", starts_at: "12:00")
+  expect shown(tab, ".booking b") == ["Starts at 12:00 pm, after a wait of 14 min"]
+  go_back(tab, "30:37")
+  expect tab.is_visible("All aboard at 1:33 pm, for the bus at 12:30 pm.")
+}
+
+test "only Bus home has the button, and she isn't asked if it has no time" {
+  tab = open_tab("/")
+  for i, name in ["Drop-off", "Toilets", "Woodland trail", "Frog pond", "Lunch"] {
+    tab.click("{name}: Not timed")
+    expect not tab.is_visible("Same way back")
+    type_time(tab, [1, 2, 5, 3, 2][i], 0)
+    expect not tab.is_visible("Same way back")
+  }
+
+  tab.click("Bus home: Not timed")
+  tab.click("Same way back")
+  expect card(tab) == ["1 check left", "13:00", "24 min"]
+  expect tab.is_visible("All aboard at 11:59 am, for the bus at 12:30 pm.")
+  answer(tab, :waiting, "Yes")
+  expect card(tab) == ["Complete", "13:00", "24 min"]
+}
+
+test "like Type a time, it's away while any stopwatch is on" {
+  tab = example()
+  tab.click("{each("Lunch", "Bus home")}: Complete")
+  tab.click("Retime")
+  tab.click(css(".trail li:last-child button"))
+  expect not tab.is_visible("Type a time") and not tab.is_visible("Same way back")
+}
+
+test "she's told if the walks out come to over 24 hours, and nothing changes" {
+  var trip = each(sample.unwalked(), sample.walked())
+  for id in [3, 4] { trip.enter_time(id, 12 * 60 * 60) }
+  trip.open(1)
+  tab = open_tab("/")
+  load(tab, trip)
+  tab.click("Same way back")
+  expect tab.is_visible("Your walks out add up to over 24 hours, so the walk back hasn't been set.")
+  expect saved_trip(tab) == trip
+}
+
+test "a tab that's out of date asks about the newest times" {
+  tab = example()
+  type_time(tab, 9, 0)
+  newer = tab.stored(:unsent, "trip")
+  load(tab, sample.unwalked())
+  tab.click("Bus home: Not timed")
+  tab.store(:unsent, "trip", newer, is_heard: false)
+  tab.click("Same way back")
+  expect tab.is_visible(question("9:00", "30:37"))
+}
+
+test "a late yes changes nothing if another tab has changed a time, or set off" {
+  (first, second) = (example(), open_tab("/"))
+  first.click("Same way back")
+  second.click("{each("Lunch", "Bus home")}: Complete")
+  if each(false, true) { second.click("Retime") } else { type_time(second, 9, 0) }
+  wait(5s)
+  changed = saved_trip(second)
+  first.click("Use 30:37")
+  expect first.is_visible("The trip was changed in another tab, so the walk back hasn't been set.")
+  expect saved_trip(first) == changed
+}
+
+test "a late yes keeps whatever else another tab has entered" {
+  (first, second) = (example(), open_tab("/"))
+  first.click("Same way back")
+  second.type("Notes", "Bay 4")
+  first.click("Use 30:37")
+  expect card(second) == ["Complete", "30:37", "56 min"] and first.value("Notes") == "Bay 4"
+}
