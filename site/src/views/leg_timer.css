@@ -16,7 +16,7 @@
   gap: 0.4rem;
 }
 
-.extras button { min-height: 2.75rem; padding-inline: 0.6rem; font-size: 0.9rem; }
+.extras :global(button) { min-height: 2.75rem; padding-inline: 0.6rem; font-size: 0.9rem; }
 
 .arrive { border: 2px solid var(--outline); background: var(--bus); color: var(--outline); }
 

@@ -167,3 +167,35 @@ test "a late yes keeps whatever else another tab has entered" {
   first.click("Use 30:37")
   expect card(second) == ["Complete", "30:37", "56 min"] and first.value("Notes") == "Bay 4"
 }
+
+test "the button is as easy to press as Type a time, and it and its question fit a small phone" {
+  set_time_limit(120s)
+  var trip = sample.unwalked()
+  trip.enter_time(3, 23 * 60 * 60)
+  trip.open(1)
+  tab = open_tab("/")
+  tab.resize(340, 640)
+  load(tab, trip)
+
+  // The first press gives the stop a time, so the second one asks.
+  for _ in 0..2 {
+    expect not tab.overflows_horizontally(css("html, .extras"))
+    expect tab.bounding_box("Same way back").height == tab.bounding_box("Type a time").height
+    tab.click("Same way back")
+    wait(1s)
+  }
+
+  asked = tab.bounding_box(css("dialog"))
+  expect tab.is_visible("Use 23:12:00") and not tab.overflows_horizontally(css("dialog"))
+  expect asked.x >= 0 and asked.x + asked.width <= 340
+}
+
+test "a double tap sets the walk back, and presses nothing that takes the button's place" {
+  set_time_limit(120s)
+  tab = open_tab("/")
+  tab.resize(each(340, 1280), 800)
+  tab.click("Bus home: Not timed")
+  tab.double_click("Same way back")
+  expect card(tab) == ["1 check left", "24:00", "44 min"]
+  expect tab.count(css("dialog, .ticking")) == 0
+}
