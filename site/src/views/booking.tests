@@ -58,6 +58,15 @@ test "a tab that's out of date doesn't undo the other time" {
   expect shown(tab, ".booking b") == ["Starts at 11:10 am", "Out by 12:00 pm"]
 }
 
+test "if another tab changes a booking while her form is open, her save wins" {
+  (first, second) = (sample_at("Lunch"), open_tab("/"))
+  first.click("Booking for Lunch")
+  first.type("Out by", "12:00")
+  book(second, "Lunch", starts_at: "11:10", out_by: "12:15")
+  first.click("Save booking")
+  expect shown(second, ".booking b") == ["Out by 12:00 pm"]
+}
+
 test "a time can be typed a key at a time, and a half-typed one is neither saved nor stuck" {
   set_time_limit(120s)
   tab = sample_at("Lunch")
