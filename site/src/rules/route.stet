@@ -75,6 +75,8 @@ pub fn Route.bus_home(self) -> Stop {
 
 // Her seconds for every leg but the last, which is the one to the bus home.
 pub fn Route.walk_out(self) -> Size {
+  claim result == @legs()[..@legs().size - 1].sum(leg => leg.total_seconds())
+
   all = @legs()
   all[..all.size - 1].sum(leg => Int(leg.her_seconds()))
 }
@@ -130,8 +132,11 @@ pub proof fn an_unflagged_walk_stands_alone(route: Route, leg: Leg) {
 }
 
 // Whether each walk was timed from the stop just above it, dropped or not.
-pub spec fn Route.was_timed_in_order(self) -> Bool {
-  every i in 0..@stops.size {
+pub spec fn Route.was_timed_in_order(self) -> Bool { @began_in_order(@stops.size) }
+
+// The same, of just the first `n` walks.
+pub spec fn Route.began_in_order(self, n: Int) -> Bool {
+  every i in 0..n {
     @stops[i].timing is some(timing) and (i == 0 or timing.from == @stops[i - 1].id)
   }
 }

@@ -351,6 +351,40 @@ pub proof fn no_drop_loses_her_walking(trip: Trip, now: Moment) {
   walking_is_counted_or_carried(trip.route, all, trip.route.stops.size)
 }
 
+// The way back has her seconds from each row of the timetable but the last, and nothing else.
+pub proof fn the_way_back_is_the_timetables_way_out(trip: Trip, now: Moment) {
+  require trip.stopwatch is none
+  require trip.timetable(now) returns _ and trip.route.walk_out() returns _
+
+  spec rows = trip.timetable(now).rows
+  claim trip.route.walk_out() == rows[..rows.size - 1].sum(row => Int(row.her_seconds))
+
+  all = trip.route.legs()
+  prove every i in 0..rows.size { rows[i].her_seconds == all[i].total_seconds() }
+}
+
+// `turn` is the position of the last stop that's kept before the bus home.
+pub proof fn the_way_back_has_each_walk_out_once(route: Route, turn: Int) {
+  require 0 <= turn < route.stops.size - 1 and not route.stops[turn].is_dropped
+  require every i in turn + 1..route.stops.size - 1 { route.stops[i].is_dropped }
+  require route.walk_out() returns _
+
+  spec out = route.stops[..turn + 1]
+  spec walked = out.sum(stop => Int(stop.her_seconds()))
+  spec kept = out.sum(stop => if stop.is_dropped { 0 } else { Int(stop.her_seconds()) })
+
+  // It misses no kept stop's walk, repeats none, and has nothing from beyond the turn.
+  claim kept <= route.walk_out() <= walked
+
+  // If she timed them in order, it has the dropped stops' walks too.
+  claim if route.began_in_order(turn + 1) { route.walk_out() == walked }
+
+  all = route.legs()
+  prove out.count(stop => not stop.is_dropped) == all.size - 1
+  no_walk_is_counted_twice(route, all, turn + 1, none)
+  if route.began_in_order(turn + 1) { walking_is_counted_or_carried(route, all, turn + 1) }
+}
+
 // Nothing calls this. It's a function only because a claim can't make a call that edits.
 pub fn putting_back_restores_the_day(trip: Trip, id: StopId, now: Moment) -> Bool {
   claim if trip.route.keeps(id) { result }

@@ -26,7 +26,7 @@ proof fn longer_walks_never_help(short: Timetable, long: Timetable) {
 
 // Each of the first `n` walks is in a leg by then, or is on its way to the next one.
 proof fn walking_is_counted_or_carried(route: Route, all: [Leg], n: Int) {
-  require route.was_timed_in_order() and 0 <= n <= route.stops.size
+  require 0 <= n <= route.stops.size and route.began_in_order(n)
   require identical(all.map(leg => leg.stop), route.kept())
   require every leg in all { leg.leads_to(leg.stop, route.above(leg.stop.id)) }
 
@@ -38,6 +38,32 @@ proof fn walking_is_counted_or_carried(route: Route, all: [Leg], n: Int) {
   if n > 0 {
     walking_is_counted_or_carried(route, all, n - 1)
     (stop, above) = (route.stops[n - 1], route.stops[..n - 1])
+    place = above.count(it => not it.is_dropped)
+    prove identical(first[..n - 1], above)
+    prove identical(route.above(stop.id), above)
+    prove stop.is_dropped or identical(all[place].stop, stop)
+    prove stop.is_dropped or all[place].leads_to(stop, above)
+  }
+}
+
+// In whatever order they were timed, each of the first `n` walks is counted or carried once at
+// most, and a kept stop's is counted.
+proof fn no_walk_is_counted_twice(route: Route, all: [Leg], n: Int, from: StopId?) {
+  require 0 <= n <= route.stops.size
+  require identical(all.map(leg => leg.stop), route.kept())
+  require every leg in all { leg.leads_to(leg.stop, route.above(leg.stop.id)) }
+
+  spec first = route.stops[..n]
+  spec counted = all[..first.count(stop => not stop.is_dropped)].sum(leg => leg.total_seconds())
+  spec carried = goes_by(first, from).sum(stop => Int(stop.her_seconds()))
+  claim counted + carried <= first.sum(stop => Int(stop.her_seconds()))
+  claim counted >= first.sum(stop => if stop.is_dropped { 0 } else { Int(stop.her_seconds()) })
+
+  if n > 0 {
+    (stop, above) = (route.stops[n - 1], route.stops[..n - 1])
+    origin = if stop.timing is some(timing) { timing.from } else { above.last()?.id }
+    no_walk_is_counted_twice(route, all, n - 1, from)
+    no_walk_is_counted_twice(route, all, n - 1, origin)
     place = above.count(it => not it.is_dropped)
     prove identical(first[..n - 1], above)
     prove identical(route.above(stop.id), above)
