@@ -65,9 +65,7 @@ proof fn no_walk_is_counted_twice(route: Route, all: [Leg], n: Int, from: StopId
     no_walk_is_counted_twice(route, all, n - 1, from)
     no_walk_is_counted_twice(route, all, n - 1, origin)
     place = above.count(it => not it.is_dropped)
-    prove identical(first[..n - 1], above)
     prove identical(route.above(stop.id), above)
     prove stop.is_dropped or identical(all[place].stop, stop)
-    prove stop.is_dropped or all[place].leads_to(stop, above)
   }
 }
