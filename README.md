@@ -138,6 +138,13 @@ These are proved of the functions in site/src/rules, for every call that returns
   was timed from the kept stop before it takes on nothing.
 - **No drop loses her walking.** If every leg was timed in the route's order, the timetable counts the
   sum of all her walks, whichever stops are dropped. While a stopwatch is on, that's only tested.
+- **The same way back has each walk out once, to the second, and nothing else.** It's the sum of her
+  seconds in every row of the timetable but the last. It's at least her walks to the earlier stops that
+  are kept, and at most her walks to all the stops as far as the last of those. If she timed them in
+  the route's order, it has every one of those walks, whichever stops are dropped.
+- **It changes the walk to Bus home, and nothing else in the trip.** That walk is then timed from the
+  kept stop before it. It's refused, with nothing changed, exactly when the sum is over 24 hours, a
+  stopwatch is on, or the old time or the new isn't the one that she agreed to.
 - **Dropping a stop and putting it straight back restores the timetable.**
 - **The latest times are exact.** A class that leaves a stop by its latest time, and does the rest as
   planned, keeps that stop's *Out by*, every later booking and the bus. A minute later, it doesn't. A
@@ -184,6 +191,8 @@ cover the calls that site/src/app.stet names, so a new way to erase something ne
 - **She's asked first** before a stop is deleted or a running timing is canceled, and before the trip
   is replaced, unless it was found to be unchanged. That it's compared with the right sample is only
   tested. A time that she types replaces another tab's stopwatch for that leg without asking.
+- She's asked first before *Same way back* replaces a time. That the question shows the right two
+  times, and that she isn't asked if there's none to replace, are only tested.
 - No screen drops a stop through `change_stop`, which doesn't take a drop.
 
 These are only tested, against figures that were worked out by hand and against a plain model
@@ -191,6 +200,7 @@ These are only tested, against figures that were worked out by hand and against 
 
 - The sample route, the default allowances, the guesses, and the advice that an answer brings.
 - The flag on a leg whose start has changed.
+- Which card has *Same way back*, and what she's told when it's refused.
 - Which broken times the forecast lists, and by how many minutes.
 - What's said of a walk that's taken on, the warning before a deletion that removes walking, and that
   the copied text has the same notice, marks, bookings and broken times as the page.
