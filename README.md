@@ -119,32 +119,35 @@ the time that it leaves to spare for the bus. If there's none, she's told so.
 
 ## The rules that it keeps
 
-These are proved of the functions in site/src/rules, for every call that returns.
+These are proved of the rules in site/src/rules, whenever they give an answer. The proofs stop there:
+that each button calls the right rule, and that the page shows its answer, are only tested.
 
 - **The timetable adds up.** It has each stop that isn't dropped, once and in order, and no other.
   Each leg begins as the stop before it is left. A stop is left after its walk, waiting, queues, time
   there and head count, and the day is the sum of those.
 - **Nothing begins before its *Starts at*,** and nobody waits past it, or at a stop that has none.
-- **It adds up while a leg is being timed too.** Only that leg's walk changes, to the longer of what
-  was expected and what it has taken so far. Walking on never shortens the day, or takes back the
-  news that they'd miss a booking. A leg doesn't count as timed until she arrives.
+- **It adds up while a leg is being timed too.** That leg's walk counts as what was expected, or what
+  it has taken so far if that's longer, and no other walk changes. Walking on never shortens the day, or
+  takes back the news that they'd miss a booking. A leg doesn't count as timed until she arrives.
 - **Each part is exact, and rounded up to a minute.** A walk is her time, or the guess, plus what it
-  took on, stretched to class pace. A head count has time for every child, and a queue for every
-  round. So the class never outwalks her, and a longer walk or a narrower queue is never quicker. A
-  check's queue is counted once, and takes as many at a time as she counted, or one if she counted
-  none. Entrances, stalls, sinks and sights always have one. Which yes or no brings a queue, which
-  allowance a queue uses, and that the bus's door takes one at a time, are only tested.
-- **A leg takes on just the walks that "What a drop saves" gives it,** and never a guess. One that
-  was timed from the kept stop before it takes on nothing.
-- **No drop loses her walking.** If every leg was timed in the route's order, the timetable counts the
-  sum of all her walks, whichever stops are dropped. While a stopwatch is on, that's only tested.
-- **The same way back has each walk out once, to the second, and nothing else.** It's the sum of her
-  seconds in every row of the timetable but the last. It's at least her walks to the earlier stops that
-  are kept, and at most her walks to all the stops as far as the last of those. If she timed them in
-  the route's order, it has every one of those walks, whichever stops are dropped.
-- **It changes the walk to Bus home, and nothing else in the trip.** That walk is then timed from the
-  kept stop before it. It's refused, with nothing changed, exactly when the sum is over 24 hours, a
-  stopwatch is on, or the old time or the new isn't the one that she agreed to.
+  took on, stretched to class pace. A head count has time for every child. So the class never outwalks
+  her, and a longer walk is never quicker.
+- **Each queue is counted once, with a turn for every child.** It takes as many at a time as she
+  counted, or one if she counted none, and a narrower queue is never quicker. Entrances, stalls, sinks
+  and sights always have one. Which yes or no brings a queue, which allowance a queue uses, and that
+  the bus's door takes one at a time, are only tested.
+- **A leg takes on just the walks that "What a drop saves" gives it,** and never a dropped stop's
+  guess. One that was timed from the kept stop before it takes on nothing.
+- **No drop loses her walking, if she timed the whole route in order.** That means every stop, even one
+  that's now dropped, was timed from the stop just above it. The timetable then counts the sum of all
+  her walks, whichever stops are dropped. While a stopwatch is on, that's only tested.
+- **The same way back is the sum of the timetable's walks out, to the second.** It misses no kept
+  stop's walk, and counts no walk twice. If she timed the way out in order, it has the walks to the
+  stops that she dropped along it too. A leg that isn't timed yet counts at its guess, so the sum may
+  not be all her own walking.
+- **The same way back changes the walk to Bus home, and nothing else in the trip.** That walk is then
+  timed from the kept stop before it. It's refused, with nothing changed, exactly when the sum is over
+  24 hours, a stopwatch is on, or the old time or the new isn't the one that she agreed to.
 - **Dropping a stop and putting it straight back restores the timetable.**
 - **The latest times are exact.** A class that leaves a stop by its latest time, and does the rest as
   planned, keeps that stop's *Out by*, every later booking and the bus. A minute later, it doesn't. A
@@ -152,48 +155,55 @@ These are proved of the functions in site/src/rules, for every call that returns
   has them late for one of those things.
 - **The verdict** is "missed" exactly when the day ends after the bus goes. Otherwise it's "miss a
   booking" exactly when one is broken, and if none is, "tight" exactly when under 10 minutes are spare.
-- **A stop is complete exactly when** it has been timed and each of its one or two checks has a
-  fitting answer: any count for "how many", and otherwise yes or no. Toilets are asked about stalls,
-  and lunch about shelter. Where the other questions are asked is only tested.
+- **A stop is complete exactly when** its walk has a time, and each of its one or two checks has a
+  fitting answer: any count for "how many", and otherwise yes or no. The time may be a typed one, or
+  from *Same way back*, even if that added up guesses. Toilets are asked about stalls, and lunch about
+  shelter. Where the other questions are asked is only tested.
 - **There's a next stop to do** as long as another kept stop is incomplete, or was timed from
   somewhere else. Which of them comes first is only tested.
 - **Retiming or dropping a stop leaves her other measurements alone.** Arriving or typing a time
-  changes that stop's timing, ends that leg's stopwatch, and changes nothing else in the trip.
-  Vouching for a walk keeps its seconds. A drop only marks the stop, and moves her on if she was at
-  it. It spares the drop-off, the bus home and the stop that she's walking to.
-- **So does every other edit of the route.** An answer, a stay, a note, a name or a booking changes
-  just itself. Adding, moving or deleting a stop keeps the rest as they were and in order, and only a
-  dropped stop can be deleted. That a trip passes those three on to its route, and a pause on to its
-  stopwatch, is only tested.
+  changes that stop's timing, ends that leg's stopwatch, and changes nothing else in the trip. Saying
+  that a walk is about the same keeps its seconds. A drop only marks the stop as dropped. The drop-off,
+  the bus home and the stop that she's walking to can't be dropped.
+- **An answer, a stay, a note, a name or a booking changes just itself.**
+- **Adding, moving or deleting a stop keeps the other stops as they were, and in order.** Only a dropped
+  stop can be deleted. This is proved of a route by itself. That those three edits do no more than that
+  to the route in her saved trip is only tested.
 - **Any stop can be booked but the two ends,** which never are. That *Out by* is later than *Starts
   at* is checked whenever a booking is made or read.
 - **The route runs from the drop-off to the bus home,** and a walk that's being timed always leads to
-  a stop that's on it. No code outside trip.stet can edit a trip's route or its stopwatch.
-- **She keeps her place.** No step takes her to a stop that's dropped or deleted, or leaves her at one.
-  That a drop moves her to the next stop is only tested.
-- **The stopwatch reads the whole seconds that she has walked,** up to a day, and a pause adds and
-  loses nothing. It goes by the device's clock, so changing that during a leg changes the reading.
-- **The children's clock agrees with the timetable,** and is never earlier than hers. What hers reads,
-  and theirs to the second in the middle of a leg, are only tested.
+  a stop that's on it.
+- **She's never left at a stop that's dropped or deleted.** If she drops the one that she's at, she's
+  moved on. That it's to the very next stop is only tested.
+- **The stopwatch reads the whole seconds that she has walked,** up to a day. It goes by the device's
+  clock, so changing that during a leg changes the reading. A pause adds and loses nothing. That's
+  proved of a stopwatch by itself, and only tested of the one in her saved trip.
+- **The children's clock agrees with the timetable,** and is never earlier than hers. At a stop, it
+  reads the time when they set off for it or the time when they leave it. During a leg, it's between
+  their setting off and their arriving. Just which time it shows, and what hers reads, are only tested.
 - **Each offer keeps the bus and every booking,** with just the time to spare that it says. That's
-  checked on every call, by trying the offer on a copy of the trip, and holds for the trip and the
-  moment at which it was offered.
+  checked on every call, by trying the offer on a copy of the trip.
 - **An offer changes only what it names,** and so none of her measurements. None drops the toilets,
   lunch or a booked stop, cuts a stay by more than half, or moves the bus while a booking is broken. A
-  rebooking moves a stop's times together, by a multiple of 5 minutes. A class that's on time is offered
-  nothing, and one that's late for just the bus is offered something if its day ends by 11:45 pm. That
-  no offer is left out, and that each is the smallest, are only tested, against a model that tries every
-  change.
+  rebooking moves a stop's times together, by a multiple of 5 minutes.
+- **A class that's on time is offered nothing.** One that's late for just the bus is offered something,
+  if its day ends by 11:45 pm. That no offer is left out, and that each is the size that "Offers" gives
+  it, are only tested, against a model that tries every change.
 
-These are proved of every handler on the page, on Stet's experimental model of how a page runs. They
-cover the calls that site/src/app.stet names, so a new way to erase something needs its own claim.
+An offer is judged by the trip as it was when the offer was shown. So in a tab that hasn't yet heard of
+another's change, it may drop a stop that has since been booked, or not leave the time that it says.
 
-- **She's asked first** before a stop is deleted or a running timing is canceled, and before the trip
-  is replaced, unless it was found to be unchanged. That it's compared with the right sample is only
-  tested. A time that she types replaces another tab's stopwatch for that leg without asking.
-- She's asked first before *Same way back* replaces a time. That the question shows the right two
-  times, and that she isn't asked if there's none to replace, are only tested.
-- No screen drops a stop through `change_stop`, which doesn't take a drop.
+These are proved of everything that the page does, on Stet's experimental model of how a page runs.
+They cover the ways to erase something that the page has today, so a new way needs its own claim in
+site/src/app.stet.
+
+- **She has to say yes** before a stop is deleted, a running timing is canceled, or *Same way back*
+  replaces a time. What each question says is only tested, and so is that *Same way back* doesn't ask
+  if there's no time to replace. A time that she types replaces another tab's stopwatch for that leg
+  without asking.
+- **She has to say yes before the trip is replaced,** unless it's the sample or the example, untouched.
+  That it's compared with the right one of those is only tested.
+- **No screen drops a stop as if that were an ordinary edit,** which would skip the checks on a drop.
 
 These are only tested, against figures that were worked out by hand and against a plain model
 (site/src/rules/model.tests), which follows generated dry runs step by step.
@@ -220,8 +230,9 @@ the rest of the printed layout and dark mode were only checked by hand.
 ## The code
 
 site/src/rules has the rules and their claims, with no vars or views, and its proofs/ has their helper
-lemmas. site/src/dry_run.stet has the saved state, and site/src/views has the screens, with their
-styles and tests beside them. `stet prove` keeps its longer searches in proofs/found.
+lemmas. No code outside trip.stet can edit a trip's route or its stopwatch. site/src/dry_run.stet has
+the saved state, and site/src/views has the screens, with their styles and tests beside them.
+`stet prove` keeps its longer searches in proofs/found.
 
 It uses Stet's look, data_table, sortable, tabs, dialog, toasts and icons. It leaves out menus, since
 a stop's few actions are quicker as buttons; tooltips and shortcuts, since it's meant for a thumb;
