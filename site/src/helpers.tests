@@ -1,5 +1,5 @@
 import json
-import test_tabs { BrowserTab, css, in_row }
+import test_tabs { BoundingBox, BrowserTab, css, in_row, open_blank_tab, wait }
 import ./rules/bookings { Booking }
 import ./rules/checks { Question }
 import ./rules/sample
@@ -75,4 +75,38 @@ pub fn load(tab: BrowserTab, trip: Trip) {
 
 pub fn saved_trip(tab: BrowserTab) -> Trip {
   json.decode<Trip>(tab.stored(:unsent, "trip") else panic("nothing was saved"))
+}
+
+// She comes with a mouse at 1280 by 800, or with a phone.
+pub fn open_on(is_phone: Bool) -> BrowserTab {
+  tab = open_blank_tab()
+  if is_phone {
+    tab.add_touch_screen()
+    tab.resize(390, 750)
+  }
+
+  tab.visit("/")
+  tab
+}
+
+// Scrolls until the target is this far from the top of the window, or as near as the page allows.
+pub fn scroll_until(tab: BrowserTab, target: Str, y: F64) {
+  tab.scroll_by(css("html"), 0.0, tab.bounding_box(target).y - y)
+  wait(700ms)
+}
+
+// Presses whatever is now at the middle of this part of the window.
+pub fn press_at(tab: BrowserTab, box: BoundingBox, by_finger: Bool) {
+  whole = tab.bounding_box(css("html"))
+  (x, y) = (box.x + box.width / 2.0 - whole.x, box.y + box.height / 2.0 - whole.y)
+  if by_finger {
+    tab.finger_down(css("html"), x, y)
+    tab.finger_up()
+  } else {
+    tab.point_at(css("html"), x, y)
+    tab.pointer_down()
+    tab.pointer_up()
+  }
+
+  wait(700ms)
 }
