@@ -1,6 +1,5 @@
 import test_tabs { BrowserTab, css }
 import ../helpers { load, open_on, press_at, saved_trip, scroll_until, shown, type_time }
-import ../rules/sample
 
 with test_tabs
 
