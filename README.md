@@ -35,6 +35,9 @@ real phone.
   look. A stop's queues come one after another, and don't overlap.
 - A count may be 0. Its queue is then timed as for one at a time, and she's reminded to sort it out.
 - Until a leg is timed or a count is given, a guess stands in for it, and the forecast says so.
+- When she changes a stay, a count, an answer or a setting under Class, the control that she's using or
+  pressing stays where it is, and the page moves around it. That can leave blank room below the page,
+  until she scrolls up, or a line or two above it, until she goes to another stop or screen.
 - Both clocks begin at the drop-off time. Hers counts only walking, and rests while she's at a stop.
 - A leg that no longer begins where she timed it from keeps its time, and is flagged until she retimes
   it or says that it's about the same. Dropping, moving or adding a stop can do that. A flagged stop
@@ -214,6 +217,7 @@ These are only tested, against figures that were worked out by hand and against 
 - Which broken times the forecast lists, and by how many minutes.
 - What's said of a walk that's taken on, the warning before a deletion that removes walking, and that
   the copied text has the same notice, marks, bookings and broken times as the page.
+- That a control stays under her finger, on drawn days at four sizes of screen.
 - That the trip reads back as it was saved, and that one from before bookings still opens.
 - That each button calls the right rule with the right stop, and that the page shows what the rules
   return. That includes reloading, even while she types, two tabs at once, a tab that's out of date,

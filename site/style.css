@@ -105,6 +105,12 @@ button.big {
 .part-stay { --part: #8fe09c; }
 .part-head_count { --part: #7fd0f7; }
 
+/* views/steady.stet sets these, to keep a control under her finger. */
+@media screen {
+  body { min-height: calc(100vh + var(--reach, 0px)); padding-top: var(--room-above, 0px); }
+  [data-held] { position: relative; z-index: 3; left: var(--nudge); }
+}
+
 @media (prefers-reduced-motion: reduce) {
   * { animation: none !important; transition: none !important; }
 }

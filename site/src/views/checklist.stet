@@ -3,6 +3,7 @@ import ../dry_run
 import ../rules/checks { Answer, Count, Question, max_count }
 import ../rules/stops { StayMinutes, Stop, longest_stay }
 import ../words
+import ./steady
 import ./stepper { Stepper }
 
 pub view Checklist(stop: Stop) {
@@ -38,6 +39,11 @@ view Check(stop: Stop, question: Question) {
 
   fn give(given: Answer) { dry_run.change_stop(stop.id, :answer(question, given)) }
 
+  fn choose(given: Answer) {
+    steady.hold()
+    give(given)
+  }
+
   fn give_count(number: Int?) {
     counted = number else return dry_run.change_stop(stop.id, :unanswer(question))
     give(:count(Count.of(counted) else return))
@@ -67,8 +73,8 @@ view Check(stop: Stop, question: Question) {
       />
     } else {
       <div class="choices" role="group" aria-label={question.text}>
-        <button aria-pressed={@answer == :yes} on.click={give(:yes)}>"Yes"</button>
-        <button aria-pressed={@answer == :no} on.click={give(:no)}>"No"</button>
+        <button aria-pressed={@answer == :yes} on.click={choose(:yes)}>"Yes"</button>
+        <button aria-pressed={@answer == :no} on.click={choose(:no)}>"No"</button>
       </div>
     }
   </li>

@@ -5,6 +5,7 @@ import ../rules/bookings { MinuteOfDay }
 import ../rules/pace { Children, StretchPercent, Turn, TurnSeconds }
 import ../words
 import ./forecast { Forecast }
+import ./steady
 import ./stepper { Stepper }
 
 table Age | label: Str | stretch: StretchPercent {
@@ -68,13 +69,18 @@ view TheDay() {
 }
 
 view BusTime(label: Str, minute: MinuteOfDay, on.set: MinuteOfDay) {
+  fn set(chosen: TimeOfDay) {
+    steady.hold()
+    on.set(chosen.hour * 60 + chosen.minute)
+  }
+
   <li>
     <div><b>{label}</b></div>
     <input
       type="time"
       aria-label={label}
       value={TimeOfDay.from_ms_since_midnight(minute * 60_000)}
-      on.change={on.set(value.hour * 60 + value.minute)}
+      on.change={set(value)}
     />
   </li>
 }
@@ -82,11 +88,16 @@ view BusTime(label: Str, minute: MinuteOfDay, on.set: MinuteOfDay) {
 view WalkingPace() {
   live stretch = dry_run.trip.pace.stretch_percent
 
+  fn set_stretch(percent: StretchPercent) {
+    steady.hold()
+    dry_run.set_stretch(percent)
+  }
+
   <section class="panel">
     <h2>"How slowly they walk"</h2>
     <div class="choices" role="group" aria-label="Age">
       for age in Age.all {
-        <button aria-pressed={age.stretch == @stretch} on.click={dry_run.set_stretch(age.stretch)}>
+        <button aria-pressed={age.stretch == @stretch} on.click={set_stretch(age.stretch)}>
           {age.label}
         </button>
       }
@@ -98,7 +109,7 @@ view WalkingPace() {
       max={pace.slowest_percent}
       step="10"
       value={@stretch}
-      on.input={dry_run.set_stretch(value)}
+      on.input={set_stretch(value)}
     />
     <p class="stretch">
       "A walk that takes you 10 min takes them "

@@ -15,11 +15,16 @@ pub view LegTimer(stop: Stop) {
   var has_just_arrived = false
 
   // On a phone the checks are out of sight, so she's taken to them once the clocks have settled.
+  // If she has got there first, that would move them under her finger.
   task lead_to_checks {
     run while @has_just_arrived
 
+    on_arrival = dry_run.trip
     await sleep(1200ms)
-    if dry_run.trip.stopwatch is none { Window.scroll_into_view("checks") }
+    if dry_run.trip.stopwatch is none and dry_run.trip.route == on_arrival.route {
+      Window.scroll_into_view("checks")
+    }
+
     @has_just_arrived = false
   }
 

@@ -1,4 +1,5 @@
 import icons { Icon }
+import ./steady
 
 // A whole number to tap up and down, or to type. It never sends one that's outside its limits, and
 // sends none if the field is emptied.
@@ -6,6 +7,7 @@ pub view Stepper(label: Str, number: Int?, least: Int, most: Int, step: Int = 1,
   var is_refused = false
 
   fn enter(entered: Int?) {
+    steady.hold()
     @is_refused = entered is some(typed) and not (least <= typed <= most)
     if not @is_refused { on.set(entered) }
   }
