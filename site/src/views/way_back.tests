@@ -23,6 +23,10 @@ fn question(earlier: Str, sum: Str) -> Text {
   "Your walks out add up to {sum}. That would replace your {earlier} for the walk back."
 }
 
+fn time_first(names: Str) -> Text {
+  "Time {names} first, so that the walk back has no guess in it."
+}
+
 test "she's shown both times first, and nothing changes if she declines" {
   tab = example()
   tab.click("Same way back")
@@ -198,4 +202,59 @@ test "a double tap sets the walk back, and presses nothing that takes the button
   tab.double_click("Same way back")
   expect card(tab) == ["1 check left", "24:00", "44 min"]
   expect tab.count(css("dialog, .ticking")) == 0
+}
+
+test "in the unwalked sample, she's told to time the five earlier stops" {
+  tab = open_tab("/")
+  tab.click("Bus home: Not timed")
+  before = saved_trip(tab)
+  tab.click("Same way back")
+  expect card(tab) == ["Not timed"] and tab.is_visible("They'd make it, with 24 min to spare")
+  expect tab.is_visible(time_first("Drop-off, Toilets, Woodland trail, Frog pond and Lunch"))
+  expect saved_trip(tab) == before
+}
+
+test "a stop that she skipped holds it up, until she times it or drops it" {
+  var trip = sample.unwalked()
+  for stop in sample.walked().route.stops {
+    for question, reply in stop.answers { trip.change_stop(stop.id, :answer(question, reply)) }
+  }
+
+  for (id, seconds) in [(0, 74), (2, 131), (4, 322), (5, 265)] { trip.enter_time(id, seconds) }
+  trip.open(1)
+  tab = open_tab("/")
+  load(tab, trip)
+  tab.click("Same way back")
+  expect saved_trip(tab) == trip
+  expect tab.is_visible(time_first("Woodland trail"))
+
+  tab.click("Woodland trail: Not timed")
+  is_dropped = each(false, true)
+  if is_dropped { tab.click("Drop this stop") } else { type_time(tab, 17, 25) }
+  tab.click("Bus home: Not timed")
+  tab.click("Same way back")
+  if is_dropped {
+    expect card(tab) == ["Complete", "13:12", "24 min"]
+  } else {
+    expect card(tab) == ["Complete", "30:37", "56 min"]
+    expect tab.is_visible("They'd miss the bus by 49 min")
+  }
+}
+
+test "a way back of over 999 minutes can be typed again, and so can any time up to 24 hours" {
+  tab = example()
+  tab.click("Woodland trail: Complete")
+  type_time(tab, 999, 0)
+  go_back(tab, "16:52:12")
+  tab.click("Type a time")
+  expect tab.value("Minutes") == "1012" and tab.value("Seconds") == "12"
+  tab.click("Save time")
+  expect card(tab)[1] == "16:52:12"
+
+  type_time(tab, 1440, 1)
+  expect tab.is_visible("A walk can't take over 24 hours.")
+  tab.click("Cancel")
+  expect card(tab)[1] == "16:52:12"
+  type_time(tab, 1440, 0)
+  expect card(tab)[1] == "24:00:00"
 }
