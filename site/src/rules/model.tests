@@ -359,6 +359,26 @@ test "any dry run agrees with a plain model, and reads back as it was saved" (
   expect json.try_decode<Trip>(json.encode(trip)) == trip
 }
 
+test "whatever she does, no guess has a part in a time that's recorded" (
+  untimed: List<Id>,
+  steps: List<Step>,
+) {
+  set_time_limit(120s)
+  var trip = sample.unwalked()
+  for id in 0..=5 {
+    if not untimed.has(id) { trip.enter_time(id, 100) }
+  }
+
+  // This one differs in every guess, and in nothing else.
+  var other = json.decode<Trip>(json.encode(trip).replace(`"guess":`, `"guess":1`))
+  var now = Moment.from_ms(1_000_000_000), other_now = now
+  for step in steps {
+    take_step(edit trip, edit now, step)
+    take_step(edit other, edit other_now, step)
+    expect trip.route.stops.map(stop => stop.timing) == other.route.stops.map(stop => stop.timing)
+  }
+}
+
 // These steps are all about the stops on the way, so runs of dropped stops are common.
 type Middle = Int where 2 <= it <= 5
 

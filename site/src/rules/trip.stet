@@ -177,6 +177,14 @@ pub fn Trip.go_same_way_back(edit self, agreed: WayBack) -> Bool {
     identical(self, old self)
   }
 
+  // It's made of nothing but times that she walked or typed.
+  spec out = (old @route).legs()[..(old @route).legs().size - 1]
+  claim if result {
+    every leg in out {
+      leg.stop.timing is not none and every stop in leg.taken_on { stop.timing is not none }
+    }
+  }
+
   if @stopwatch is not none or @way_back() != agreed { return false }
   @enter_time(@route.bus_home().id, agreed.seconds)
   true
