@@ -77,12 +77,15 @@ by it, so the next leg **takes on** its timed walk.
 The card for Bus home has this button wherever it has *Type a time*, and no other card does.
 
 - It sets her walk to Bus home to the sum of her walks to all the earlier stops, as the timetable counts
-  them. So it has the first walk from the bus, whatever a leg took on, and the guess for a leg that
-  isn't timed yet. It leaves out whatever the walk to Bus home had taken on.
+  them. So it has the first walk from the bus, and whatever a leg took on. It leaves out whatever the
+  walk to Bus home had taken on.
+- While any earlier kept stop is untimed, nothing changes, and she's told which to time first. A dropped
+  stop doesn't hold it up, nor does an unanswered check or "Needs retiming". A way back that an older
+  version of the page saved stays as it is, since nothing shows whether it had a guess in it.
 - Her seconds are added first, and then stretched and rounded up once. Waiting, queues, time there and
   head counts aren't repeated.
-- The result is just like a time that she typed. It doesn't follow later changes to the route, even
-  the timing of a leg that was guessed, until she presses the button again.
+- The result is just like a time that she typed. It doesn't follow later changes to the route
+  until she presses the button again.
 - If Bus home already has a time, she's asked first, and shown the old time and the new. The old time
   is her own, as on the card, without what it took on.
 - If the sum is over 24 hours, she's told so, and nothing changes.
@@ -146,11 +149,11 @@ that each button calls the right rule, and that the page shows its answer, are o
   her walks, whichever stops are dropped. While a stopwatch is on, that's only tested.
 - **The same way back is the sum of the timetable's walks out, to the second.** It misses no kept
   stop's walk, and counts no walk twice. If she timed the way out in order, it has the walks to the
-  stops that she dropped along it too. A leg that isn't timed yet counts at its guess, so the sum may
-  not be all her own walking.
+  stops that she dropped along it too. It never has a guess in it.
 - **The same way back changes the walk to Bus home, and nothing else in the trip.** That walk is then
-  timed from the kept stop before it. It's refused, with nothing changed, exactly when the sum is over
-  24 hours, a stopwatch is on, or the old time or the new isn't the one that she agreed to.
+  timed from the kept stop before it. It's refused, with nothing changed, exactly when an earlier kept
+  stop is untimed, the sum is over 24 hours, a stopwatch is on, or the old time or the new isn't the one
+  that she agreed to.
 - **Dropping a stop and putting it straight back restores the timetable.**
 - **The latest times are exact.** A class that leaves a stop by its latest time, and does the rest as
   planned, keeps that stop's *Out by*, every later booking and the bus. A minute later, it doesn't. A
@@ -159,9 +162,9 @@ that each button calls the right rule, and that the page shows its answer, are o
 - **The verdict** is "missed" exactly when the day ends after the bus goes. Otherwise it's "miss a
   booking" exactly when one is broken, and if none is, "tight" exactly when under 10 minutes are spare.
 - **A stop is complete exactly when** its walk has a time, and each of its one or two checks has a
-  fitting answer: any count for "how many", and otherwise yes or no. The time may be a typed one, or
-  from *Same way back*, even if that added up guesses. Toilets are asked about stalls, and lunch about
-  shelter. Where the other questions are asked is only tested.
+  fitting answer: any count for "how many", and otherwise yes or no. The time is one that she
+  walked or typed, or from *Same way back*. Toilets are asked about stalls, and lunch about shelter.
+  Where the other questions are asked, and that no other step records a guess, are only tested.
 - **There's a next stop to do** as long as another kept stop is incomplete, or was timed from
   somewhere else. Which of them comes first is only tested.
 - **Retiming or dropping a stop leaves her other measurements alone.** Arriving or typing a time

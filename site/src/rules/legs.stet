@@ -33,6 +33,8 @@ pub spec fn Leg.leads_to(self, stop: Stop, above: [Stop]) -> Bool {
 
 // The timed walks of dropped stops that lie on the way, for a walk that comes from `from`.
 pub spec fn goes_by(above: [Stop], from: StopId?) -> [Stop] {
+  claim every stop in result { stop.timing is not none }
+
   nearest = above.last() else return []
   rest = above[..above.size - 1]
   if not nearest.is_dropped { return [] }

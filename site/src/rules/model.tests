@@ -148,7 +148,9 @@ fn Model.step(edit self, step: Step) {
     :same_way_back => if @leg is none {
       var seconds = 0
       for place in @places {
-        if place.id != 1 and not place.is_dropped { seconds += @counted(place) }
+        if place.id == 1 or place.is_dropped { continue }
+        if not place.is_timed { return }
+        seconds += @counted(place)
       }
 
       if seconds <= 86_400 { @record(Leg { from: @previous(1), to: 1, seconds }) }

@@ -81,6 +81,17 @@ pub fn Route.walk_out(self) -> Size {
   all[..all.size - 1].sum(leg => Int(leg.her_seconds()))
 }
 
+// The kept stops before the bus home that have only a guess for their walk.
+pub fn Route.untimed_out(self) -> List<Stop> {
+  claim identical(
+    result,
+    @stops[..@stops.size - 1].filter(stop => not stop.is_dropped and stop.timing is none),
+  )
+  claim result.is_empty() == every leg in @legs()[..@legs().size - 1] { leg.stop.timing is not none }
+
+  @stops[..@stops.size - 1].filter(stop => not stop.is_dropped and stop.timing is none)
+}
+
 // All the stops that precede this one, dropped or not.
 pub fn Route.above(self, id: StopId) -> [Stop] {
   claim every i in 0..@stops.size { @stops[i].id != id or identical(result, @stops[..i]) }

@@ -151,19 +151,24 @@ pub fn Trip.enter_time(edit self, id: StopId, seconds: WalkSeconds) {
 // Her walk to the bus home would be `seconds`, in place of any time that it has.
 pub data WayBack { seconds: WalkSeconds, replaces: WalkSeconds? }
 
-// This is none if the walks out come to over 24 hours.
+// This is none if a walk out hasn't been timed, or they come to over 24 hours.
 pub fn Trip.way_back(self) -> WayBack? {
-  claim (result is none) == (@route.walk_out() > 24 * 60 * 60)
+  spec has_guess = any stop in @route.stops[..@route.stops.size - 1] {
+    not stop.is_dropped and stop.timing is none
+  }
+
+  claim (result is none) == (has_guess or @route.walk_out() > 24 * 60 * 60)
   claim if result is some(way) {
     way.seconds == @route.walk_out() and way.replaces == @route.bus_home().timing?.seconds
   }
 
+  if not @route.untimed_out().is_empty() { return none }
   seconds = try WalkSeconds.of(@route.walk_out())
   WayBack { seconds, replaces: @route.bus_home().timing?.seconds }
 }
 
 // `agreed` is what she agreed to. This returns false if another tab has since changed either of its
-// times, or started a stopwatch.
+// times, added a stop that isn't timed, or started a stopwatch.
 pub fn Trip.go_same_way_back(edit self, agreed: WayBack) -> Bool {
   claim result == (old @stopwatch is none and (old self).way_back() == agreed)
 

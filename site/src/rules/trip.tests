@@ -93,12 +93,13 @@ test "walks that add up to more than a day all count" {
   expect trip.timetable(at(0)).row_for(pond)?.cost.walk == 3 * 2592
 }
 
-test "the way back counts a guess for a leg that's kept, and none for one that's dropped" {
+// Neither an unanswered check nor the flag on the pond holds it up.
+test "the way back waits for an untimed leg that's kept, and not for one that's dropped" {
   var trip = sample.unwalked()
-  trip.enter_time(toilets, 131)
-  expect trip.way_back() == WayBack { seconds: 60 + 131 + 720 + 300 + 240, replaces: none }
+  for id in [drop_off_id, toilets, pond, 5] { trip.enter_time(id, 131) }
+  expect trip.way_back() is none
   trip.drop_stop(trail)
-  expect trip.way_back()?.seconds == 60 + 131 + 300 + 240
+  expect trip.way_back() == WayBack { seconds: 4 * 131, replaces: none }
 }
 
 test "with no stops on the way, the way back is the first walk from the bus" {
@@ -108,10 +109,10 @@ test "with no stops on the way, the way back is the first walk from the bus" {
 }
 
 test "the way back can be 24 hours, and not a second more" {
-  var trip = sample.unwalked()
-  trip.enter_time(trail, 86_400 - 720)
+  var trip = sample.walked()
+  trip.enter_time(trail, 86_400 - 792)
   expect trip.way_back()?.seconds == 86_400
-  trip.enter_time(trail, 86_400 - 719)
+  trip.enter_time(trail, 86_400 - 791)
   expect trip.way_back() is none
 }
 
@@ -123,4 +124,11 @@ test "a way back that's out of date changes nothing" {
   changed = copy trip
   expect not trip.go_same_way_back(agreed)
   expect trip == changed
+}
+
+test "a way back that she agreed to is refused if a stop has been added since" {
+  var trip = sample.walked()
+  agreed = trip.way_back() else panic("the example has one")
+  trip.add_stop("Swings", :play, 0)
+  expect not trip.go_same_way_back(agreed)
 }

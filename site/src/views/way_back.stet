@@ -17,7 +17,13 @@ action go_same_way_back() {
 
   dry_run.catch_up()
   way = dry_run.trip.way_back() else {
-    refuse("Your walks out add up to over 24 hours, so the walk back hasn't been set.")
+    untimed = dry_run.trip.route.untimed_out().map(stop => stop.name)
+    if untimed.is_empty() {
+      refuse("Your walks out add up to over 24 hours, so the walk back hasn't been set.")
+    } else {
+      refuse("Time {words.list(untimed)} first, so that the walk back has no guess in it.")
+    }
+
     return
   }
 

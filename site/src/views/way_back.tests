@@ -1,6 +1,7 @@
 import test_tabs { BrowserTab, css, open_tab, wait }
 import ../helpers { answer, book, column, load, saved_trip, shown, type_time }
 import ../rules/sample
+import ../rules/trip { Trip }
 
 with test_tabs
 
@@ -9,6 +10,14 @@ fn example() -> BrowserTab {
   tab = open_tab("/")
   tab.click("Show a finished example")
   tab
+}
+
+// The sample at Bus home, with each walk out timed at its guess. They add up to 24:00.
+fn timed_out() -> Trip {
+  var trip = sample.unwalked()
+  for stop in sample.unwalked().route.untimed_out() { trip.enter_time(stop.id, stop.guess) }
+  trip.open(1)
+  trip
 }
 
 fn go_back(tab: BrowserTab, sum: Str) {
@@ -131,7 +140,7 @@ test "like Type a time, it's away while any stopwatch is on" {
 }
 
 test "she's told if the walks out come to over 24 hours, and nothing changes" {
-  var trip = each(sample.unwalked(), sample.walked())
+  var trip = each(timed_out(), sample.walked())
   for id in [3, 4] { trip.enter_time(id, 12 * 60 * 60) }
   trip.open(1)
   tab = open_tab("/")
@@ -174,9 +183,8 @@ test "a late yes keeps whatever else another tab has entered" {
 
 test "the button is as easy to press as Type a time, and it and its question fit a small phone" {
   set_time_limit(120s)
-  var trip = sample.unwalked()
+  var trip = timed_out()
   trip.enter_time(3, 23 * 60 * 60)
-  trip.open(1)
   tab = open_tab("/")
   tab.resize(340, 640)
   load(tab, trip)
@@ -198,7 +206,7 @@ test "a double tap sets the walk back, and presses nothing that takes the button
   set_time_limit(120s)
   tab = open_tab("/")
   tab.resize(each(340, 1280), 800)
-  tab.click("Bus home: Not timed")
+  load(tab, timed_out())
   tab.double_click("Same way back")
   expect card(tab) == ["1 check left", "24:00", "44 min"]
   expect tab.count(css("dialog, .ticking")) == 0
@@ -228,6 +236,8 @@ test "a stop that she skipped holds it up, until she times it or drops it" {
   expect saved_trip(tab) == trip
   expect tab.is_visible(time_first("Woodland trail"))
 
+  // The notice covers the foot of the card until it goes.
+  wait(11s)
   tab.click("Woodland trail: Not timed")
   is_dropped = each(false, true)
   if is_dropped { tab.click("Drop this stop") } else { type_time(tab, 17, 25) }
