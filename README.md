@@ -34,6 +34,7 @@ real phone.
   child takes 4 seconds to count, 6 to file through a gap, 90 in a stall, 20 at a sink and 60 for a
   look. A stop's queues come one after another, and don't overlap.
 - A count may be 0. Its queue is then timed as for one at a time, and she's reminded to sort it out.
+- A typed time can be from a second to 24 hours.
 - Until a leg is timed or a count is given, a guess stands in for it, and the forecast says so.
 - When she changes a stay, a count, an answer or a setting under Class, the control that she's using or
   pressing stays where it is, and the page moves around it. That can leave blank room below the page,

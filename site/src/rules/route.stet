@@ -87,7 +87,8 @@ pub fn Route.untimed_out(self) -> List<Stop> {
     result,
     @stops[..@stops.size - 1].filter(stop => not stop.is_dropped and stop.timing is none),
   )
-  claim result.is_empty() == every leg in @legs()[..@legs().size - 1] { leg.stop.timing is not none }
+  claim result.is_empty()
+    == every leg in @legs()[..@legs().size - 1] { leg.stop.timing is not none }
 
   @stops[..@stops.size - 1].filter(stop => not stop.is_dropped and stop.timing is none)
 }
