@@ -20,8 +20,12 @@ task follow_her {
   window.on_mousedown(event => aim(event), capture: true)
   window.on_click(event => aim(event), capture: true)
   window.on_keydown(event => aim(event), capture: true)
+}
 
-  // The blank room below goes as she scrolls away from it.
+// The blank room below goes as she scrolls away from it.
+task close_up_below {
+  run while @reach > 0.0
+
   window.on_scroll(_ => if window.scroll_y < @reach { make_room(@room_above, window.scroll_y) })
 }
 
@@ -34,7 +38,7 @@ task close_up_above {
 fn aim(event: Event) {
   control =
     event.target?.as<browser.Element>()?.closest("button, input, textarea")?.as<HTMLElement>()
-  if @aimed_at is some(earlier) and not earlier.is_same_node(control) {
+  if @aimed_at is some(earlier) and earlier != control {
     earlier.remove_attribute("data-held")
   }
 
