@@ -1,5 +1,5 @@
-import test_tabs { open_tab }
-import ../helpers { enter, load, shown, walk_whole_route }
+import test_tabs { BrowserTab, open_tab }
+import ../helpers { enter, load, shown, type_time, walk_whole_route }
 import ../rules/sample
 
 test "her findings are listed, and copied along with the times" with test_tabs {
@@ -47,18 +47,18 @@ test "her findings are listed, and copied along with the times" with test_tabs {
 }
 
 test "the mats are counted for her own class, wherever they're mentioned" with test_tabs {
-  mats = "Bring mats for 3 to sit on."
+  fewer_mats = "Bring mats for 3 to sit on."
   tab = open_tab("/")
   tab.click("Show a finished example")
   tab.click("Class")
   enter(tab, "Children", "27")
   tab.click("Walk")
   tab.click("Lunch: Complete")
-  expect tab.is_visible(mats)
+  expect tab.is_visible(fewer_mats)
   tab.click("Timetable")
-  expect tab.is_visible(mats)
+  expect tab.is_visible(fewer_mats)
   tab.click("Copy as text")
-  expect tab.copied() is some(text) and text.contains(mats)
+  expect tab.copied() is some(text) and text.contains(fewer_mats)
 }
 
 test "the copied example says that it's one, and marks the walk that took on another"
@@ -112,4 +112,79 @@ test "the copied text has each warning that the page has, in its place" with tes
       shown(tab, ".times tbody tr:nth-child({i + 1} of :has(.stop)) small").map(mark => "{mark}.")
     expect parts[i + 1][2..] == marks + stop.advice(30)
   }
+}
+
+const edge = "Keep an adult between the children and the edge."
+const steps = "Ask about a path with no steps."
+const rain = "There's no shelter, so have a plan for rain."
+const mats = "Bring mats for 6 to sit on."
+const wasps = "Wasps by the gate"
+
+// Each of these is on the page, on paper and in the copied text, and no other reminder is.
+fn expect_reminders(tab: BrowserTab, expected: [Str]) {
+  tab.click("Timetable")
+  for is_printing in [true, false] {
+    tab.set_printing(is_printing)
+    expect shown(tab, ".reminder h3, .reminder p") == expected.map(line => Text(line))
+  }
+
+  tab.click("Copy as text")
+  text = tab.copied() else panic("nothing was copied")
+  is_sought = [edge, steps, rain, mats, wasps]
+  expect text.lines().filter(line => is_sought.has(line) or line.starts_with("Passing"))
+    == expected.filter(line => is_sought.has(line) or line.starts_with("Passing"))
+}
+
+test "a dropped stop's edge and her note stay for as long as a leg goes by it" with test_tabs {
+  set_time_limit(120s)
+  tab = open_tab("/")
+  tab.click("Show a finished example")
+  tab.click("Frog pond: Complete")
+  tab.type("Notes", wasps)
+  tab.click("Drop Frog pond")
+  expect tab.is_visible("They'd make it, with 15 min to spare")
+  expect_reminders(tab, [
+    "Woodland trail",
+    steps,
+    "Passing Frog pond",
+    edge,
+    wasps,
+    "Lunch",
+    rain,
+    mats,
+  ])
+
+  tab.click("Walk")
+  type_time(tab, 6, 0)
+  expect_reminders(tab, ["Woodland trail", steps, "Lunch", rain, mats])
+
+  tab.click("Route")
+  tab.click("Put back Frog pond")
+  expect_reminders(tab, ["Woodland trail", steps, "Frog pond", edge, wasps, "Lunch", rain, mats])
+}
+
+test "a dropped stop's steps are still mentioned, but not its rain or its mats" with test_tabs {
+  set_time_limit(120s)
+  var trip = sample.walked()
+  is_trail = each(false, true)
+  trip.drop_stop(if is_trail { 3 } else { 5 })
+  tab = open_tab("/")
+  load(tab, trip)
+  if is_trail {
+    expect_reminders(tab, ["Passing Woodland trail", steps, "Frog pond", edge, "Lunch", rain, mats])
+  } else {
+    expect_reminders(tab, ["Woodland trail", steps, "Frog pond", edge])
+  }
+}
+
+test "dropped stops that were never timed are passed too, in the route's order" with test_tabs {
+  set_time_limit(120s)
+  var trip = sample.unwalked()
+  trip.change_stop(3, :answer(:step_free, :no))
+  trip.change_stop(4, :answer(:hazard, :yes))
+  trip.change_stop(4, :answer(:viewers, :count(0)))
+  for id in [4, 3] { trip.drop_stop(id) }
+  tab = open_tab("/")
+  load(tab, trip)
+  expect_reminders(tab, ["Passing Woodland trail", steps, "Passing Frog pond", edge])
 }
