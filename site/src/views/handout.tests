@@ -188,3 +188,44 @@ test "dropped stops that were never timed are passed too, in the route's order" 
   load(tab, trip)
   expect_reminders(tab, ["Passing Woodland trail", steps, "Passing Frog pond", edge])
 }
+
+type Middle = Int where 2 <= it <= 5
+
+type Rethink =
+  | drop(Middle)
+  | restore(Middle)
+  | move(Middle, Middle)
+  | time(Middle)
+  | set_off(Middle)
+
+test "if the timetable counts the walk to a stop, her helpers hear of its dangers, once" (
+  rethinks: List<Rethink>,
+) {
+  now = Moment.from_ms(1_000_000_000)
+  var trip = sample.walked()
+  for id in 2..=5 { trip.change_stop(id, :note("Note {id}")) }
+  for rethink in rethinks {
+    match rethink {
+      :drop(id) => trip.drop_stop(id)
+      :restore(id) => trip.change_stop(id, :restore)
+      :move(id, before) => trip.move_stop(id, before)
+      :time(id) => trip.enter_time(id, 100)
+      :set_off(id) => trip.set_off(id, now - 1h)
+    }
+
+    day = trip.timetable(now)
+    text = message(trip, day)
+    for stop in day.rows.flat_map(row => row.taken_on + [row.stop]) {
+      for (id, line) in [
+        (2, "Note 2"),
+        (3, "Note 3"),
+        (3, steps),
+        (4, "Note 4"),
+        (4, edge),
+        (5, "Note 5"),
+      ] {
+        if id == stop.id { expect text.lines().count(it => it == line) == 1 }
+      }
+    }
+  }
+}
