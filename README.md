@@ -67,6 +67,10 @@ by it, so the next leg **takes on** its timed walk.
 - A stopwatch that was started at a stop that's now dropped counts on top of the walk to that stop,
   just as it will once she arrives. That happens with *Not there yet*, or a drop in mid-walk.
 - The stop's card shows her own time apart from what it took on, and the timetable marks the leg.
+- While a leg goes by a dropped stop, by the rule above but whether or not the stop was timed, its
+  reminders about an edge and about steps stay, and so does her note. Its other reminders go. They show
+  once each, in the route's order, under "Passing Frog pond", on the page, on paper and in the copied
+  text. While a leg is being timed, both its old way and the stopwatch's count, until she arrives.
 - An offer to drop a timed stop says that a shorter way, once timed, could save more.
 - Putting a stop back returns its walk to it. Deleting it removes its walk for good. If that takes
   away walking that the timetable counts, the question that she's asked first says so, even if waiting
@@ -145,6 +149,8 @@ that each button calls the right rule, and that the page shows its answer, are o
   the bus's door takes one at a time, are only tested.
 - **A leg takes on just the walks that "What a drop saves" gives it,** and never a dropped stop's
   guess. One that was timed from the kept stop before it takes on nothing.
+- **Reminders are given for just the stops that the class makes or goes by,** once each and in order.
+  Which reminders a stop has, and which of them outlast a drop, are only tested.
 - **No drop loses her walking, if she timed the whole route in order.** That means every stop, even one
   that's now dropped, was timed from the stop just above it. The timetable then counts the sum of all
   her walks, whichever stops are dropped. While a stopwatch is on, that's only tested.

@@ -43,27 +43,46 @@ pub spec fn goes_by(above: [Stop], from: StopId?) -> [Stop] {
   goes_by(rest, timing.from) + [nearest]
 }
 
-pub fn taken_on(above: [Stop], from: StopId?) -> List<Stop> {
-  claim identical(result[..], goes_by(above, from))
+// The same way, with the dropped stops that were never timed too.
+pub spec fn passes(above: [Stop], from: StopId?) -> [Stop] {
+  claim every stop in result { stop.is_dropped }
+  claim identical(result.filter(stop => stop.timing is not none)[..], goes_by(above, from))
 
-  // A guess is never passed on, and nor is a walk that has a row of its own.
-  claim every stop in result { stop.timing is not none and stop.is_dropped }
+  nearest = above.last() else return []
+  rest = above[..above.size - 1]
+  if not nearest.is_dropped { return [] }
+  if nearest.id != from { return passes(rest, from) }
+  passes(rest, if nearest.timing is some(timing) { timing.from } else { rest.last()?.id })
+    + [nearest]
+}
+
+pub fn passed(above: [Stop], from: StopId?) -> List<Stop> {
+  claim identical(result[..], passes(above, from))
 
   var found = List<Stop>(), wanted = from
   for i in reverse 0..above.size {
-    invariant identical(goes_by(above, from), goes_by(above[..i], wanted) + found)
+    invariant identical(passes(above, from), passes(above[..i], wanted) + found)
 
     stop = above[i]
     if not stop.is_dropped { break }
     if stop.id != wanted { continue }
-    if stop.timing is not none { found.insert(0, stop) }
+    found.insert(0, stop)
     wanted = origin(stop, above[..i])
   }
 
   found
 }
 
+pub fn taken_on(above: [Stop], from: StopId?) -> List<Stop> {
+  claim identical(result[..], goes_by(above, from))
+
+  // A guess is never passed on, and nor is a walk that has a row of its own.
+  claim every stop in result { stop.timing is not none and stop.is_dropped }
+
+  passed(above, from).filter(stop => stop.timing is not none)
+}
+
 // An untimed walk counts as coming from the stop just above it.
-fn origin(stop: Stop, above: [Stop]) -> StopId? {
+pub fn origin(stop: Stop, above: [Stop]) -> StopId? {
   if stop.timing is some(timing) { timing.from } else { above.last()?.id }
 }

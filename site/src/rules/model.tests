@@ -6,6 +6,7 @@ import ./bookings { Booking }
 import ./checks { Answer, Question }
 import ./clocks
 import ./pace { Pace }
+import ./reminders { stops_on_the_way }
 import ./rescues { rescues }
 import ./sample
 import ./trip { Trip }
@@ -102,6 +103,23 @@ fn Model.taken_on(self, at: Int, from: Int?) -> Int {
   if origin >= at or @places[origin..at].any(place => not place.is_dropped) { return 0 }
   own = if @places[origin].is_timed { @places[origin].walk } else { 0 }
   own + @taken_on(origin, @comes_from(origin))
+}
+
+// Whether that walk goes by the place with this id, whether or not the place was timed.
+fn Model.goes_by(self, at: Int, from: Int?, id: Int) -> Bool {
+  origin = @position(from else return false) else return false
+  if origin >= at or @places[origin..at].any(place => not place.is_dropped) { return false }
+  from == id or @goes_by(origin, @comes_from(origin), id)
+}
+
+fn Model.is_on_the_way(self, id: Int) -> Bool {
+  for at, place in @places {
+    if place.is_dropped { continue }
+    if place.id == id or @goes_by(at, @comes_from(at), id) { return true }
+    if @leg is some(leg) and leg.to == place.id and @goes_by(at, leg.from, id) { return true }
+  }
+
+  false
 }
 
 fn Model.comes_from(self, at: Int) -> Int? {
@@ -303,6 +321,8 @@ fn compare(trip: Trip, now: Moment, model: Model) {
   expect day.rows.map(row => Int(row.stop.id)) == places.map(place => place.id)
 
   expect trip.open_stop().id == model.opened
+  expect stops_on_the_way(trip).map(stop => Int(stop.id))
+    == model.places.map(place => place.id).filter(id => model.is_on_the_way(id))
 
   shown = clocks.readings(trip, now)
   visits = model.visits(trip.pace)

@@ -2,7 +2,7 @@
 import icons { Icon }
 import widgets/toasts
 import ../dry_run
-import ../rules/pace { Children }
+import ../rules/reminders { reminders_for, stops_on_the_way }
 import ../rules/stops { Stop }
 import ../rules/timetable { Timetable }
 import ../rules/trip { Trip }
@@ -14,15 +14,14 @@ import ./stop_badge { StopBadge }
 import ./taken_on { inclusion }
 import ./times_table { mark }
 
-fn reminders(stop: Stop, children: Children) -> List<Text> {
-  var lines = stop.advice(children)
-  if not stop.note.is_blank() { lines.push(stop.note.trim()) }
-  lines
+fn heading(stop: Stop) -> Text {
+  if stop.is_dropped { "Passing {stop.name}" } else { stop.name }
 }
 
 pub view Reminders() {
   children = dry_run.trip.pace.children
-  flagged = dry_run.trip.route.kept().filter(stop => not reminders(stop, children).is_empty())
+  flagged =
+    stops_on_the_way(dry_run.trip).filter(stop => not reminders_for(stop, children).is_empty())
 
   <section class="panel reminders">
     <h2>"To remember"</h2>
@@ -35,8 +34,8 @@ pub view Reminders() {
       <div class="reminder">
         <StopBadge kind={stop.kind}/>
         <div>
-          <h3>{stop.name}</h3>
-          for i, line in reminders(stop, children) key i { <p>{line}</p> }
+          <h3>{heading(stop)}</h3>
+          for i, line in reminders_for(stop, children) key i { <p>{line}</p> }
         </div>
       </div>
     }
@@ -66,7 +65,14 @@ fn message(trip: Trip, day: Timetable) -> Text {
   lines.push("Drop-off at {words.clock(day.start)}, and the bus home at {words.clock(day.bus)}.")
   lines.push("{headline(day)}. {certainty(trip)}")
   lines.append(broken_times(day))
-  for row in day.rows {
+  for stop in stops_on_the_way(trip) {
+    to_remember = reminders_for(stop, trip.pace.children)
+    row = day.row_for(stop.id) else {
+      if not to_remember.is_empty() { lines.push("\n{heading(stop)}") }
+      lines.append(to_remember)
+      continue
+    }
+
     lines.push("\n{words.clock(row.arrive())} to {words.clock(row.leave())}: {row.stop.name}")
     lines.push(match row.latest {
       some(latest) => "Leave by {words.clock(latest)} at the latest."
@@ -76,7 +82,7 @@ fn message(trip: Trip, day: Timetable) -> Text {
     if mark(trip.route, row.stop) is some(text) { lines.push("{text}.") }
     if inclusion(row) is some(text) { lines.push("{text}.") }
     for text in booked_times(row.stop.booking, row.cost.wait) { lines.push("{text}.") }
-    lines.append(reminders(row.stop, trip.pace.children))
+    lines.append(to_remember)
   }
 
   lines.join("\n")

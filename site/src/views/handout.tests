@@ -12,6 +12,8 @@ test "her findings are listed, and copied along with the times" with test_tabs {
   tab.click("Timetable")
 
   expect shown(tab, ".reminder h3, .reminder p") == [
+    "Passing Frog pond",
+    "Keep an adult between the children and the edge.",
     "Lunch",
     "There's no shelter, so have a plan for rain.",
     "Bring mats for 6 to sit on.",
@@ -32,6 +34,9 @@ test "her findings are listed, and copied along with the times" with test_tabs {
 
     10:39 am to 10:54 am: Woodland trail
     Leave by 11:22 am at the latest.
+
+    Passing Frog pond
+    Keep an adult between the children and the edge.
 
     11:12 am to 11:44 am: Lunch
     Leave by 12:12 pm at the latest.
@@ -70,7 +75,10 @@ test "the copied example says that it's one, and marks the walk that took on ano
   tab.click("Copy as text")
   text = tab.copied() else panic("nothing was copied")
   expect text.lines()[1] == "These times are only an example."
-  expect text.split_text("\n\n").list()[3] == """
+  expect text.split_text("\n\n").list()[3..5].join("\n\n") == """
+    Passing Woodland trail
+    Ask about a path with no steps.
+
     11:01 am to 11:23 am: Frog pond
     Leave by 11:31 am at the latest.
     Needs retiming.
@@ -103,7 +111,8 @@ test "the copied text has each warning that the page has, in its place" with tes
   tab.click("Timetable")
   tab.click("Copy as text")
   text = tab.copied() else panic("nothing was copied")
-  parts = text.split_text("\n\n").list().map(part => part.lines().map(line => Text(line)))
+  paragraphs = text.split_text("\n\n").list().filter(part => not part.starts_with("Passing"))
+  parts = paragraphs.map(part => part.lines().map(line => Text(line)))
 
   // The place comes before the notice, and the bus and the forecast after it.
   expect parts[0][1..parts[0].size - 2] == shown(tab, ".example p")

@@ -38,9 +38,7 @@ task close_up_above {
 fn aim(event: Event) {
   control =
     event.target?.as<browser.Element>()?.closest("button, input, textarea")?.as<HTMLElement>()
-  if @aimed_at is some(earlier) and earlier != control {
-    earlier.remove_attribute("data-held")
-  }
+  if @aimed_at is some(earlier) and earlier != control { earlier.remove_attribute("data-held") }
 
   if control is not none { @aimed_at = control }
 }
