@@ -54,3 +54,30 @@ test "a stop that's timed for the first time has nothing to go back to" {
   retime(tab, button: "Start walking")
   expect shown(tab, ".hers dd") == ["0:02"] and ways_back(tab) == []
 }
+
+type Middle = Int where 2 <= it <= 5
+type Position = Int where 0 <= it <= 5
+
+test "no time is lost to the stopwatch for good, on any route" (
+  dropped: List<Middle>,
+  moved: (Middle, Middle),
+  position: Position,
+  carries_on: Bool,
+) {
+  set_time_limit(120s)
+  var trip = sample.walked()
+  for id in dropped { trip.drop_stop(id) }
+  trip.move_stop(moved.0, moved.1)
+  stop = trip.route.kept()[position % trip.route.kept().size]
+  trip.open(stop.id)
+  tab = open_tab("/")
+  load(tab, trip)
+  was = shown(tab, ".hers dd")[0]
+
+  retime(tab, button: if carries_on { "Not there yet" } else { "Retime" })
+  tab.type("Notes", "Mud")
+  expect ways_back(tab) == ["Back to {was}"]
+  tab.click("Back to {was}")
+  trip.change_stop(stop.id, :note("Mud"))
+  expect saved_trip(tab) == trip and ways_back(tab) == []
+}
