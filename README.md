@@ -47,6 +47,9 @@ real phone.
 - A class that's aboard on the very minute has caught the bus. Under 10 minutes to spare is "tight".
 - The example stays an example until she starts her own, whatever she has retimed.
 - *Not there yet* carries on from the recorded time, so it leaves out any walking since *I'm here*.
+- If *I'm here* replaces a time, after *Retime* or *Not there yet*, that stop's card offers *Back to
+  17:25*. That restores the old time and where it was timed from, and nothing else. The button is only
+  in that tab, and goes when she reloads, when that time changes again, or when any stopwatch starts.
 - There's no warning if the device's clock goes back during a leg, which loses that much. If it then
   reads 0:00, *I'm here* does nothing, and she can cancel it and type a time.
 - *Throw it away* does nothing if another tab has touched the stopwatch since she was asked.
@@ -178,6 +181,9 @@ that each button calls the right rule, and that the page shows its answer, are o
   changes that stop's timing, ends that leg's stopwatch, and changes nothing else in the trip. Saying
   that a walk is about the same keeps its seconds. A drop only marks the stop as dropped. The drop-off,
   the bus home and the stop that she's walking to can't be dropped.
+- **A time that an arrival replaced can be put back,** with where it was timed from, and that changes
+  nothing else. It's refused exactly when the stop no longer has the new time, or a stopwatch is on.
+  When the button shows is only tested.
 - **An answer, a stay, a note, a name or a booking changes just itself.**
 - **Adding, moving or deleting a stop keeps the other stops as they were, and in order.** Only a dropped
   stop can be deleted. This is proved of a route by itself. That those three edits do no more than that

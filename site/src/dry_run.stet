@@ -6,11 +6,14 @@ import ./rules/rescues { Remedy }
 import ./rules/sample
 import ./rules/stops { Change, Kind, StopId }
 import ./rules/stopwatch { Stopwatch }
-import ./rules/trip { Trip, WayBack }
+import ./rules/trip { Retiming, Trip, WayBack }
 
 // A phone may kill the browser at any moment, and only this area is safe from that.
 live saved = storage.slot("trip", sample.unwalked(), area: :unsent)
 pub var now = Clock.now()
+
+// The retiming that she has just finished, for as long as it can be taken back. It isn't saved.
+pub var last_retiming: Retiming? = none
 
 pub live trip = @saved.value
 pub live is_unreadable = @saved.is_unreadable
@@ -24,6 +27,12 @@ task keep_time {
     @now = Clock.now()
     await sleep(500ms)
   }
+}
+
+task forget_retiming {
+  run while @last_retiming is some(retiming) and not @trip.can_take_back(retiming)
+
+  @last_retiming = none
 }
 
 pub fn open(id: StopId) { @saved.change(it => it.open(id)) }
@@ -52,7 +61,12 @@ pub fn resume() {
 
 pub fn arrive(id: StopId) {
   moment = Clock.now()
-  @saved.change(it => it.arrive(id, moment))
+  @last_retiming = @saved.change(it => it.arrive(id, moment))
+}
+
+pub fn take_back(retiming: Retiming) -> Bool {
+  @last_retiming = none
+  @saved.change(it => it.take_back(retiming))
 }
 
 pub fn cancel_timing(asked: Stopwatch) { @saved.change(it => it.cancel_timing(asked)) }

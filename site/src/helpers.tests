@@ -73,6 +73,11 @@ pub fn load(tab: BrowserTab, trip: Trip) {
   tab.reload()
 }
 
+// Saves this trip as another tab would, while this one is asleep.
+pub fn store_unheard(tab: BrowserTab, trip: Trip) {
+  tab.store(:unsent, "trip", json.encode(trip), is_heard: false)
+}
+
 pub fn saved_trip(tab: BrowserTab) -> Trip {
   json.decode<Trip>(tab.stored(:unsent, "trip") else panic("nothing was saved"))
 }

@@ -108,22 +108,57 @@ pub fn Trip.resume(edit self, now: Moment) {
   if edit @stopwatch is some(watch) { watch.resume(now) }
 }
 
-pub fn Trip.arrive(edit self, id: StopId, now: Moment) {
+// Her arrival at a stop put the timing `later` in the place of `earlier`.
+pub data Retiming { id: StopId, earlier: Timing, later: Timing }
+
+// If this replaces a time, it returns what she needs to get that back.
+pub fn Trip.arrive(edit self, id: StopId, now: Moment) -> ignorable Retiming? {
   claim if old @stopwatch is some(was) and was.to == id and was.seconds(now) > 0 {
     timing = Timing { seconds: was.seconds(now), from: was.from }
     @route.differs_only_by(old @route, id, stop => Stop { ..stop, timing })
       and identical(self, Trip { ..old self, route: @route, stopwatch: none })
+      and result
+        == (old @route).find(id)?.timing.map(earlier => Retiming { id, earlier, later: timing })
+  } else {
+    identical(self, old self) and result is none
+  }
+
+  claim if result is some(retiming) { @can_take_back(retiming) }
+
+  watch = try @stopwatch
+  seconds = watch.seconds(now)
+
+  // A walk of under a second is a double tap on the button.
+  if watch.to != id or seconds == 0 { return none }
+  (earlier, later) = (@route.find(id)?.timing, Timing { seconds, from: watch.from })
+  @route.change(id, :time(later))
+  @stopwatch = none
+  Retiming { id, earlier: try earlier, later }
+}
+
+pub fn Trip.can_take_back(self, retiming: Retiming) -> Bool {
+  @stopwatch is none and @route.find(retiming.id)?.timing == retiming.later
+}
+
+// This returns false if that time has changed again, or a stopwatch is on.
+pub fn Trip.take_back(edit self, retiming: Retiming) -> Bool {
+  spec stands = any stop in (old @route).stops {
+    stop.id == retiming.id and stop.timing == retiming.later
+  }
+
+  claim result == (stands and old @stopwatch is none)
+  claim if result {
+    @route.differs_only_by(old @route, retiming.id, stop => Stop {
+      ..stop,
+      timing: retiming.earlier,
+    }) and identical(self, Trip { ..old self, route: @route })
   } else {
     identical(self, old self)
   }
 
-  watch = @stopwatch else return
-  seconds = watch.seconds(now)
-
-  // A walk of under a second is a double tap on the button.
-  if watch.to != id or seconds == 0 { return }
-  @route.change(id, :time(Timing { seconds, from: watch.from }))
-  @stopwatch = none
+  if not @can_take_back(retiming) { return false }
+  @route.change(retiming.id, :time(retiming.earlier))
+  true
 }
 
 // `asked` is the stopwatch that she was asked about. Another tab may have begun a new walk since.

@@ -6,6 +6,7 @@ import ../rules/stops { Stop, Timing }
 import ../rules/stopwatch { Stopwatch }
 import ../words
 import ./cost_sum { CostSum }
+import ./retiming { BackToEarlierTime }
 import ./taken_on { TakenOn }
 import ./time_entry { TimeEntry }
 import ./way_back { SameWayBack }
@@ -142,6 +143,7 @@ view Timed(stop: Stop, timing: Timing, on.type) {
     <button on.click={dry_run.set_off(stop.id)}>"Retime"</button>
     <button on.click={on.type()}>"Type a time"</button>
     <SameWayBack stop={stop}/>
+    <BackToEarlierTime stop={stop}/>
   </div>
   if dry_run.trip.route.was_timed_from_elsewhere(stop) {
     <RouteChanged stop={stop} timing={timing}/>

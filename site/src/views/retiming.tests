@@ -1,5 +1,5 @@
 import test_tabs { BrowserTab, css, open_tab, wait }
-import ../helpers { enter, load, saved_trip, shown, type_time }
+import ../helpers { enter, load, open_on, saved_trip, shown, store_unheard, type_time }
 import ../rules/sample
 
 with test_tabs
@@ -53,6 +53,59 @@ test "a stop that's timed for the first time has nothing to go back to" {
   tab = open_tab("/")
   retime(tab, button: "Start walking")
   expect shown(tab, ".hers dd") == ["0:02"] and ways_back(tab) == []
+}
+
+test "the button is on that stop's card alone, and waits while she looks elsewhere" {
+  tab = slip_at_the_trail()
+  tab.click("Lunch: Complete")
+  expect ways_back(tab) == []
+  type_time(tab, 5, 0)
+  tab.click("Woodland trail: Complete")
+  expect ways_back(tab) == ["Back to 17:25"]
+}
+
+test "the button goes for good once the time changes again, or any stopwatch starts, in any tab" {
+  tab = slip_at_the_trail()
+  used = if each(false, true) { open_tab("/") } else { tab }
+  if each(false, true) {
+    type_time(used, 9, 0)
+    type_time(used, 0, 2)
+  } else {
+    used.click("{each("Woodland trail", "Lunch")}: Complete")
+    used.click("Retime")
+    wait(1s)
+    for label in ["Cancel timing", "Throw it away", "Woodland trail: Complete"] {
+      used.click(label)
+    }
+  }
+
+  expect shown(tab, ".hers dd") == ["0:02"] and ways_back(tab) == []
+}
+
+test "a tab that's out of date doesn't put its old time over a newer one" {
+  tab = slip_at_the_trail()
+  var newer = saved_trip(tab)
+  if each(false, true) { newer.enter_time(3, 900) } else { newer.set_off(3, Moment.from_ms(0)) }
+  store_unheard(tab, newer)
+  tab.click("Back to 17:25")
+  expect saved_trip(tab) == newer and ways_back(tab) == []
+  expect tab.is_visible(
+    "The trip was changed in another tab, so your earlier time hasn't been put back."
+  )
+}
+
+test "on a phone the button is in sight after she arrives, and a double tap on it does no more" {
+  set_time_limit(120s)
+  tab = open_on(true)
+  tab.click("Show a finished example")
+  tab.click("Woodland trail: Complete")
+  var expected = saved_trip(tab)
+  retime(tab)
+  (button, forecast) = (tab.bounding_box("Back to 17:25"), tab.bounding_box(css(".forecast")))
+  expect button.y > forecast.y + forecast.height and button.y < 600.0
+  expect button.height == tab.bounding_box("Retime").height
+  tab.double_click("Back to 17:25")
+  expect saved_trip(tab) == expected and tab.count(css("dialog")) == 0
 }
 
 type Middle = Int where 2 <= it <= 5

@@ -1,0 +1,25 @@
+// Mends a slip on "Retime".
+import icons { Icon }
+import widgets/toasts
+import ../dry_run
+import ../rules/stops { Stop }
+import ../rules/trip { Retiming }
+import ../words
+
+// This draws nothing unless she has just retimed this stop.
+pub view BackToEarlierTime(stop: Stop) {
+  if dry_run.last_retiming is some(retiming) and retiming.id == stop.id {
+    <button on.click={take_back(retiming)}>
+      <Icon name={icons.undo_2}/>"Back to {words.stopwatch(retiming.earlier.seconds)}"
+    </button>
+  }
+}
+
+fn take_back(retiming: Retiming) {
+  if dry_run.take_back(retiming) { return }
+  toasts.show(
+    "The trip was changed in another tab, so your earlier time hasn't been put back.",
+    kind: :warning,
+    duration: 10s,
+  )
+}
