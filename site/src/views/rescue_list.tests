@@ -1,5 +1,8 @@
 import test_tabs { BrowserTab, open_tab, wait }
-import ../helpers { answer, book, enter, shown, type_time }
+import ../helpers { answer, book, enter, load, saved_trip, shown, store_unheard, type_time }
+import ../rules/bookings { Booking }
+import ../rules/sample
+import ../rules/stops { Change }
 
 test "one stall misses the bus, and each remedy does what it says" with test_tabs {
   tab = open_tab("/")
@@ -202,4 +205,27 @@ test "an offer that's out of date doesn't undo a newer booking" with test_tabs {
   expect tab.is_visible(
     "The booking for Lunch was changed in another tab, so it hasn't been moved."
   )
+}
+
+const out_of_date =
+  "The trip was changed in another tab, so that offer no longer stands. Nothing has been done."
+
+test "an offer that's out of date doesn't drop a booked stop, or lengthen a stay" with test_tabs {
+  (id, change, offer, verdict) = each(
+    (
+      4,
+      Change.book(Booking { starts_at: 11 * 60 + 20 }),
+      "Drop Frog pond",
+      "They'd miss the bus by 11 min",
+    ),
+    (5, Change.stay(10), "Cut Lunch to 15 min", "They'd make it, with 13 min to spare"),
+  )
+  tab = open_tab("/")
+  tab.click("Show a finished example")
+  var newer = sample.walked()
+  newer.change_stop(id, change)
+  store_unheard(tab, newer)
+  tab.click(offer)
+  expect tab.is_visible(verdict) and saved_trip(tab) == newer
+  expect tab.is_visible(out_of_date)
 }
