@@ -1,8 +1,9 @@
-import test_tabs { BrowserTab, open_tab, wait }
+import test_tabs { BrowserTab, css, open_tab, wait }
 import ../helpers { answer, book, enter, load, saved_trip, shown, store_unheard, type_time }
 import ../rules/bookings { Booking }
 import ../rules/sample
 import ../rules/stops { Change }
+import ../rules/trip { Trip }
 
 test "one stall misses the bus, and each remedy does what it says" with test_tabs {
   tab = open_tab("/")
@@ -228,4 +229,73 @@ test "an offer that's out of date doesn't drop a booked stop, or lengthen a stay
   tab.click(offer)
   expect tab.is_visible(verdict) and saved_trip(tab) == newer
   expect tab.is_visible(out_of_date)
+}
+
+type Middle = Int where 2 <= it <= 5
+type Minutes = Int where 0 <= it <= 40
+type Position = Int where 0 <= it <= 9
+
+type Meanwhile =
+  | stay(Middle, Minutes)
+  | time(Middle, Minutes)
+  | book(Middle, Minutes)
+  | note(Middle)
+  | rename(Middle)
+  | drop(Middle)
+  | delete(Middle)
+  | bus(Minutes)
+  | pause_on_way_to(Middle, Minutes)
+
+fn Meanwhile.apply(self, edit trip: Trip) {
+  start = Moment.from_ms(0)
+  match self {
+    :stay(id, minutes) => trip.change_stop(id, :stay(minutes))
+    :time(id, minutes) => trip.enter_time(id, minutes * 60)
+    :book(id, minutes) => trip.change_stop(id, :book(Booking { starts_at: 11 * 60 + minutes }))
+    :note(id) => trip.change_stop(id, :note("Mud"))
+    :rename(id) => trip.change_stop(id, :rename("Meadow {id}"))
+    :drop(id) => trip.drop_stop(id)
+    :delete(id) => {
+      trip.drop_stop(id)
+      trip.delete_stop(id)
+    }
+    :bus(minutes) => trip.bus = 12 * 60 + 15 + minutes
+    :pause_on_way_to(id, minutes) => {
+      trip.set_off(id, start)
+      trip.pause(start + 1m * minutes)
+    }
+  }
+}
+
+test "whatever another tab did, an offer is carried out only if a fresh tab would show it too" (
+  first: Meanwhile,
+  second: Meanwhile?,
+  has_booking: Bool,
+  position: Position,
+) with test_tabs {
+  set_time_limit(120s)
+  var older = sample.walked()
+  if has_booking {
+    older.change_stop(5, :book(Booking { starts_at: 11 * 60 + 45 }))
+    older.bus = 12 * 60 + 40
+  }
+
+  var newer = copy older
+  first.apply(edit newer)
+  if second is some(more) { more.apply(edit newer) }
+  (asleep, fresh) = (open_tab("/"), open_tab("/", browser: "phone"))
+  load(asleep, older)
+  load(fresh, newer)
+  store_unheard(asleep, newer)
+
+  offer = offers(asleep)[position % offers(asleep).size]
+  label = offer.cut(':').0
+  asleep.click(css(".rescues button", showing: label))
+  if offers(fresh).has(offer) {
+    fresh.click(css(".rescues button", showing: label))
+    expect saved_trip(asleep) == saved_trip(fresh) and saved_trip(asleep) != newer
+    expect shown(asleep, ".toast") == shown(fresh, ".toast")
+  } else {
+    expect saved_trip(asleep) == newer and asleep.has_text(css(".toast"), "changed in another tab")
+  }
 }
