@@ -127,9 +127,12 @@ the time that it leaves to spare for the bus. If there's none, she's told so.
   the smallest that works and leaves the most.
 - **Drop** a stop, but never the toilets, lunch or one that has a booking.
 - **Rebook** a stop, moving its times together by the smallest multiple of 5 minutes that works,
-  within the same day. She's reminded to arrange it. If another tab has changed that booking since the
-  offer, it's left alone, and she's told.
+  within the same day. She's reminded to arrange it.
 - **Move the bus** to the first round 5 minutes that leaves 10 to spare, if no booking is broken.
+
+An offer is carried out only if the newest trip would still be offered it as shown: the same change to
+the same stop, by name, with the same time to spare, and for a rebooking, from the same times.
+Otherwise nothing changes, and she's told. So another tab's note doesn't hold it up, but a new time may.
 
 ## The rules that it keeps
 
@@ -205,12 +208,12 @@ that each button calls the right rule, and that the page shows its answer, are o
 - **An offer changes only what it names,** and so none of her measurements. None drops the toilets,
   lunch or a booked stop, cuts a stay by more than half, or moves the bus while a booking is broken. A
   rebooking moves a stop's times together, by a multiple of 5 minutes.
+- **An offer that's carried out does all that for the trip as it then is,** whatever another tab did,
+  and leaves the time to spare that she was shown. It never drops a booked stop or lengthens a stay. One
+  that's refused changes nothing. Which offers count as the one that she was shown is only tested.
 - **A class that's on time is offered nothing.** One that's late for just the bus is offered something,
   if its day ends by 11:45 pm. That no offer is left out, and that each is the size that "Offers" gives
   it, are only tested, against a model that tries every change.
-
-An offer is judged by the trip as it was when the offer was shown. So in a tab that hasn't yet heard of
-another's change, it may drop a stop that has since been booked, or not leave the time that it says.
 
 These are proved of everything that the page does, on Stet's experimental model of how a page runs.
 They cover the ways to erase something that the page has today, so a new way needs its own claim in

@@ -2,7 +2,7 @@
 import storage
 import ./rules/bookings { MinuteOfDay }
 import ./rules/pace { Children, StretchPercent, Turn, TurnSeconds, WalkSeconds }
-import ./rules/rescues { Remedy }
+import ./rules/rescues { Remedy, Rescue }
 import ./rules/sample
 import ./rules/stops { Change, Kind, StopId }
 import ./rules/stopwatch { Stopwatch }
@@ -99,7 +99,12 @@ pub fn add_stop(name: Str, kind: Kind, guess: WalkSeconds) {
 pub fn move_stop(id: StopId, before: StopId) { @saved.change(it => it.move_stop(id, before)) }
 pub fn drop_stop(id: StopId) { @saved.change(it => it.drop_stop(id)) }
 pub fn delete_stop(id: StopId) { @saved.change(it => it.delete_stop(id)) }
-pub fn rescue(remedy: Remedy) { @saved.change(it => remedy.apply(edit it)) }
+
+pub fn rescue(shown: Rescue) -> Remedy? {
+  moment = Clock.now()
+  @saved.change(it => shown.carry_out(edit it, moment))
+}
+
 pub fn replace_trip(next: Trip) { @saved.set(next) }
 
 // A tab that has been asleep may not have heard what another one saved.

@@ -2,7 +2,7 @@
 import ./bookings { Booking, MinuteOfDay }
 import ./stops { StayMinutes, Stop }
 import ./timetable { Row, Timetable, comfortable_minutes }
-import ./trip { Trip, moving_the_bus_delays_nobody }
+import ./trip { Trip, moving_the_bus_delays_nobody, rows_have_the_saved_plans }
 
 // `later_by` is in minutes, and is negative if the new booking is earlier.
 pub type Remedy =
@@ -151,39 +151,65 @@ spec fn Remedy.turns(self, was: Trip, mended: Trip) -> Bool {
     :drop(stop) => mended.is_after_dropping(was, stop.id)
     :rebook(stop, booking, _) => mended.route.differs_only_by(was.route, stop.id, it => Stop {
       ..it,
-      booking: if it.booking == stop.booking and not it.kind.is_at_bus() {
-        booking
-      } else {
-        it.booking
-      },
+      booking: if it.kind.is_at_bus() { it.booking } else { booking },
     }) and mended.is_replanned(was, mended.route, was.bus)
     :later_bus(bus) => mended.is_replanned(was, was.route, bus)
   }
 }
 
-pub fn Remedy.apply(self, edit trip: Trip) {
+fn Remedy.apply(self, edit trip: Trip) {
   claim @turns(old trip, trip)
 
   match self {
     :shorten(stop, stay) => trip.change_stop(stop.id, :stay(stay))
     :drop(stop) => trip.drop_stop(stop.id)
-    // Another tab may have changed the booking since this was offered.
-    :rebook(stop, booking, _) => if trip.route.find(stop.id)?.booking == stop.booking {
-      trip.change_stop(stop.id, :book(booking))
-    }
+    :rebook(stop, booking, _) => trip.change_stop(stop.id, :book(booking))
     :later_bus(bus) => trip.bus = bus
   }
 }
 
-// Each rescue keeps the bus and every booking, and leaves just the time to spare that it says.
-// Nothing calls this. It's a function only because a claim can't make a call that edits.
-pub fn keeps_its_promise(trip: Trip, now: Moment, choice: Size) -> Bool {
-  claim result
+// Whether the two would read the same on a button. The rest of a stop, such as its note, may
+// differ.
+fn Rescue.reads_as(self, other: Rescue) -> Bool {
+  claim if identical(self, other) { result }
 
-  rescue = rescues(trip, now).get(choice) else return true
-  prove try_out(rescue.remedy, trip, now)?.spare == rescue.spare
-  var mended = copy trip
-  rescue.remedy.apply(edit mended)
-  day = mended.timetable(now)
-  day.keeps_bookings() and day.finish <= day.bus and day.bus - day.finish == rescue.spare
+  @spare == other.spare and match (@remedy, other.remedy) {
+    (:shorten(a, stay), :shorten(b, other_stay)) => is_same_stop(a, b) and stay == other_stay
+    (:drop(a), :drop(b)) => is_same_stop(a, b)
+    (:rebook(a, _, minutes), :rebook(b, _, other_minutes)) =>
+      is_same_stop(a, b) and a.booking == b.booking and minutes == other_minutes
+    (:later_bus(bus), :later_bus(other_bus)) => bus == other_bus
+    else => false
+  }
+}
+
+fn is_same_stop(a: Stop, b: Stop) -> Bool { a.id == b.id and a.name == b.name }
+
+// The trip may have changed since she was shown this, so it's carried out only if it would be
+// offered now. This returns what was done.
+pub fn Rescue.carry_out(self, edit trip: Trip, now: Moment) -> Remedy? {
+  claim (result is not none) == any offer in rescues(old trip, now) { offer.reads_as(self) }
+  claim if result is some(done) {
+    done.turns(old trip, trip) and is_fair(done, old trip, (old trip).timetable(now))
+  } else {
+    identical(trip, old trip)
+  }
+
+  // Whatever was shown, they then keep the bus and every booking, with just that much to spare.
+  claim if result is not none {
+    day = trip.timetable(now)
+    day.keeps_bookings() and day.finish <= day.bus and day.bus - day.finish == @spare
+  }
+
+  // It never drops a booked stop, or lengthens a stay.
+  claim every i in 0..trip.route.stops.size {
+    (was, stop) = ((old trip).route.stops[i], trip.route.stops[i])
+    stop.stay <= was.stay and (stop.is_dropped == was.is_dropped or was.booking.is_empty())
+  }
+
+  offer = try rescues(trip, now).first_where(it => it.reads_as(self))
+  prove try_out(offer.remedy, trip, now)?.spare == offer.spare
+  proof rows_have_the_saved_plans(trip, now)
+  offer.remedy.apply(edit trip)
+  offer.remedy
 }

@@ -16,7 +16,7 @@ test "each rescue leaves just the time to spare that it promises" (
 
   for rescue in rescues(trip, now) {
     var mended = copy trip
-    rescue.remedy.apply(edit mended)
+    expect rescue.carry_out(edit mended, now) == rescue.remedy
     expect mended.timetable(now).spare_minutes() == rescue.spare
     expect mended.timetable(now).verdict() != :missed
   }
@@ -52,4 +52,13 @@ test "a booking isn't offered a move that would take it past midnight" {
   var trip = sample.unwalked()
   trip.change_stop(4, :book(Booking { starts_at: 10 * 60 + 47, out_by }))
   expect rescues(trip, Moment.from_ms(0)).count(it => it.remedy is :rebook(_, _, _)) == moves
+}
+
+test "an offer isn't carried out once a leg has run on too long for it" {
+  start = Moment.from_ms(0)
+  var trip = sample.walked()
+  trip.set_off(3, start)
+  was = copy trip
+  for offer in rescues(was, start) { expect offer.carry_out(edit trip, start + 30m) is none }
+  expect trip == was
 }

@@ -472,3 +472,18 @@ pub proof fn moving_the_bus_delays_nobody(trip: Trip, moved: Trip, now: Moment) 
   prove every i in 0..after.size { after[i].cost.walk == before[i].cost.walk }
   longer_walks_never_help(moved.timetable(now), trip.timetable(now))
 }
+
+pub proof fn rows_have_the_saved_plans(trip: Trip, now: Moment) {
+  require trip.timetable(now) returns _
+  claim every row in trip.timetable(now).rows {
+    every stop in trip.route.stops {
+      stop.id != row.stop.id or (stop.stay == row.stop.stay and stop.booking == row.stop.booking)
+    }
+  }
+
+  (all, rows) = (trip.route.legs(), trip.timetable(now).rows)
+  prove every i in 0..rows.size { identical(all[i].stop, trip.route.kept()[i]) }
+  prove every kept in trip.route.kept() {
+    any stop in trip.route.stops { identical(stop, kept) }
+  }
+}

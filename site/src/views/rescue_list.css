@@ -1,3 +1,5 @@
+.rescues { outline: none; }
+
 div {
   display: grid;
   grid-template-columns: repeat(auto-fit, minmax(min(100%, 12.2rem), 1fr));

@@ -1,27 +1,38 @@
 // Ways to keep the bus and the bookings. This draws nothing unless the class would miss one.
 import widgets/toasts
 import ../dry_run
-import ../rules/rescues { Remedy }
+import ../rules/rescues { Remedy, Rescue }
+import ../rules/trip { Trip }
 import ../words
 import ./booking { booked_times }
 
 pub view RescueList() {
   live offered = rescues.rescues(dry_run.trip, dry_run.now)
+  var refusals = 0
+
+  fn choose(shown: Rescue) {
+    shown_for = dry_run.trip
+    if dry_run.rescue(shown) is some(done) { return toasts.show(confirmation(done)) }
+    @refusals += 1
+    toasts.show(refusal(shown.remedy, shown_for), kind: :warning, duration: 10s)
+  }
 
   if not @offered.is_empty() {
-    <section class="panel rescues">
+    <section class="panel rescues" tabindex="-1">
       <h2>
         "Any one of these would catch the bus"
         if dry_run.day.rows.any(row => not row.stop.booking.is_empty()) {
           " and keep every booking"
         }
       </h2>
-      <div>
+      // A refusal brings new buttons, so that a double tap can't take an offer that she hasn't
+      // read.
+      <div key={@refusals}>
         for rescue in @offered key identify(rescue.remedy) {
           <button
             aria-label={describe(rescue.remedy)}
             aria-description={hint(rescue.remedy)}
-            on.click={choose(rescue.remedy)}
+            on.click={choose(rescue)}
           >
             <span>{describe(rescue.remedy)}</span>
             <small class="success">"{words.minutes(rescue.spare)} to spare"</small>
@@ -63,17 +74,28 @@ fn hint(remedy: Remedy) -> Text? {
   if stop.timing is none { none } else { "A shorter way, once timed, could save more." }
 }
 
-fn choose(remedy: Remedy) {
-  dry_run.rescue(remedy)
-  toasts.show(match remedy {
+fn confirmation(done: Remedy) -> Text {
+  match done {
     :shorten(stop, stay) =>
       "{stop.name} now has {words.minutes(stay)}, down from {words.minutes(stop.stay)}."
     :drop(stop) => "Dropped {stop.name}. You can put it back under Route."
-    :rebook(stop, moved, _) => if dry_run.trip.route.find(stop.id)?.booking == moved {
+    :rebook(stop, moved, _) =>
       "Remember to arrange the new booking for {stop.name}. {booked_times(moved, 0).join(". ")}."
-    } else {
-      "The booking for {stop.name} was changed in another tab, so it hasn't been moved."
-    }
     :later_bus(bus) => "Remember to book the bus for {words.clock(bus)}."
-  })
+  }
+}
+
+fn refusal(remedy: Remedy, shown_for: Trip) -> Text {
+  if remedy is :rebook(stop, _, _) and dry_run.trip.route.find(stop.id)?.booking != stop.booking {
+    return "The booking for {stop.name} was changed in another tab, so it hasn't been moved."
+  }
+
+  // A leg that's running over can end an offer between two ticks of the clock.
+  why = if dry_run.trip == shown_for {
+    "This walk has run on"
+  } else {
+    "The trip was changed in another tab"
+  }
+
+  "{why}, so that offer no longer stands. Nothing has been done."
 }

@@ -299,3 +299,27 @@ test "whatever another tab did, an offer is carried out only if a fresh tab woul
     expect saved_trip(asleep) == newer and asleep.has_text(css(".toast"), "changed in another tab")
   }
 }
+
+test "a double tap on an offer that's out of date doesn't take the one that replaces it"
+    with test_tabs {
+  tab = open_tab("/")
+  tab.click("Show a finished example")
+  var newer = sample.walked()
+  newer.change_stop(5, :stay(31))
+  store_unheard(tab, newer)
+  tab.double_click("Drop Frog pond")
+  expect saved_trip(tab) == newer and tab.is_visible(out_of_date)
+
+  wait(1s)
+  tab.click("Drop Frog pond")
+  expect tab.is_visible("They'd make it, with 14 min to spare")
+}
+
+test "two tabs that take an offer each carry out only the first" with test_tabs {
+  (first, second) = (open_tab("/"), open_tab("/", browser: "phone"))
+  for tab in [first, second] { tab.click("Show a finished example") }
+  second.click("Cut Lunch to 15 min")
+  store_unheard(first, saved_trip(second))
+  first.click(each("Cut Lunch to 15 min", "Drop Frog pond", "Move the bus to 12:50 pm"))
+  expect saved_trip(first) == saved_trip(second) and first.is_visible(out_of_date)
+}
