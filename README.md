@@ -53,6 +53,11 @@ real phone.
 - There's no warning if the device's clock goes back during a leg, which loses that much. If it then
   reads 0:00, *I'm here* does nothing, and she can cancel it and type a time.
 - *Throw it away* does nothing if another tab has touched the stopwatch since she was asked.
+- A time that she types ends another tab's stopwatch for that leg, without asking.
+- *Undo* after a drop does nothing if she has deleted the stop meanwhile, though it can still be pressed.
+- If the browser won't save, she's told only once, and a reload loses all that she has entered since.
+- A latest time that's too late is marked only by its color, and not at all in the copied text.
+- On a phone that's set to large text, words break in the checks, and some screens are too wide.
 
 ## What a drop saves
 
@@ -79,6 +84,7 @@ by it, so the next leg **takes on** its timed walk.
   away walking that the timetable counts, the question that she's asked first says so, even if waiting
   takes up the difference. If the day gets shorter, it says by how much. A leg that was timed from the
   deleted stop then takes on nothing, so the question names any other walks that go with it.
+- Moving a dropped stop can take its walk out of the day too, and she isn't warned of that.
 
 ## Same way back
 
@@ -93,7 +99,7 @@ The card for Bus home has this button wherever it has *Type a time*, and no othe
 - Her seconds are added first, and then stretched and rounded up once. Waiting, queues, time there and
   head counts aren't repeated.
 - The result is just like a time that she typed. It doesn't follow later changes to the route
-  until she presses the button again.
+  until she presses the button again, and isn't flagged as out of date.
 - If Bus home already has a time, she's asked first, and shown the old time and the new. The old time
   is her own, as on the card, without what it took on.
 - If the sum is over 24 hours, she's told so, and nothing changes.
@@ -221,8 +227,7 @@ site/src/app.stet.
 
 - **She has to say yes** before a stop is deleted, a running timing is canceled, or *Same way back*
   replaces a time. What each question says is only tested, and so is that *Same way back* doesn't ask
-  if there's no time to replace. A time that she types replaces another tab's stopwatch for that leg
-  without asking.
+  if there's no time to replace.
 - **She has to say yes before the trip is replaced,** unless it's the sample or the example, untouched.
   That it's compared with the right one of those is only tested.
 - **No screen drops a stop as if that were an ordinary edit,** which would skip the checks on a drop.
