@@ -190,3 +190,15 @@ test "she isn't scrolled to the checks if she's already changing them" {
   for _ in 0..3 { press_at(tab, was, true) }
   expect tab.value(stay) == "20"
 }
+
+test "the room that the offers leave goes as she scrolls up" {
+  set_time_limit(120s)
+  tab = Device.phone.open()
+  load(tab, sample.walked())
+  tab.click("Lunch: Complete")
+  scroll_until(tab, stay, 100.0)
+  enter(tab, stay, "15")
+  expect tab.bounding_box(css("body")).height > tab.bounding_box(css(".page")).height + 100.0
+  scroll_until(tab, stay, 600.0)
+  expect tab.bounding_box(css("body")).height == tab.bounding_box(css(".page")).height
+}
