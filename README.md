@@ -38,7 +38,7 @@ real phone.
 - Until a leg is timed or a count is given, a guess stands in for it, and the forecast says so.
 - When she changes a stay, a count, an answer or a setting under Class, the control that she's using or
   pressing stays where it is, and the page moves around it. That can leave blank room below the page,
-  until she scrolls up, or a line or two above it, until she goes to another stop or screen.
+  until she scrolls up, or a few lines above it, until she goes to another stop or screen.
 - Both clocks begin at the drop-off time. Hers counts only walking, and rests while she's at a stop.
 - A leg that no longer begins where she timed it from keeps its time, and is flagged until she retimes
   it or says that it's about the same. Dropping, moving or adding a stop can do that. A flagged stop
@@ -161,14 +161,14 @@ that each button calls the right rule, and that the page shows its answer, are o
   the bus's door takes one at a time, are only tested.
 - **A leg takes on just the walks that "What a drop saves" gives it,** and never a dropped stop's
   guess. One that was timed from the kept stop before it takes on nothing.
-- **Reminders are given for just the stops that the class makes or goes by,** once each and in order.
-  Which reminders a stop has, and which of them outlast a drop, are only tested.
+- **The stops that reminders come from are just those that the class makes or goes by,** once each and
+  in order. Which reminders a stop has, and which of them outlast a drop, are only tested.
 - **No drop loses her walking, if she timed the whole route in order.** That means every stop, even one
   that's now dropped, was timed from the stop just above it. The timetable then counts the sum of all
   her walks, whichever stops are dropped. While a stopwatch is on, that's only tested.
 - **The same way back is the sum of the timetable's walks out, to the second.** It misses no kept
   stop's walk, and counts no walk twice. If she timed the way out in order, it has the walks to the
-  stops that she dropped along it too. It never has a guess in it.
+  stops that she dropped along it too. Each of the walks that it adds has a time, so none is a guess.
 - **The same way back changes the walk to Bus home, and nothing else in the trip.** That walk is then
   timed from the kept stop before it. It's refused, with nothing changed, exactly when an earlier kept
   stop is untimed, the sum is over 24 hours, a stopwatch is on, or the old time or the new isn't the one
@@ -260,6 +260,7 @@ the rest of the printed layout and dark mode were only checked by hand.
 site/src/rules has the rules and their claims, with no vars or views, and its proofs/ has their helper
 lemmas. No code outside trip.stet can edit a trip's route or its stopwatch. site/src/dry_run.stet has
 the saved state, and site/src/views has the screens, with their styles and tests beside them.
+A control that sets a number or an answer calls `steady.hold` first, to keep its place on the screen.
 `stet prove` keeps its longer searches in proofs/found.
 
 It uses Stet's look, data_table, sortable, tabs, dialog, toasts and icons. It leaves out menus, since
