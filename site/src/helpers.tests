@@ -2,7 +2,7 @@ import json
 import test_tabs { BoundingBox, BrowserTab, css, in_row, open_blank_tab, wait }
 import ./rules/bookings { Booking }
 import ./rules/checks { Question }
-import ./rules/sample
+import ./rules/sample { lunch, pond }
 import ./rules/trip { Trip }
 
 pub fn shown(tab: BrowserTab, selector: Str) -> List<Text> { tab.texts(css(selector)) }
@@ -60,10 +60,10 @@ fn survey(tab: BrowserTab, stop: Str, seconds: Int, replies: [(Question, Str)]) 
 // The example with a wait at the pond, two broken times at lunch, and stops where no time works.
 pub fn booked_example() -> Trip {
   var trip = sample.walked()
-  trip.change_stop(4, :book(Booking { starts_at: 11 * 60 + 20 }))
-  trip.change_stop(5, :book(Booking { starts_at: 11 * 60 + 47, out_by: 12 * 60 + 20 }))
+  trip.change_stop(pond, :book(Booking { starts_at: 11 * 60 + 20 }))
+  trip.change_stop(lunch, :book(Booking { starts_at: 11 * 60 + 47, out_by: 12 * 60 + 20 }))
   trip.bus = 12 * 60 + 50
-  trip.open(4)
+  trip.open(pond)
   trip
 }
 

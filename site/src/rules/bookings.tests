@@ -1,9 +1,8 @@
 import json
 import ./route { bus_home_id, drop_off_id }
-import ./sample
+import ./sample { lunch }
 import ./trip { Trip }
 
-const lunch = 5
 const lunch_room = Booking { starts_at: 690, out_by: 720 }
 
 test are_in_order {

@@ -8,7 +8,8 @@ import ./clocks
 import ./pace { Pace }
 import ./reminders { stops_on_the_way }
 import ./rescues { rescues }
-import ./sample
+import ./route { bus_home_id, drop_off_id }
+import ./sample { Middle, lunch, pond, toilets, trail }
 import ./trip { Trip }
 
 // The sample's ids are 0 to 5, so the rest are stops that get added, or that aren't there.
@@ -66,17 +67,19 @@ data Leg { from: Int?, to: Int, seconds: Int = 0, is_paused: Bool = false }
 
 data Model {
   places: List<Place> = [
-    Place { id: 0, asks: [:curb, :gate], walk: 60, stay: 5 },
-    Place { id: 2, asks: [:stalls, :sinks], walk: 120, stay: 0 },
-    Place { id: 3, asks: [:narrows, :step_free], walk: 720, stay: 10 },
-    Place { id: 4, asks: [:viewers, :hazard], walk: 300, stay: 15 },
-    Place { id: 5, asks: [:shelter, :seats], walk: 240, stay: 30 },
-    Place { id: 1, asks: [:waiting], walk: 360, stay: 0 },
+    Place { id: drop_off_id, asks: [:curb, :gate], walk: 60, stay: 5 },
+    Place { id: toilets, asks: [:stalls, :sinks], walk: 120, stay: 0 },
+    Place { id: trail, asks: [:narrows, :step_free], walk: 720, stay: 10 },
+    Place { id: pond, asks: [:viewers, :hazard], walk: 300, stay: 15 },
+    Place { id: lunch, asks: [:shelter, :seats], walk: 240, stay: 30 },
+    Place { id: bus_home_id, asks: [:waiting], walk: 360, stay: 0 },
   ],
   next_id: Int = 6,
-  opened: Int = 0,
+  opened: Int = drop_off_id,
   leg: Leg? = none,
 }
+
+fn is_an_end(id: Int) -> Bool { id == drop_off_id or id == bus_home_id }
 
 fn is_counted(question: Question) -> Bool { question.text.starts_with("How many") }
 
@@ -166,12 +169,14 @@ fn Model.step(edit self, step: Step) {
     :same_way_back => if @leg is none {
       var seconds = 0
       for place in @places {
-        if place.id == 1 or place.is_dropped { continue }
+        if place.id == bus_home_id or place.is_dropped { continue }
         if not place.is_timed { return }
         seconds += @counted(place)
       }
 
-      if seconds <= 86_400 { @record(Leg { from: @previous(1), to: 1, seconds }) }
+      if seconds <= 86_400 {
+        @record(Leg { from: @previous(bus_home_id), to: bus_home_id, seconds })
+      }
     }
     :vouch_for(id) => {
       from = @previous(id)
@@ -187,14 +192,14 @@ fn Model.step(edit self, step: Step) {
       _ = place.replies.swap_remove(pick(place.asks, is_first))
     }
     :stay(id, minutes) => @places[@position(id) else return].stay = minutes
-    :book(id, starts_at, out_by) => if id > 1 {
+    :book(id, starts_at, out_by) => if not is_an_end(id) {
       edit place = @places[@position(id) else return]
       booking = booking_of(starts_at, out_by)
       place.starts_at = booking.starts_at
       place.out_by = booking.out_by
     }
     :open(id) => if not @places[@position(id) else return].is_dropped { @opened = id }
-    :drop(id) => if id > 1 and @leg?.to != id {
+    :drop(id) => if not is_an_end(id) and @leg?.to != id {
       at = @position(id) else return
       @places[at].is_dropped = true
       if @opened == id {
@@ -203,8 +208,8 @@ fn Model.step(edit self, step: Step) {
     }
     :restore(id) => @places[@position(id) else return].is_dropped = false
     :delete(id) => @places.retain(place => place.id != id or not place.is_dropped)
-    :move(id, before) => if id > 1
-        and before != 0
+    :move(id, before) => if not is_an_end(id)
+        and before != drop_off_id
         and before != id
         and @position(before) is not none {
       moved = @places.remove(@position(id) else return)
@@ -238,7 +243,7 @@ fn minutes_for_all(pace: Pace, at_once: Int, seconds_each: Int) -> Int {
 fn Place.minutes(self, pace: Pace) -> Int {
   var minutes = @stay + minutes_for_all(pace, 1, pace.head_count)
   single_file = minutes_for_all(pace, 1, pace.single_file)
-  if @id <= 1 { minutes += single_file }
+  if is_an_end(@id) { minutes += single_file }
   for question in @asks {
     reply = @replies.get(question)
     minutes += match question {
@@ -387,7 +392,7 @@ test "whatever she does, no guess has a part in a time that's recorded" (
 ) {
   set_time_limit(120s)
   var trip = sample.unwalked()
-  for id in 0..=5 {
+  for id in drop_off_id..=lunch {
     if not untimed.has(id) { trip.enter_time(id, 100) }
   }
 
@@ -402,8 +407,6 @@ test "whatever she does, no guess has a part in a time that's recorded" (
 }
 
 // These steps are all about the stops on the way, so runs of dropped stops are common.
-type Middle = Int where 2 <= it <= 5
-
 type Rethink =
   | drop(Middle)
   | restore(Middle)
@@ -438,11 +441,11 @@ test "however she rethinks the route, the walking that's counted agrees with the
 ) {
   set_time_limit(120s)
   var steps = List<Step>()
-  for id in 0..=5 {
+  for id in drop_off_id..=lunch {
     if id != untimed { steps.push(:enter_time(id, 101 + 200 * id)) }
   }
 
-  steps.extend([:drop(dropped.0), :drop(dropped.1), :drop(dropped.2), :open(1)])
+  steps.extend([:drop(dropped.0), :drop(dropped.1), :drop(dropped.2), :open(bus_home_id)])
   steps.append(rethinks.flat_map(rethink => rethink.steps()))
 
   var trip = sample.unwalked(), model = Model {}
@@ -503,7 +506,8 @@ fn Model.offers(self, pace: Pace, bus: Int) -> List<Offer> {
   for at, place in places { found.push(best_cut(visits, at, place, bus)) }
   for place in places {
     is_booked = place.starts_at is not none or place.out_by is not none
-    if place.id is 0 | 1 | 2 | 5 or is_booked or @leg?.to == place.id { continue }
+    is_needed = is_an_end(place.id) or place.id == toilets or place.id == lunch
+    if is_needed or is_booked or @leg?.to == place.id { continue }
     var tried = copy self
     tried.places[@position(place.id) else panic("there's no such place")].is_dropped = true
     spare = time_to_spare(tried.visits(pace), bus) else continue

@@ -1,5 +1,5 @@
 import ./pace { Pace }
-import ./sample
+import ./sample { pond, trail }
 
 type Lateness = Int where 1 <= it <= 60
 
@@ -11,7 +11,7 @@ test "each rescue leaves just the time to spare that it promises" (
   now = Moment.from_ms(1_000_000_000)
   var trip = sample.unwalked()
   trip.pace = pace
-  if is_walking { trip.set_off(3, now - 20m) }
+  if is_walking { trip.set_off(trail, now - 20m) }
   trip.bus = (trip.timetable(now).finish - late).clamp(0, 1439)
 
   for rescue in rescues(trip, now) {
@@ -50,14 +50,14 @@ test "the ways to make up two minutes, worked out by hand" {
 test "a booking isn't offered a move that would take it past midnight" {
   (out_by, moves) = each((23 * 60 + 54, 1), (23 * 60 + 55, 0))
   var trip = sample.unwalked()
-  trip.change_stop(4, :book(Booking { starts_at: 10 * 60 + 47, out_by }))
+  trip.change_stop(pond, :book(Booking { starts_at: 10 * 60 + 47, out_by }))
   expect rescues(trip, Moment.from_ms(0)).count(it => it.remedy is :rebook(_, _, _)) == moves
 }
 
 test "an offer isn't carried out once a leg has run on too long for it" {
   start = Moment.from_ms(0)
   var trip = sample.walked()
-  trip.set_off(3, start)
+  trip.set_off(trail, start)
   was = copy trip
   for offer in rescues(was, start) { expect offer.carry_out(edit trip, start + 30m) is none }
   expect trip == was

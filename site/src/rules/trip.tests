@@ -1,9 +1,5 @@
 import json
-import ./sample
-
-const toilets = 2
-const trail = 3
-const pond = 4
+import ./sample { lunch, pond, toilets, trail }
 
 fn at(seconds: Int) -> Moment { Moment.from_ms(1_000_000_000 + seconds * 1000) }
 
@@ -96,7 +92,7 @@ test "walks that add up to more than a day all count" {
 // Neither an unanswered check nor the flag on the pond holds it up.
 test "the way back waits for an untimed leg that's kept, and not for one that's dropped" {
   var trip = sample.unwalked()
-  for id in [drop_off_id, toilets, pond, 5] { trip.enter_time(id, 131) }
+  for id in [drop_off_id, toilets, pond, lunch] { trip.enter_time(id, 131) }
   expect trip.way_back() is none
   trip.drop_stop(trail)
   expect trip.way_back() == WayBack { seconds: 4 * 131, replaces: none }

@@ -1,6 +1,6 @@
 import test_tabs { BrowserTab, css, open_tab, wait }
 import ../helpers { book, booked_example, column, load, shown, type_time }
-import ../rules/sample
+import ../rules/sample { lunch, pond, toilets }
 import ../screens { Screen }
 
 with test_tabs
@@ -262,7 +262,7 @@ test "with bookings and a long name, every screen and the form fit a small phone
   set_time_limit(120s)
   name = "Sandwichesandapples".repeat(3)
   var trip = booked_example()
-  trip.change_stop(5, :rename(name))
+  trip.change_stop(lunch, :rename(name))
   tab = open_tab("/")
   tab.resize(340, 640)
   load(tab, trip)
@@ -282,7 +282,7 @@ test "with bookings and a long name, every screen and the form fit a small phone
 test "on a phone, news of a broken booking leaves the big button in reach" {
   set_time_limit(120s)
   var trip = sample.unwalked()
-  trip.change_stop(4, :book(Booking { starts_at: 10 * 60 + 47 }))
+  trip.change_stop(pond, :book(Booking { starts_at: 10 * 60 + 47 }))
   tab = open_tab("/")
   tab.resize(375, 660)
   load(tab, trip)
@@ -293,7 +293,7 @@ test "on a phone, news of a broken booking leaves the big button in reach" {
 test "on a phone, a long list of broken times scrolls out of the way" {
   set_time_limit(120s)
   var trip = sample.unwalked()
-  for id in 2..=5 {
+  for id in toilets..=lunch {
     trip.change_stop(id, :book(Booking { starts_at: 570, out_by: 580 }))
   }
 

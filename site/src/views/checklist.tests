@@ -1,5 +1,6 @@
 import test_tabs { BrowserTab, css }
 import ../helpers { load, open_on, press_at, saved_trip, scroll_until, shown, type_time }
+import ../rules/sample { lunch }
 
 with test_tabs
 
@@ -27,7 +28,7 @@ test "three presses in one place move the stay by 15 minutes, and change nothing
   ] {
     for _ in 0..3 { press_at(tab, button, is_phone) }
     expect tab.value(stay) == "{minutes}" and tab.is_visible(verdict)
-    expected.change_stop(5, :stay(minutes))
+    expected.change_stop(lunch, :stay(minutes))
     expect saved_trip(tab) == expected
   }
 }

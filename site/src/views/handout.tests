@@ -1,6 +1,6 @@
 import test_tabs { BrowserTab, open_tab }
 import ../helpers { enter, load, shown, type_time, walk_whole_route }
-import ../rules/sample
+import ../rules/sample { Middle, lunch, pond, toilets, trail }
 
 test "her findings are listed, and copied along with the times" with test_tabs {
   set_time_limit(120s)
@@ -100,7 +100,6 @@ test "the copied sample marks each guess, and isn't called an example" with test
 
 test "the copied text has each warning that the page has, in its place" with test_tabs {
   set_time_limit(120s)
-  (trail, pond) = (3, 4)
   var trip = if each(false, true) { sample.walked() } else { sample.unwalked() }
   trip.enter_time(each(trail, pond), 100)
   if each(false, true) { trip.change_stop(pond, :unanswer(:hazard)) }
@@ -176,7 +175,7 @@ test "a dropped stop's steps are still mentioned, but not its rain or its mats" 
   set_time_limit(120s)
   var trip = sample.walked()
   is_trail = each(false, true)
-  trip.drop_stop(if is_trail { 3 } else { 5 })
+  trip.drop_stop(if is_trail { trail } else { lunch })
   tab = open_tab("/")
   load(tab, trip)
   if is_trail {
@@ -189,16 +188,14 @@ test "a dropped stop's steps are still mentioned, but not its rain or its mats" 
 test "dropped stops that were never timed are passed too, in the route's order" with test_tabs {
   set_time_limit(120s)
   var trip = sample.unwalked()
-  trip.change_stop(3, :answer(:step_free, :no))
-  trip.change_stop(4, :answer(:hazard, :yes))
-  trip.change_stop(4, :answer(:viewers, :count(0)))
-  for id in [4, 3] { trip.drop_stop(id) }
+  trip.change_stop(trail, :answer(:step_free, :no))
+  trip.change_stop(pond, :answer(:hazard, :yes))
+  trip.change_stop(pond, :answer(:viewers, :count(0)))
+  for id in [pond, trail] { trip.drop_stop(id) }
   tab = open_tab("/")
   load(tab, trip)
   expect_reminders(tab, ["Passing Woodland trail", steps, "Passing Frog pond", edge])
 }
-
-type Middle = Int where 2 <= it <= 5
 
 type Rethink =
   | drop(Middle)
@@ -212,7 +209,7 @@ test "if the timetable counts the walk to a stop, her helpers hear of its danger
 ) {
   now = Moment.from_ms(1_000_000_000)
   var trip = sample.walked()
-  for id in 2..=5 { trip.change_stop(id, :note("Note {id}")) }
+  for id in toilets..=lunch { trip.change_stop(id, :note("Note {id}")) }
   for rethink in rethinks {
     match rethink {
       :drop(id) => trip.drop_stop(id)
@@ -226,12 +223,12 @@ test "if the timetable counts the walk to a stop, her helpers hear of its danger
     text = message(trip, day)
     for stop in day.rows.flat_map(row => row.taken_on + [row.stop]) {
       for (id, line) in [
-        (2, "Note 2"),
-        (3, "Note 3"),
-        (3, steps),
-        (4, "Note 4"),
-        (4, edge),
-        (5, "Note 5"),
+        (toilets, "Note {toilets}"),
+        (trail, "Note {trail}"),
+        (trail, steps),
+        (pond, "Note {pond}"),
+        (pond, edge),
+        (lunch, "Note {lunch}"),
       ] {
         if id == stop.id { expect text.lines().count(it => it == line) == 1 }
       }

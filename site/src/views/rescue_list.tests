@@ -1,7 +1,7 @@
 import test_tabs { BrowserTab, css, open_tab, wait }
 import ../helpers { answer, book, enter, load, saved_trip, shown, store_unheard, type_time }
 import ../rules/bookings { Booking }
-import ../rules/sample
+import ../rules/sample { Middle, lunch, pond }
 import ../rules/stops { Change }
 import ../rules/trip { Trip }
 
@@ -131,7 +131,7 @@ test "she's told that nothing would do if the day ends too late for any bus" wit
 
 test "each offer around a booking leaves just the time that it says" with test_tabs {
   set_time_limit(120s)
-  (pond, lunch, expected) = each(
+  (pond_starts, lunch_starts, expected) = each(
     (
       "10:47",
       "",
@@ -162,8 +162,8 @@ test "each offer around a booking leaves just the time that it says" with test_t
   )
   tab = open_tab("/")
   tab.click("Route")
-  book(tab, "Frog pond", starts_at: pond)
-  book(tab, "Lunch", starts_at: lunch)
+  book(tab, "Frog pond", starts_at: pond_starts)
+  book(tab, "Lunch", starts_at: lunch_starts)
   tab.click("Walk")
   expect offers(tab) == expected.map(((label, spare)) => "{label}: {spare} min to spare")
 
@@ -214,12 +214,12 @@ const out_of_date =
 test "an offer that's out of date doesn't drop a booked stop, or lengthen a stay" with test_tabs {
   (id, change, offer, verdict) = each(
     (
-      4,
+      pond,
       Change.book(Booking { starts_at: 11 * 60 + 20 }),
       "Drop Frog pond",
       "They'd miss the bus by 11 min",
     ),
-    (5, Change.stay(10), "Cut Lunch to 15 min", "They'd make it, with 13 min to spare"),
+    (lunch, Change.stay(10), "Cut Lunch to 15 min", "They'd make it, with 13 min to spare"),
   )
   tab = open_tab("/")
   tab.click("Show a finished example")
@@ -231,7 +231,6 @@ test "an offer that's out of date doesn't drop a booked stop, or lengthen a stay
   expect tab.is_visible(out_of_date)
 }
 
-type Middle = Int where 2 <= it <= 5
 type Minutes = Int where 0 <= it <= 40
 type Position = Int where 0 <= it <= 9
 
@@ -276,7 +275,7 @@ test "whatever another tab did, an offer is carried out only if a fresh tab woul
   set_time_limit(120s)
   var older = sample.walked()
   if has_booking {
-    older.change_stop(5, :book(Booking { starts_at: 11 * 60 + 45 }))
+    older.change_stop(lunch, :book(Booking { starts_at: 11 * 60 + 45 }))
     older.bus = 12 * 60 + 40
   }
 
@@ -305,7 +304,7 @@ test "a double tap on an offer that's out of date doesn't take the one that repl
   tab = open_tab("/")
   tab.click("Show a finished example")
   var newer = sample.walked()
-  newer.change_stop(5, :stay(31))
+  newer.change_stop(lunch, :stay(31))
   store_unheard(tab, newer)
   tab.double_click("Drop Frog pond")
   expect saved_trip(tab) == newer and tab.is_visible(out_of_date)

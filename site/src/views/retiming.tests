@@ -1,6 +1,6 @@
 import test_tabs { BrowserTab, css, open_tab, wait }
 import ../helpers { enter, load, open_on, saved_trip, shown, store_unheard, type_time }
-import ../rules/sample
+import ../rules/sample { Middle, trail }
 
 with test_tabs
 
@@ -85,7 +85,12 @@ test "the button goes for good once the time changes again, or any stopwatch sta
 test "a tab that's out of date doesn't put its old time over a newer one" {
   tab = slip_at_the_trail()
   var newer = saved_trip(tab)
-  if each(false, true) { newer.enter_time(3, 900) } else { newer.set_off(3, Moment.from_ms(0)) }
+  if each(false, true) {
+    newer.enter_time(trail, 900)
+  } else {
+    newer.set_off(trail, Moment.from_ms(0))
+  }
+
   store_unheard(tab, newer)
   tab.click("Back to 17:25")
   expect saved_trip(tab) == newer and ways_back(tab) == []
@@ -108,7 +113,6 @@ test "on a phone the button is in sight after she arrives, and a double tap on i
   expect saved_trip(tab) == expected and tab.count(css("dialog")) == 0
 }
 
-type Middle = Int where 2 <= it <= 5
 type Position = Int where 0 <= it <= 5
 
 test "no time is lost to the stopwatch for good, on any route" (

@@ -5,7 +5,8 @@ import random
 import test_tabs { BrowserTab, css, in_row, wait }
 import ../helpers { enter, load, open_on, press_at, saved_trip, scroll_until }
 import ../rules/bookings { Booking }
-import ../rules/sample
+import ../rules/route { drop_off_id }
+import ../rules/sample { lunch, pond }
 import ../rules/trip { Trip }
 
 with test_tabs
@@ -149,8 +150,8 @@ test "a press that ends her typing does just what it would after Enter" {
 test "a mouse that rests on a button while she types still presses it" {
   set_time_limit(120s)
   var trip = sample.walked()
-  trip.change_stop(5, :book(Booking { starts_at: 11 * 60 + 40, out_by: 12 * 60 + 15 }))
-  trip.open(4)
+  trip.change_stop(lunch, :book(Booking { starts_at: 11 * 60 + 40, out_by: 12 * 60 + 15 }))
+  trip.open(pond)
   tab = Device.tall.open()
   load(tab, trip)
   tab.type(stay, "")
@@ -162,7 +163,7 @@ test "a mouse that rests on a button while she types still presses it" {
   expect tab.count(css(".forecast li")) == 0
   expect (tab.bounding_box(first_stop).y - was.y).abs() < 1.5
   tab.pointer_up()
-  expect saved_trip(tab).opened == 0
+  expect saved_trip(tab).opened == drop_off_id
 
   // The room that was made for that goes with the card.
   expect tab.bounding_box(css(".page")).y == 0.0

@@ -1,6 +1,6 @@
 import test_tabs { BrowserTab, css, open_tab, wait }
 import ../helpers { book, column, load, shown, type_time }
-import ../rules/sample
+import ../rules/sample { pond, trail }
 
 with test_tabs
 
@@ -104,7 +104,6 @@ test "if waiting takes up part of a lost walk, she's told only of the rest" {
 }
 
 test "she's warned of a lost walk that rounding hides, or whose place a longer one takes" {
-  (trail, pond) = (3, 4)
   var trip = sample.unwalked()
   if each(false, true) {
     trip.enter_time(trail, 900)
@@ -184,10 +183,10 @@ test "a walk that's carried on keeps what it took on, and a retiming starts from
 test "a long name and a long walk that are taken on still fit a small phone" {
   set_time_limit(120s)
   var trip = sample.walked()
-  trip.change_stop(3, :rename("Oaksandashesandelms".repeat(3)))
-  trip.enter_time(4, 36_000)
-  trip.drop_stop(3)
-  trip.open(4)
+  trip.change_stop(trail, :rename("Oaksandashesandelms".repeat(3)))
+  trip.enter_time(pond, 36_000)
+  trip.drop_stop(trail)
+  trip.open(pond)
   tab = open_tab("/")
   tab.resize(340, 640)
   load(tab, trip)

@@ -1,6 +1,7 @@
 import test_tabs { open_tab }
 import ../helpers { load, saved_trip }
 import ../rules/pace { WalkSeconds }
+import ../rules/route { drop_off_id }
 import ../rules/sample
 
 // A walk takes at least a second.
@@ -10,7 +11,7 @@ test "any time that a walk can have is shown, and is saved as it was" (seconds: 
     with test_tabs {
   set_time_limit(120s)
   var trip = sample.unwalked()
-  trip.enter_time(0, seconds)
+  trip.enter_time(drop_off_id, seconds)
   tab = open_tab("/")
   load(tab, trip)
   tab.click("Type a time")

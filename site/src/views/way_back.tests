@@ -1,6 +1,7 @@
 import test_tabs { BrowserTab, css, open_tab, wait }
 import ../helpers { answer, book, column, load, saved_trip, shown, type_time }
-import ../rules/sample
+import ../rules/route { bus_home_id, drop_off_id }
+import ../rules/sample { lunch, pond, toilets, trail }
 import ../rules/trip { Trip }
 
 with test_tabs
@@ -16,7 +17,7 @@ fn example() -> BrowserTab {
 fn timed_out() -> Trip {
   var trip = sample.unwalked()
   for stop in sample.unwalked().route.untimed_out() { trip.enter_time(stop.id, stop.guess) }
-  trip.open(1)
+  trip.open(bus_home_id)
   trip
 }
 
@@ -141,8 +142,8 @@ test "like Type a time, it's away while any stopwatch is on" {
 
 test "she's told if the walks out come to over 24 hours, and nothing changes" {
   var trip = each(timed_out(), sample.walked())
-  for id in [3, 4] { trip.enter_time(id, 12 * 60 * 60) }
-  trip.open(1)
+  for id in [trail, pond] { trip.enter_time(id, 12 * 60 * 60) }
+  trip.open(bus_home_id)
   tab = open_tab("/")
   load(tab, trip)
   tab.click("Same way back")
@@ -184,7 +185,7 @@ test "a late yes keeps whatever else another tab has entered" {
 test "the button is as easy to press as Type a time, and it and its question fit a small phone" {
   set_time_limit(120s)
   var trip = timed_out()
-  trip.enter_time(3, 23 * 60 * 60)
+  trip.enter_time(trail, 23 * 60 * 60)
   tab = open_tab("/")
   tab.resize(340, 640)
   load(tab, trip)
@@ -228,8 +229,11 @@ test "a stop that she skipped holds it up, until she times it or drops it" {
     for question, reply in stop.answers { trip.change_stop(stop.id, :answer(question, reply)) }
   }
 
-  for (id, seconds) in [(0, 74), (2, 131), (4, 322), (5, 265)] { trip.enter_time(id, seconds) }
-  trip.open(1)
+  for (id, seconds) in [(drop_off_id, 74), (toilets, 131), (pond, 322), (lunch, 265)] {
+    trip.enter_time(id, seconds)
+  }
+
+  trip.open(bus_home_id)
   tab = open_tab("/")
   load(tab, trip)
   tab.click("Same way back")
