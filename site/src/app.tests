@@ -1,6 +1,6 @@
 import json
 import test_tabs { BrowserTab, css, open_tab, wait }
-import ./helpers { enter, load, saved_trip, shown }
+import ./helpers { enter, load, open_example, saved_trip, shown }
 import ./rules/bookings { Booking }
 import ./rules/sample
 import ./rules/trip { Trip }
@@ -10,9 +10,8 @@ with test_tabs
 
 test "every screen fits a small phone, even with a long name" {
   set_time_limit(120s)
-  tab = open_tab("/")
+  tab = open_example()
   tab.resize(340, 640)
-  tab.click("Show a finished example")
   tab.click("Route")
   enter(tab, "Name of Frog pond", "Frogsandtoadsandnewts".repeat(3))
   for screen in Screen.all {
@@ -121,7 +120,6 @@ test "what's typed in any field outlasts a reload, though she hasn't left the fi
 
 test "the page survives random steps" {
   set_time_limit(120s)
-  tab = open_tab("/")
-  if each(false, true) { tab.click("Show a finished example") }
+  tab = if each(false, true) { open_example() } else { open_tab("/") }
   tab.run_random_steps(60)
 }

@@ -82,6 +82,17 @@ pub fn saved_trip(tab: BrowserTab) -> Trip {
   json.decode<Trip>(tab.stored(:unsent, "trip") else panic("nothing was saved"))
 }
 
+// The timetable has to be showing.
+pub fn copied_text(tab: BrowserTab) -> Text {
+  tab.click("Copy as text")
+  tab.copied() else panic("nothing was copied")
+}
+
+// The lines of each paragraph of the copied text. The first is about the whole day.
+pub fn copied_parts(tab: BrowserTab) -> List<List<Text>> {
+  copied_text(tab).split_text("\n\n").list().map(part => part.lines().map(line => Text(line)))
+}
+
 // She comes with a mouse at 1280 by 800, or with a phone.
 pub fn open_on(is_phone: Bool) -> BrowserTab {
   tab = open_blank_tab()
@@ -91,6 +102,20 @@ pub fn open_on(is_phone: Bool) -> BrowserTab {
   }
 
   tab.visit("/")
+  tab
+}
+
+// Opens the finished example, which shows Bus home. She then drops each of `without` from its card,
+// and goes to the card of `at`. Her walks are 1:14, 2:11, 17:25, 5:22, 4:25 and 7:38.
+pub fn open_example(without: [Str] = [], at: Str? = none, is_phone: Bool = false) -> BrowserTab {
+  tab = open_on(is_phone)
+  tab.click("Show a finished example")
+  for name in without {
+    tab.click("{name}: Complete")
+    tab.click("Drop this stop")
+  }
+
+  if at is some(name) { tab.click("{name}: Complete") }
   tab
 }
 

@@ -1,5 +1,8 @@
 import test_tabs { BrowserTab, css, open_tab, wait }
-import ../helpers { book, booked_example, column, load, shown, type_time }
+import ../helpers {
+  book, booked_example, column, copied_parts, load, open_example, saved_trip, shown, store_unheard,
+  type_time,
+}
 import ../rules/sample { lunch, pond, toilets }
 import ../screens { Screen }
 
@@ -50,10 +53,10 @@ test "times that are out of order are refused, and the old booking stays" {
 test "a tab that's out of date doesn't undo the other time" {
   tab = sample_at("Lunch")
   book(tab, "Lunch", starts_at: "11:10")
-  newer = tab.stored(:unsent, "trip")
+  newer = saved_trip(tab)
   book(tab, "Lunch", starts_at: "11:00")
   tab.click(each("Walk", "Route"))
-  tab.store(:unsent, "trip", newer, is_heard: false)
+  store_unheard(tab, newer)
   book(tab, "Lunch", out_by: "12:00")
   expect shown(tab, ".booking b") == ["Starts at 11:10 am", "Out by 12:00 pm"]
 }
@@ -89,13 +92,6 @@ test "a time can be typed a key at a time, and a half-typed one is neither saved
   expect shown(tab, "dialog, .booking b") == ["Starts at 11:00 am"]
 }
 
-// The copied text's lines for one stop, counting from 1. Those for the whole day come before them.
-fn copied_part(tab: BrowserTab, number: Int) -> List<Text> {
-  tab.click("Copy as text")
-  text = tab.copied() else panic("nothing was copied")
-  text.split_text("\n\n").list()[number].lines().map(line => Text(line))
-}
-
 test "a class that's early for the pond waits, and the day still adds up" {
   booked = "Starts at 11:00 am, after a wait of 10 min"
   tab = sample_at("Frog pond")
@@ -113,7 +109,7 @@ test "a class that's early for the pond waits, and the day still adds up" {
   bar = css(".day-chart svg:nth-of-type(4) .part-wait")
   expect tab.attribute(bar, "x") == "650" and tab.attribute(bar, "width") == "10"
   expect tab.attribute(css(".day-chart svg:nth-of-type(4) .part-queues"), "x") == "660"
-  expect copied_part(tab, 4) == [
+  expect copied_parts(tab)[4] == [
     "10:50 am to 11:20 am: Frog pond",
     "Leave by 11:34 am at the latest.",
     "Not timed.",
@@ -149,9 +145,7 @@ test "a booking doesn't count while its stop is dropped, or once it's cleared" {
 }
 
 test "the card's sum and the children's clock count the wait, and her clock doesn't" {
-  tab = open_tab("/")
-  tab.click("Show a finished example")
-  tab.click("Frog pond: Complete")
+  tab = open_example(at: "Frog pond")
   expect shown(tab, ".scene time") == ["9:56 am", "11:38 am"]
   book(tab, "Frog pond", starts_at: "11:20")
   expect shown(tab, ".cost-sum dd") == ["10", "4", "5", "15", "2", "36"]
@@ -186,7 +180,7 @@ test "each broken time is listed in the route's order, on the page and in the co
     "1 min late leaving Lunch.",
   ]
   expect shown(tab, ".forecast li") == broken
-  copied = copied_part(tab, 0)
+  copied = copied_parts(tab)[0]
   expect copied[2] == "{misses_a_booking}. A guess so far: 0 of 6 stops complete."
   expect copied[3..] == broken
 }
@@ -230,10 +224,10 @@ test "no time works before a lunch that doesn't fit its own booking" {
   expect latest_times(tab) == "{"No time works, ".repeat(4)}12:00 pm, 12:30 pm"
   expect tab.count(css(".too-late")) == 5
   for number in 1..=4 {
-    expect copied_part(tab, number)[1..] == ["No time works.", "Not timed."]
+    expect copied_parts(tab)[number][1..] == ["No time works.", "Not timed."]
   }
 
-  expect copied_part(tab, 5) == [
+  expect copied_parts(tab)[5] == [
     "11:18 am to 12:02 pm: Lunch",
     "Leave by 12:00 pm at the latest.",
     "Not timed.",

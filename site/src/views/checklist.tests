@@ -1,23 +1,18 @@
 import test_tabs { BrowserTab, css }
-import ../helpers { load, open_on, press_at, saved_trip, scroll_until, shown, type_time }
+import ../helpers {
+  load, open_example, open_on, press_at, saved_trip, scroll_until, shown, type_time,
+}
 import ../rules/sample { lunch }
 
 with test_tabs
 
 const stay = "Minutes to spend here"
 
-fn example_at_lunch(is_phone: Bool) -> BrowserTab {
-  tab = open_on(is_phone)
-  tab.click("Show a finished example")
-  tab.click("Lunch: Complete")
-  tab
-}
-
 // A height of 0 is as far down as the page goes.
 test "three presses in one place move the stay by 15 minutes, and change nothing else" {
   set_time_limit(300s)
   (is_phone, height) = each((false, 0), (true, 100), (true, 260), (true, 350), (true, 640))
-  tab = example_at_lunch(is_phone)
+  tab = open_example(at: "Lunch", is_phone: is_phone)
   scroll_until(tab, stay, F64(height))
   (less, more) = (tab.bounding_box("Less: {stay}"), tab.bounding_box("More: {stay}"))
   var expected = saved_trip(tab)
@@ -52,7 +47,7 @@ test "one tap saves a typed stay that gets them onto the bus, and starts the nex
 test "a press on + counts from the stay that she has just typed" {
   set_time_limit(120s)
   is_phone = each(false, true)
-  tab = example_at_lunch(is_phone)
+  tab = open_example(at: "Lunch", is_phone: is_phone)
   scroll_until(tab, stay, 260.0)
   tab.type(stay, "20")
   press_at(tab, tab.bounding_box("More: {stay}"), is_phone)

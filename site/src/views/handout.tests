@@ -1,5 +1,7 @@
 import test_tabs { BrowserTab, open_tab }
-import ../helpers { enter, load, shown, type_time, walk_whole_route }
+import ../helpers {
+  copied_parts, copied_text, enter, load, open_example, shown, type_time, walk_whole_route,
+}
 import ../rules/sample { Middle, lunch, pond, toilets, trail }
 
 test "her findings are listed, and copied along with the times" with test_tabs {
@@ -20,8 +22,7 @@ test "her findings are listed, and copied along with the times" with test_tabs {
     "Bus home",
     "Bay 2",
   ]
-  tab.click("Copy as text")
-  expect tab.copied() == """
+  expect copied_text(tab) == """
     Willow Creek Nature Center
     Drop-off at 9:30 am, and the bus home at 12:30 pm.
     They'd make it, with 28 min to spare. The route has changed: 1 walk to retime.
@@ -53,8 +54,7 @@ test "her findings are listed, and copied along with the times" with test_tabs {
 
 test "the mats are counted for her own class, wherever they're mentioned" with test_tabs {
   fewer_mats = "Bring mats for 3 to sit on."
-  tab = open_tab("/")
-  tab.click("Show a finished example")
+  tab = open_example()
   tab.click("Class")
   enter(tab, "Children", "27")
   tab.click("Walk")
@@ -62,29 +62,24 @@ test "the mats are counted for her own class, wherever they're mentioned" with t
   expect tab.is_visible(fewer_mats)
   tab.click("Timetable")
   expect tab.is_visible(fewer_mats)
-  tab.click("Copy as text")
-  expect tab.copied() is some(text) and text.contains(fewer_mats)
+  expect copied_text(tab).contains(fewer_mats)
 }
 
 test "the copied example says that it's one, and marks the walk that took on another"
     with test_tabs {
-  tab = open_tab("/")
-  tab.click("Show a finished example")
+  tab = open_example()
   tab.click("Drop Woodland trail")
   tab.click("Timetable")
-  tab.click("Copy as text")
-  text = tab.copied() else panic("nothing was copied")
-  expect text.lines()[1] == "These times are only an example."
-  expect text.split_text("\n\n").list()[3..5].join("\n\n") == """
-    Passing Woodland trail
-    Ask about a path with no steps.
-
-    11:01 am to 11:23 am: Frog pond
-    Leave by 11:31 am at the latest.
-    Needs retiming.
-    Includes the walk to Woodland trail.
-    Keep an adult between the children and the edge.
-    """
+  parts = copied_parts(tab)
+  expect parts[0][1] == "These times are only an example."
+  expect parts[3] == ["Passing Woodland trail", "Ask about a path with no steps."]
+  expect parts[4] == [
+    "11:01 am to 11:23 am: Frog pond",
+    "Leave by 11:31 am at the latest.",
+    "Needs retiming.",
+    "Includes the walk to Woodland trail.",
+    "Keep an adult between the children and the edge.",
+  ]
 }
 
 test "the copied sample marks each guess, and isn't called an example" with test_tabs {
@@ -92,8 +87,7 @@ test "the copied sample marks each guess, and isn't called an example" with test
   tab.click("Route")
   tab.click("Drop Woodland trail")
   tab.click("Timetable")
-  tab.click("Copy as text")
-  text = tab.copied() else panic("nothing was copied")
+  text = copied_text(tab)
   expect text.lines().count(line => line == "Not timed.") == 5
   expect not text.contains("example") and not text.contains("Includes")
 }
@@ -108,10 +102,7 @@ test "the copied text has each warning that the page has, in its place" with tes
   tab = open_tab("/")
   load(tab, trip)
   tab.click("Timetable")
-  tab.click("Copy as text")
-  text = tab.copied() else panic("nothing was copied")
-  paragraphs = text.split_text("\n\n").list().filter(part => not part.starts_with("Passing"))
-  parts = paragraphs.map(part => part.lines().map(line => Text(line)))
+  parts = copied_parts(tab).filter(part => not part[0].starts_with("Passing"))
 
   // The place comes before the notice, and the bus and the forecast after it.
   expect parts[0][1..parts[0].size - 2] == shown(tab, ".example p")
@@ -136,8 +127,7 @@ fn expect_reminders(tab: BrowserTab, expected: [Str]) {
     expect shown(tab, ".reminder h3, .reminder p") == expected.map(line => Text(line))
   }
 
-  tab.click("Copy as text")
-  text = tab.copied() else panic("nothing was copied")
+  text = copied_text(tab)
   is_sought = [edge, steps, rain, mats, wasps]
   expect text.lines().filter(line => is_sought.has(line) or line.starts_with("Passing"))
     == expected.filter(line => is_sought.has(line) or line.starts_with("Passing"))
@@ -145,9 +135,7 @@ fn expect_reminders(tab: BrowserTab, expected: [Str]) {
 
 test "a dropped stop's edge and her note stay for as long as a leg goes by it" with test_tabs {
   set_time_limit(120s)
-  tab = open_tab("/")
-  tab.click("Show a finished example")
-  tab.click("Frog pond: Complete")
+  tab = open_example(at: "Frog pond")
   tab.type("Notes", wasps)
   tab.click("Drop Frog pond")
   expect tab.is_visible("They'd make it, with 15 min to spare")

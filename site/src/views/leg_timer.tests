@@ -1,5 +1,5 @@
 import test_tabs { open_tab, wait }
-import ../helpers { answer, enter, shown, type_time }
+import ../helpers { answer, enter, saved_trip, shown, store_unheard, type_time }
 
 with test_tabs
 
@@ -128,7 +128,7 @@ test "a tab that hasn't heard of the next walk can't throw it away" {
 
   type_time(awake, 0, 20)
   awake.click("Start walking to Toilets")
-  asleep.store(:unsent, "trip", awake.stored(:unsent, "trip"), is_heard: false)
+  store_unheard(asleep, saved_trip(awake))
   wait(30s)
   asleep.click("Throw it away")
   asleep.reload()

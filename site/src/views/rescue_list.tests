@@ -1,5 +1,7 @@
 import test_tabs { BrowserTab, css, open_tab, wait }
-import ../helpers { answer, book, enter, load, saved_trip, shown, store_unheard, type_time }
+import ../helpers {
+  answer, book, enter, load, open_example, saved_trip, shown, store_unheard, type_time,
+}
 import ../rules/bookings { Booking }
 import ../rules/sample { Middle, lunch, pond }
 import ../rules/stops { Change }
@@ -50,8 +52,7 @@ test "as a leg runs over, no button turns into a different remedy" with test_tab
 }
 
 test "dropping the trail doesn't save the walk that still leads to the pond" with test_tabs {
-  tab = open_tab("/")
-  tab.click("Show a finished example")
+  tab = open_example()
   expect shown(tab, `[aria-label="Drop Woodland trail"] .success`) == ["8 min to spare"]
   expect shown(tab, `[aria-label="Drop Frog pond"] .success`) == ["15 min to spare"]
 
@@ -106,9 +107,7 @@ test "a lunch that overruns its booking is cut by just enough" with test_tabs {
 }
 
 test "a drop is offered only if it would get them to the talk in time" with test_tabs {
-  tab = open_tab("/")
-  tab.click("Show a finished example")
-  tab.click("Frog pond: Complete")
+  tab = open_example(at: "Frog pond")
   book(tab, "Frog pond", starts_at: "11:00")
   expect shown(tab, ".forecast [role=status], .forecast li, .rescues h2")
     == ["They'd miss the bus by 7 min", "16 min late for Frog pond.", no_offer]
@@ -197,9 +196,9 @@ test "rebooking moves both times, and reminds her to arrange it" with test_tabs 
 test "an offer that's out of date doesn't undo a newer booking" with test_tabs {
   tab = late_lunch()
   book(tab, "Lunch", out_by: "12:25")
-  newer = tab.stored(:unsent, "trip")
+  newer = saved_trip(tab)
   book(tab, "Lunch", out_by: "")
-  tab.store(:unsent, "trip", newer, is_heard: false)
+  store_unheard(tab, newer)
   tab.click("Rebook Lunch 10 min earlier")
   expect shown(tab, ".booking b")
     == ["Starts at 11:50 am, after a wait of 32 min", "Out by 12:25 pm"]
@@ -221,8 +220,7 @@ test "an offer that's out of date doesn't drop a booked stop, or lengthen a stay
     ),
     (lunch, Change.stay(10), "Cut Lunch to 15 min", "They'd make it, with 13 min to spare"),
   )
-  tab = open_tab("/")
-  tab.click("Show a finished example")
+  tab = open_example()
   var newer = sample.walked()
   newer.change_stop(id, change)
   store_unheard(tab, newer)
@@ -301,8 +299,7 @@ test "whatever another tab did, an offer is carried out only if a fresh tab woul
 
 test "a double tap on an offer that's out of date doesn't take the one that replaces it"
     with test_tabs {
-  tab = open_tab("/")
-  tab.click("Show a finished example")
+  tab = open_example()
   var newer = sample.walked()
   newer.change_stop(lunch, :stay(31))
   store_unheard(tab, newer)
@@ -315,8 +312,8 @@ test "a double tap on an offer that's out of date doesn't take the one that repl
 }
 
 test "two tabs that take an offer each carry out only the first" with test_tabs {
-  (first, second) = (open_tab("/"), open_tab("/", browser: "phone"))
-  for tab in [first, second] { tab.click("Show a finished example") }
+  (first, second) = (open_example(), open_tab("/", browser: "phone"))
+  second.click("Show a finished example")
   second.click("Cut Lunch to 15 min")
   store_unheard(first, saved_trip(second))
   first.click(each("Cut Lunch to 15 min", "Drop Frog pond", "Move the bus to 12:50 pm"))

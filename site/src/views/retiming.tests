@@ -1,5 +1,7 @@
 import test_tabs { BrowserTab, css, open_tab, wait }
-import ../helpers { enter, load, open_on, saved_trip, shown, store_unheard, type_time }
+import ../helpers {
+  enter, load, open_example, open_on, saved_trip, shown, store_unheard, type_time,
+}
 import ../rules/sample { Middle, trail }
 
 with test_tabs
@@ -11,16 +13,14 @@ fn retime(tab: BrowserTab, button: Str = "Retime") {
   wait(2s)
 }
 
-fn ways_back(tab: BrowserTab) -> List<Text> {
+fn back_to_buttons(tab: BrowserTab) -> List<Text> {
   shown(tab, ".stop-card button").filter(label => label.starts_with("Back to"))
 }
 
 fn slip_at_the_trail() -> BrowserTab {
-  tab = open_tab("/")
-  tab.click("Show a finished example")
-  tab.click("Woodland trail: Complete")
+  tab = open_example(at: "Woodland trail")
   retime(tab)
-  expect ways_back(tab) == ["Back to 17:25"]
+  expect back_to_buttons(tab) == ["Back to 17:25"]
   tab
 }
 
@@ -34,15 +34,12 @@ test "a slip on Retime can be taken back" {
 
 test "going back restores where it was timed from, and keeps a newer stay" {
   set_time_limit(120s)
-  tab = open_tab("/")
-  for label in ["Show a finished example", "Drop Woodland trail", "Frog pond: Complete"] {
-    tab.click(label)
-  }
-
+  tab = open_example()
+  for label in ["Drop Woodland trail", "Frog pond: Complete"] { tab.click(label) }
   retime(tab)
   enter(tab, "Minutes to spend here", "10")
   tab.click("Back to 5:22")
-  expect shown(tab, ".hers dd") == ["5:22"] and ways_back(tab) == []
+  expect shown(tab, ".hers dd") == ["5:22"] and back_to_buttons(tab) == []
   expect tab.has_text(css(".taken-on"), "Includes the walk to Woodland trail")
   expect tab.is_visible("The route has changed: 1 walk to retime.")
   expect tab.value("Minutes to spend here") == "10"
@@ -52,16 +49,16 @@ test "going back restores where it was timed from, and keeps a newer stay" {
 test "a stop that's timed for the first time has nothing to go back to" {
   tab = open_tab("/")
   retime(tab, button: "Start walking")
-  expect shown(tab, ".hers dd") == ["0:02"] and ways_back(tab) == []
+  expect shown(tab, ".hers dd") == ["0:02"] and back_to_buttons(tab) == []
 }
 
 test "the button is on that stop's card alone, and waits while she looks elsewhere" {
   tab = slip_at_the_trail()
   tab.click("Lunch: Complete")
-  expect ways_back(tab) == []
+  expect back_to_buttons(tab) == []
   type_time(tab, 5, 0)
   tab.click("Woodland trail: Complete")
-  expect ways_back(tab) == ["Back to 17:25"]
+  expect back_to_buttons(tab) == ["Back to 17:25"]
 }
 
 test "the button goes for good once the time changes again, or any stopwatch starts, in any tab" {
@@ -79,7 +76,7 @@ test "the button goes for good once the time changes again, or any stopwatch sta
     }
   }
 
-  expect shown(tab, ".hers dd") == ["0:02"] and ways_back(tab) == []
+  expect shown(tab, ".hers dd") == ["0:02"] and back_to_buttons(tab) == []
 }
 
 test "a tab that's out of date doesn't put its old time over a newer one" {
@@ -93,7 +90,7 @@ test "a tab that's out of date doesn't put its old time over a newer one" {
 
   store_unheard(tab, newer)
   tab.click("Back to 17:25")
-  expect saved_trip(tab) == newer and ways_back(tab) == []
+  expect saved_trip(tab) == newer and back_to_buttons(tab) == []
   expect tab.is_visible(
     "The trip was changed in another tab, so your earlier time hasn't been put back."
   )
@@ -101,9 +98,7 @@ test "a tab that's out of date doesn't put its old time over a newer one" {
 
 test "on a phone the button is in sight after she arrives, and a double tap on it does no more" {
   set_time_limit(120s)
-  tab = open_on(true)
-  tab.click("Show a finished example")
-  tab.click("Woodland trail: Complete")
+  tab = open_example(at: "Woodland trail", is_phone: true)
   var expected = saved_trip(tab)
   retime(tab)
   (button, forecast) = (tab.bounding_box("Back to 17:25"), tab.bounding_box(css(".forecast")))
@@ -133,8 +128,8 @@ test "no time is lost to the stopwatch for good, on any route" (
 
   retime(tab, button: if carries_on { "Not there yet" } else { "Retime" })
   tab.type("Notes", "Mud")
-  expect ways_back(tab) == ["Back to {was}"]
+  expect back_to_buttons(tab) == ["Back to {was}"]
   tab.click("Back to {was}")
   trip.change_stop(stop.id, :note("Mud"))
-  expect saved_trip(tab) == trip and ways_back(tab) == []
+  expect saved_trip(tab) == trip and back_to_buttons(tab) == []
 }

@@ -1,5 +1,9 @@
 import test_tabs { css, open_tab, wait }
-import ../helpers { answer, enter, shown, type_time, walk_whole_route }
+import ../helpers {
+  answer, enter, open_example, saved_trip, shown, store_unheard, type_time, walk_whole_route,
+}
+import ../rules/sample { lunch, pond }
+import ../rules/stops { Timing }
 
 with test_tabs
 
@@ -104,10 +108,9 @@ test "a tab that's out of date doesn't undo a newer timing" {
   type_time(tab, 4, 0)
   tab.click("Frog pond: Not timed")
   tab.click("Drop this stop")
-  saved = tab.stored(:unsent, "trip") else panic("nothing was saved")
-  newer = saved.replace(`"seconds":240`, `"seconds":420`)
-  expect newer != saved
-  tab.store(:unsent, "trip", newer, is_heard: false)
+  var newer = saved_trip(tab)
+  newer.change_stop(lunch, :time(Timing { seconds: 420, from: pond }))
+  store_unheard(tab, newer)
 
   tab.click(each("Yes", "Drop this stop", "It's about the same as my 4:00"))
   tab.reload()
@@ -116,8 +119,7 @@ test "a tab that's out of date doesn't undo a newer timing" {
 }
 
 test "swapping two stops keeps every time, and flags the three walks that changed" {
-  tab = open_tab("/")
-  tab.click("Show a finished example")
+  tab = open_example()
   tab.click("Route")
   tab.focus(css(".stops li:first-child > button"))
   for key in ["space", "down", "space"] { tab.press(key) }

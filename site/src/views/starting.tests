@@ -1,11 +1,10 @@
 import test_tabs { open_tab }
-import ../helpers { enter, shown, type_time }
+import ../helpers { enter, open_example, saved_trip, shown, store_unheard, type_time }
 
 with test_tabs
 
 test "the example is a finished walk, and leaves nothing behind" {
-  tab = open_tab("/")
-  tab.click("Show a finished example")
+  tab = open_example()
   expect tab.is_visible("They'd miss the bus by 7 min")
   expect tab.is_visible("All 6 stops are timed and checked.")
   tab.click("Lunch: Complete")
@@ -36,8 +35,7 @@ test "a saved trip that breaks the rules is reported, and the page still works" 
 }
 
 test "any work of hers is asked about, even on the example" {
-  tab = open_tab("/")
-  if each(false, true) { tab.click("Show a finished example") }
+  tab = if each(false, true) { open_example() } else { open_tab("/") }
   (screen, label, typed) = each(
     ("Walk", "Notes", "Bay 2"),
     ("Route", "Where you're going", "The zoo"),
@@ -54,7 +52,7 @@ test "any work of hers is asked about, even on the example" {
 test "a tab that still shows the sample asks before it erases another tab's work" {
   (asleep, awake) = (open_tab("/"), open_tab("/", browser: "phone"))
   type_time(awake, 1, 0)
-  asleep.store(:unsent, "trip", awake.stored(:unsent, "trip"), is_heard: false)
+  store_unheard(asleep, saved_trip(awake))
   asleep.click("Show a finished example")
   asleep.click("Cancel")
   asleep.reload()

@@ -1,23 +1,13 @@
 import test_tabs { BrowserTab, css, open_tab, wait }
-import ../helpers { book, column, load, shown, type_time }
+import ../helpers { book, column, load, open_example, saved_trip, shown, store_unheard, type_time }
 import ../rules/sample { pond, trail }
 
 with test_tabs
 
-// In the example, her walks are 17:25 to Woodland trail, 5:22 to Frog pond and 4:25 to Lunch.
-fn example_without(names: [Str]) -> BrowserTab {
-  tab = open_tab("/")
-  tab.click("Show a finished example")
-  for name in names {
-    tab.click("{name}: Complete")
-    tab.click("Drop this stop")
-  }
-
-  tab
-}
-
 test "two dropped walks are added to the next before it's rounded, in either order" {
-  tab = example_without(each(["Woodland trail", "Frog pond"], ["Frog pond", "Woodland trail"]))
+  tab = open_example(
+    without: each(["Woodland trail", "Frog pond"], ["Frog pond", "Woodland trail"])
+  )
   if each(false, true) { tab.reload() }
   expect shown(tab, ".stop-card h2, .comparison dd") == ["Lunch", "4:25", "49 min"]
   expect shown(tab, ".taken-on") == [
@@ -27,7 +17,7 @@ test "two dropped walks are added to the next before it's rounded, in either ord
 }
 
 test "a typed time stands alone, and passes on nothing but itself" {
-  tab = example_without(["Woodland trail"])
+  tab = open_example(without: ["Woodland trail"])
   type_time(tab, 6, 0)
   expect shown(tab, ".comparison dd, .taken-on") == ["6:00", "11 min"]
   expect tab.is_visible("They'd make it, with 39 min to spare")
@@ -41,7 +31,7 @@ test "a typed time stands alone, and passes on nothing but itself" {
 }
 
 test "a walk that she vouches for keeps only its own time" {
-  tab = example_without(["Woodland trail"])
+  tab = open_example(without: ["Woodland trail"])
   tab.click("It's about the same as my 5:22")
   expect shown(tab, ".comparison dd, .stop-card .alert, .taken-on") == ["5:22", "10 min"]
   expect tab.is_visible("They'd make it, with 40 min to spare")
@@ -55,7 +45,7 @@ fn shortens_by(minutes: Int) -> Text {
 }
 
 test "she's told that a deleted stop's walk will no longer count, and the next is still flagged" {
-  tab = example_without(["Woodland trail"])
+  tab = open_example(without: ["Woodland trail"])
   tab.click("Route")
   tab.click("Delete Woodland trail")
   expect tab.is_visible("{deleting} Its walk will no longer count. {shortens_by(32)}")
@@ -67,7 +57,7 @@ test "she's told that a deleted stop's walk will no longer count, and the next i
 }
 
 test "she's told of any other walk that would go with a deleted stop" {
-  tab = example_without(["Woodland trail", "Frog pond"])
+  tab = open_example(without: ["Woodland trail", "Frog pond"])
   tab.click("Route")
   tab.click("Delete Frog pond")
   warning = "Its walk will no longer count, and nor will the walk to Woodland trail."
@@ -80,7 +70,7 @@ const walk_is_lost =
   "Its walk will no longer count, though the class may still have to go that way."
 
 test "she's warned of a lost walk even if waiting takes up the difference" {
-  tab = example_without(["Woodland trail"])
+  tab = open_example(without: ["Woodland trail"])
   book(tab, "Frog pond", starts_at: "11:05")
   tab.click("Route")
   tab.click("Delete Woodland trail")
@@ -93,7 +83,7 @@ test "she's warned of a lost walk even if waiting takes up the difference" {
 }
 
 test "if waiting takes up part of a lost walk, she's told only of the rest" {
-  tab = example_without(["Woodland trail"])
+  tab = open_example(without: ["Woodland trail"])
   book(tab, "Frog pond", starts_at: "10:55")
   tab.click("Route")
   book(tab, "Woodland trail", out_by: "11:00")
@@ -116,7 +106,7 @@ test "she's warned of a lost walk that rounding hides, or whose place a longer o
 }
 
 test "deleting a stop whose walk isn't counted brings no warning" {
-  tab = example_without(["Woodland trail"])
+  tab = open_example(without: ["Woodland trail"])
   type_time(tab, 6, 0)
   tab.click("Route")
   tab.click("Delete Woodland trail")
@@ -126,11 +116,11 @@ test "deleting a stop whose walk isn't counted brings no warning" {
 }
 
 test "a tab that's out of date still warns her before a deletion" {
-  tab = example_without(["Woodland trail"])
-  counted = tab.stored(:unsent, "trip")
+  tab = open_example(without: ["Woodland trail"])
+  counted = saved_trip(tab)
   type_time(tab, 6, 0)
   tab.click("Route")
-  tab.store(:unsent, "trip", counted, is_heard: false)
+  store_unheard(tab, counted)
   tab.click("Delete Woodland trail")
   expect tab.is_visible("{deleting} Its walk will no longer count. {shortens_by(32)}")
 }
@@ -161,7 +151,7 @@ test "an untimed leg takes on a timed walk, and is still not timed" {
 }
 
 test "the clocks, the latest times and the chart all count a walk that's taken on" {
-  tab = example_without(["Woodland trail"])
+  tab = open_example(without: ["Woodland trail"])
   expect shown(tab, ".scene time, .her-clock small") == ["9:56 am", "26:12 of walking", "11:23 am"]
   tab.click("Timetable")
   expect column(tab, 8) == "9:53 am, 10:27 am, 11:31 am, 12:11 pm, 12:30 pm"
@@ -173,7 +163,7 @@ test "a walk that's carried on keeps what it took on, and a retiming starts from
     ("Not there yet", ["27:12 of walking", "11:01 am", "6:22", "42:48"]),
     ("Retime", ["4:25 of walking", "10:20 am", "1:00", "1:48"]),
   )
-  tab = example_without(["Woodland trail"])
+  tab = open_example(without: ["Woodland trail"])
   tab.click(button)
   wait(1m)
   expect shown(tab, ".her-clock small, .their-clock time, .comparison dd")

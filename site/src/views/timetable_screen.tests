@@ -1,5 +1,7 @@
 import test_tabs { BrowserTab, css, open_tab, wait }
-import ../helpers { booked_example, column, enter, load, shown, type_time, walk_whole_route }
+import ../helpers {
+  booked_example, column, enter, load, open_example, shown, type_time, walk_whole_route,
+}
 
 with test_tabs
 
@@ -68,8 +70,7 @@ test "while a leg runs over, only its walk grows, and the timetable still adds u
 }
 
 test "the timetable flags the walk that began at a dropped stop" {
-  tab = open_tab("/")
-  tab.click("Show a finished example")
+  tab = open_example()
   tab.click("Timetable")
   expect shown(tab, ".times small").is_empty()
   tab.click("Drop Frog pond")

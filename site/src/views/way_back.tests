@@ -1,17 +1,12 @@
 import test_tabs { BrowserTab, css, open_tab, wait }
-import ../helpers { answer, book, column, load, saved_trip, shown, type_time }
+import ../helpers {
+  answer, book, column, load, open_example, saved_trip, shown, store_unheard, type_time,
+}
 import ../rules/route { bus_home_id, drop_off_id }
 import ../rules/sample { lunch, pond, toilets, trail }
 import ../rules/trip { Trip }
 
 with test_tabs
-
-// The example opens at Bus home. Her walks out are 1:14, 2:11, 17:25, 5:22 and 4:25.
-fn example() -> BrowserTab {
-  tab = open_tab("/")
-  tab.click("Show a finished example")
-  tab
-}
 
 // The sample at Bus home, with each walk out timed at its guess. They add up to 24:00.
 fn timed_out() -> Trip {
@@ -38,7 +33,7 @@ fn time_first(names: Str) -> Text {
 }
 
 test "she's shown both times first, and nothing changes if she declines" {
-  tab = example()
+  tab = open_example()
   tab.click("Same way back")
   expect tab.is_visible(question("7:38", "30:37"))
   if each(false, true) { tab.press("escape") } else { tab.click("Keep my time") }
@@ -47,7 +42,7 @@ test "she's shown both times first, and nothing changes if she declines" {
 }
 
 test "the way back takes as long as the walks out, and is saved" {
-  tab = example()
+  tab = open_example()
   tab.click("Same way back")
   tab.click("Keep my time")
   go_back(tab, "30:37")
@@ -60,7 +55,7 @@ test "the way back takes as long as the walks out, and is saved" {
 }
 
 test "it follows a later change only when she presses it again" {
-  tab = example()
+  tab = open_example()
   go_back(tab, "30:37")
   tab.click("Woodland trail: Complete")
   type_time(tab, 10, 0)
@@ -74,9 +69,7 @@ test "it follows a later change only when she presses it again" {
 }
 
 test "it counts a walk that an earlier leg took on, until that stop is deleted" {
-  tab = example()
-  tab.click("Woodland trail: Complete")
-  tab.click("Drop this stop")
+  tab = open_example(without: ["Woodland trail"])
   go_back(tab, "30:37")
   expect tab.is_visible("They'd miss the bus by 34 min")
   tab.click("Route")
@@ -90,9 +83,7 @@ test "it counts a walk that an earlier leg took on, until that stop is deleted" 
 }
 
 test "it leaves out what the walk back had taken on, and is timed from the kept stop before it" {
-  tab = example()
-  tab.click("Lunch: Complete")
-  tab.click("Drop this stop")
+  tab = open_example(without: ["Lunch"])
   expect tab.count(css(".stop-card .alert, .taken-on")) == 2
   tab.click("Same way back")
   expect tab.is_visible(question("7:38", "26:12"))
@@ -107,8 +98,7 @@ test "it leaves out what the walk back had taken on, and is timed from the kept 
 }
 
 test "waiting isn't repeated" {
-  tab = example()
-  tab.click("Lunch: Complete")
+  tab = open_example(at: "Lunch")
   book(tab, "Lunch", starts_at: "12:00")
   expect shown(tab, ".booking b") == ["Starts at 12:00 pm, after a wait of 14 min"]
   go_back(tab, "30:37")
@@ -133,7 +123,7 @@ test "only Bus home has the button, and she isn't asked if it has no time" {
 }
 
 test "like Type a time, it's away while any stopwatch is on" {
-  tab = example()
+  tab = open_example()
   tab.click("{each("Lunch", "Bus home")}: Complete")
   tab.click("Retime")
   tab.click(css(".trail li:last-child button"))
@@ -152,18 +142,18 @@ test "she's told if the walks out come to over 24 hours, and nothing changes" {
 }
 
 test "a tab that's out of date asks about the newest times" {
-  tab = example()
+  tab = open_example()
   type_time(tab, 9, 0)
-  newer = tab.stored(:unsent, "trip")
+  newer = saved_trip(tab)
   load(tab, sample.unwalked())
   tab.click("Bus home: Not timed")
-  tab.store(:unsent, "trip", newer, is_heard: false)
+  store_unheard(tab, newer)
   tab.click("Same way back")
   expect tab.is_visible(question("9:00", "30:37"))
 }
 
 test "a late yes changes nothing if another tab has changed a time, or set off" {
-  (first, second) = (example(), open_tab("/"))
+  (first, second) = (open_example(), open_tab("/"))
   first.click("Same way back")
   second.click("{each("Lunch", "Bus home")}: Complete")
   if each(false, true) { second.click("Retime") } else { type_time(second, 9, 0) }
@@ -175,7 +165,7 @@ test "a late yes changes nothing if another tab has changed a time, or set off" 
 }
 
 test "a late yes keeps whatever else another tab has entered" {
-  (first, second) = (example(), open_tab("/"))
+  (first, second) = (open_example(), open_tab("/"))
   first.click("Same way back")
   second.type("Notes", "Bay 4")
   first.click("Use 30:37")
@@ -256,8 +246,7 @@ test "a stop that she skipped holds it up, until she times it or drops it" {
 }
 
 test "a way back of over 999 minutes can be typed again, and so can any time up to 24 hours" {
-  tab = example()
-  tab.click("Woodland trail: Complete")
+  tab = open_example(at: "Woodland trail")
   type_time(tab, 999, 0)
   go_back(tab, "16:52:12")
   tab.click("Type a time")
