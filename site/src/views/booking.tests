@@ -1,7 +1,7 @@
 import test_tabs { BrowserTab, css, open_tab, wait }
 import ../helpers {
-  book, booked_example, column, copied_parts, load, open_example, saved_trip, shown, store_unheard,
-  type_time,
+  book, booked_example, column, copied_parts, enter, load, open_example, saved_trip, shown,
+  store_unheard, type_time,
 }
 import ../rules/sample { lunch, pond, toilets }
 import ../screens { Screen }
@@ -250,6 +250,24 @@ test "no time works before two bookings that are too close together" {
   tab.click("Timetable")
   expect shown(tab, ".forecast li") == ["3 min late for Lunch."]
   expect latest_times(tab) == "{"No time works, ".repeat(3)}11:17 am, 12:14 pm, 12:30 pm"
+}
+
+test "the first and last minutes of the day can be set, and the day can run past midnight" {
+  set_time_limit(120s)
+  tab = open_example()
+  tab.click("Class")
+  enter(tab, "The bus drops you off", "23:00")
+  enter(tab, "The bus leaves for home", "23:59")
+  tab.click("Route")
+  book(tab, "Toilets", starts_at: "00:00", out_by: "23:59")
+
+  tab.reload()
+  expect shown(tab, ".forecast [role=status], .forecast li")
+    == ["They'd miss the bus by 2 h 8 min", "23 h 19 min late for Toilets."]
+  expect tab.is_visible("All aboard at 2:07 am, 1 day later, for the bus at 11:59 pm.")
+  expect tab.is_visible("No single change would do it.")
+  for label in ["Route", "Booking for Toilets"] { tab.click(label) }
+  expect (tab.value("Starts at"), tab.value("Out by")) == ("00:00", "23:59")
 }
 
 test "with bookings and a long name, every screen and the form fit a small phone" {

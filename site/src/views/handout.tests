@@ -1,6 +1,6 @@
-import test_tabs { BrowserTab, open_tab }
+import test_tabs { BrowserTab, open_tab, wait }
 import ../helpers {
-  copied_parts, copied_text, enter, load, open_example, shown, type_time, walk_whole_route,
+  answer, copied_parts, copied_text, enter, load, open_example, shown, type_time, walk_whole_route,
 }
 import ../rules/sample { Middle, lunch, pond, toilets, trail }
 
@@ -183,6 +183,59 @@ test "dropped stops that were never timed are passed too, in the route's order" 
   tab = open_tab("/")
   load(tab, trip)
   expect_reminders(tab, ["Passing Woodland trail", steps, "Passing Frog pond", edge])
+}
+
+test "one child needs no mat, but still needs a plan for rain" with test_tabs {
+  set_time_limit(120s)
+  tab = open_example()
+  tab.click("Class")
+  enter(tab, "Children", "1")
+  expect_reminders(tab, ["Woodland trail", steps, "Frog pond", edge, "Lunch", rain])
+  expect tab.is_visible("Timetable for 1 child")
+  expect tab.is_visible("All aboard at 11:55 am, for the bus at 12:30 pm.")
+  expect tab.is_visible("They'd make it, with 35 min to spare")
+}
+
+test "a dropped stop is passed until a retiming ends, and again once that's taken back"
+    with test_tabs {
+  set_time_limit(120s)
+  passing = ["Woodland trail", steps, "Passing Frog pond", edge, "Lunch", rain, mats]
+  tab = open_example()
+  for label in ["Drop Frog pond", "Lunch: Complete", "Retime"] { tab.click(label) }
+  expect_reminders(tab, passing)
+
+  tab.click("Walk")
+  wait(2s)
+  tab.click("I'm here")
+  expect tab.is_visible("They'd make it, with 32 min to spare")
+  expect_reminders(tab, ["Woodland trail", steps, "Lunch", rain, mats])
+
+  for label in ["Walk", "Back to 4:25"] { tab.click(label) }
+  expect_reminders(tab, passing)
+  expect shown(tab, ".times small") == ["Needs retiming", "Includes the walk to Frog pond"]
+  expect tab.is_visible("They'd make it, with 15 min to spare")
+}
+
+test "a passed stop's note is trimmed, and is a paragraph of its own in the copied text"
+    with test_tabs {
+  set_time_limit(120s)
+  tab = open_tab("/")
+  tab.click("Timetable")
+  expect shown(tab, ".reminders p")[0].starts_with("Nothing so far.")
+
+  for label in ["Walk", "Bus home: Not timed"] { tab.click(label) }
+  answer(tab, :waiting, "No")
+  tab.click("Lunch: Not timed")
+  answer(tab, :shelter, "No")
+  tab.type("Notes", "  Locked gate ")
+  tab.click("Drop this stop")
+  driver = "Ask the driver to be there before you are."
+  expect_reminders(tab, ["Passing Lunch", "Locked gate", "Bus home", driver])
+  expect tab.is_visible("They'd make it, with 1 h 4 min to spare")
+
+  parts = copied_parts(tab)
+  expect parts[4][0].ends_with(": Frog pond") and parts[6][0].ends_with(": Bus home")
+  expect parts[5] == ["Passing Lunch", "Locked gate"]
 }
 
 type Rethink =

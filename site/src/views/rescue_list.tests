@@ -25,6 +25,24 @@ test "one stall misses the bus, and each remedy does what it says" with test_tab
   expect shown(tab, ".rescues span").is_empty()
 }
 
+test "she's told what a cut or a later bus has done" with test_tabs {
+  (offer, told, verdict) = each(
+    (
+      "Cut Lunch to 15 min",
+      "Lunch now has 15 min, down from 30 min.",
+      "It's tight, with 8 min to spare",
+    ),
+    (
+      "Move the bus to 12:50 pm",
+      "Remember to book the bus for 12:50 pm.",
+      "They'd make it, with 13 min to spare",
+    ),
+  )
+  tab = open_example()
+  tab.click(offer)
+  expect tab.is_visible(told) and tab.is_visible(verdict)
+}
+
 test "two stops with the same name are each offered" with test_tabs {
   tab = open_tab("/")
   tab.click("Route")

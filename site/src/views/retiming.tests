@@ -79,6 +79,20 @@ test "the button goes for good once the time changes again, or any stopwatch sta
   expect shown(tab, ".hers dd") == ["0:02"] and back_to_buttons(tab) == []
 }
 
+test "the button outlasts a no to Same way back, and goes with a yes" {
+  tab = open_example()
+  retime(tab)
+  tab.click("Same way back")
+  expect tab.is_visible(
+    "Your walks out add up to 30:37. That would replace your 0:02 for the walk back."
+  )
+  tab.click("Keep my time")
+  expect back_to_buttons(tab) == ["Back to 7:38"]
+
+  for label in ["Same way back", "Use 30:37"] { tab.click(label) }
+  expect back_to_buttons(tab) == [] and tab.is_visible("They'd miss the bus by 49 min")
+}
+
 test "a tab that's out of date doesn't put its old time over a newer one" {
   tab = slip_at_the_trail()
   var newer = saved_trip(tab)

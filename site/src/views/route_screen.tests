@@ -1,6 +1,7 @@
 import test_tabs { css, open_tab, wait }
 import ../helpers {
-  answer, enter, open_example, saved_trip, shown, store_unheard, type_time, walk_whole_route,
+  answer, copied_text, enter, open_example, saved_trip, shown, store_unheard, type_time,
+  walk_whole_route,
 }
 import ../rules/sample { lunch, pond }
 import ../rules/stops { Timing }
@@ -143,4 +144,33 @@ test "deleting the stop that she dropped doesn't send her back to the drop-off" 
   tab.click("Delete")
   tab.click("Walk")
   expect shown(tab, ".stop-card h2, .hers dd") == ["Lunch", "4:00"]
+}
+
+test "Route gives the guess for an untimed walk, dropped or not, and says which is being timed" {
+  tab = open_tab("/")
+  tab.click("Route")
+  expect shown(tab, ".stop-row small")[2] == "Not timed · guessing 12:00"
+  tab.click("Drop Woodland trail")
+  expect shown(tab, ".stop-row small")[2] == "Dropped · guessing 12:00"
+  for label in ["Walk", "Start walking", "Route"] { tab.click(label) }
+  expect shown(tab, ".stop-row small")[0] == "Being timed"
+}
+
+test "Route puts retiming before an unanswered check, and the other places put the check first" {
+  set_time_limit(120s)
+  tab = open_example()
+  for label in ["Drop Frog pond", "Lunch: Complete"] { tab.click(label) }
+  answer(tab, :seats, "")
+  expect shown(tab, ".stop-card .badge") == ["1 check left"]
+  expect not tab.screen().contains("Needs retiming")
+  expect tab.is_visible("They'd make it, with 15 min to spare")
+  expect tab.is_visible("A guess so far: 4 of 5 stops complete.")
+
+  tab.click("Route")
+  expect shown(tab, ".stop-row small")[4] == "Needs retiming · 4:25"
+
+  tab.click("Timetable")
+  expect shown(tab, ".times .warning") == ["1 check left"]
+  text = copied_text(tab)
+  expect text.lines().has("1 check left.") and not text.contains("Needs retiming")
 }

@@ -150,6 +150,21 @@ test "an untimed leg takes on a timed walk, and is still not timed" {
   expect tab.is_visible("They'd make it, with 40 min to spare")
 }
 
+test "once the stopwatch runs past the guess, the card gives its reading in the guess's place" {
+  included = "Includes the walk to Woodland trail, which you dropped. That's your 10:00"
+  var trip = sample.unwalked()
+  trip.enter_time(trail, 600)
+  trip.open(pond)
+  tab = open_tab("/")
+  load(tab, trip)
+  for label in ["Start walking", "Route", "Drop Woodland trail", "Walk"] { tab.click(label) }
+  wait(5m)
+  expect shown(tab, ".taken-on")
+    == ["{included}, plus a guess of 5:00 for this leg, or 15:00 in all."]
+  wait(1s)
+  expect shown(tab, ".taken-on") == ["{included}, plus 5:01 for this leg, or 15:01 in all."]
+}
+
 test "the clocks, the latest times and the chart all count a walk that's taken on" {
   tab = open_example(without: ["Woodland trail"])
   expect shown(tab, ".scene time, .her-clock small") == ["9:56 am", "26:12 of walking", "11:23 am"]
