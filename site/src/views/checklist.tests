@@ -1,55 +1,62 @@
-import test_tabs { BrowserTab, css }
-import ../helpers {
-  load, open_example, open_on, press_at, saved_trip, scroll_until, shown, type_time,
-}
-import ../rules/sample { lunch }
+import test_tabs { open_tab }
+import ../helpers { answer, shown, type_time }
 
 with test_tabs
 
-const stay = "Minutes to spend here"
-
-// A height of 0 is as far down as the page goes.
-test "three presses in one place move the stay by 15 minutes, and change nothing else" {
-  set_time_limit(300s)
-  (is_phone, height) = each((false, 0), (true, 100), (true, 260), (true, 350), (true, 640))
-  tab = open_example(at: "Lunch", is_phone: is_phone)
-  scroll_until(tab, stay, F64(height))
-  (less, more) = (tab.bounding_box("Less: {stay}"), tab.bounding_box("More: {stay}"))
-  var expected = saved_trip(tab)
-
-  for (button, minutes, verdict) in [
-    (less, 15, "It's tight, with 8 min to spare"),
-    (more, 30, "They'd miss the bus by 7 min"),
-  ] {
-    for _ in 0..3 { press_at(tab, button, is_phone) }
-    expect tab.value(stay) == "{minutes}" and tab.is_visible(verdict)
-    expected.change_stop(lunch, :stay(minutes))
-    expect saved_trip(tab) == expected
-  }
+test "a count replaces the guess, and shows its queue" {
+  tab = open_tab("/")
+  tab.click("Toilets: Not timed")
+  tab.click("More: How many stalls are working?")
+  tab.click("More: How many stalls are working?")
+  expect shown(tab, ".check small")
+    == ["Waiting for a stall: 23 min", "Washing hands: 5 min, guessing 2"]
 }
 
-test "one tap saves a typed stay that gets them onto the bus, and starts the next walk" {
-  set_time_limit(120s)
-  tab = open_on(true)
-  for (stop, minutes) in [("Woodland trail", 27), ("Frog pond", 5)] {
-    tab.click("{stop}: Not timed")
-    type_time(tab, minutes, 0)
-  }
-
-  expect tab.is_visible("They'd miss the bus by 3 min")
-  scroll_until(tab, stay, each(200.0, 400.0))
-  tab.type(stay, "5")
-  press_at(tab, tab.bounding_box("Start walking to Lunch"), true)
-  expect tab.is_visible("It's tight, with 7 min to spare")
-  expect shown(tab, ".trail .walking .name") == ["Lunch"]
+test "an impossible count is turned down, and the last one stands" {
+  tab = open_tab("/")
+  answer(tab, :gate, "3")
+  answer(tab, :gate, each("-1", "-2", "1000", "lots"))
+  tab.reload()
+  expect tab.value("How many can go through the entrance at once?") == "3"
 }
 
-test "a press on + counts from the stay that she has just typed" {
-  set_time_limit(120s)
-  is_phone = each(false, true)
-  tab = open_example(at: "Lunch", is_phone: is_phone)
-  scroll_until(tab, stay, 260.0)
-  tab.type(stay, "20")
-  press_at(tab, tab.bounding_box("More: {stay}"), is_phone)
-  expect tab.value(stay) == "25" and tab.is_visible("They'd miss the bus by 2 min")
+test "what's half typed stays with its own stop" {
+  tab = open_tab("/")
+  tab.type("Notes", "Gate code 1234")
+  tab.type("Minutes to spend here", "12")
+  tab.click("Lunch: Not timed")
+  expect tab.value("Notes") == "" and tab.value("Minutes to spend here") == "30"
+  tab.click("Drop-off: Not timed")
+  expect tab.value("Notes") == "Gate code 1234" and tab.value("Minutes to spend here") == "12"
+}
+
+test "a count that she has just typed outlasts a reload" {
+  tab = open_tab("/")
+  tab.click("Toilets: Not timed")
+  tab.type("How many stalls are working?", "1")
+  tab.reload()
+  expect tab.value("How many stalls are working?") == "1"
+}
+
+test "a stay is tapped down five minutes at a time" {
+  tab = open_tab("/")
+  tab.click("Lunch: Not timed")
+  tab.click("Less: Minutes to spend here")
+  expect tab.value("Minutes to spend here") == "25"
+  expect tab.is_visible("They'd make it, with 29 min to spare")
+}
+
+test "toilets with no sink in reach can be completed truthfully" {
+  tab = open_tab("/")
+  tab.click("Toilets: Not timed")
+  type_time(tab, 2, 0)
+  answer(tab, :stalls, "4")
+  answer(tab, :sinks, "0")
+  tab.reload()
+  expect shown(tab, ".stop-card .badge, .check small") == [
+    "Complete",
+    "Waiting for a stall: 12 min",
+    "Washing hands: 10 min",
+    "No sink is in reach, so bring a step or hand wipes.",
+  ]
 }
