@@ -2,6 +2,7 @@ import test_tabs { BrowserTab, open_tab, wait }
 import ../helpers {
   answer, copied_parts, copied_text, enter, load, open_example, shown, type_time, walk_whole_route,
 }
+import ../rules/edits { Edit }
 import ../rules/sample { Middle, lunch, pond, toilets, trail }
 
 test "her findings are listed, and copied along with the times" with test_tabs {
@@ -238,28 +239,17 @@ test "a passed stop's note is trimmed, and is a paragraph of its own in the copi
   expect parts[5] == ["Passing Lunch", "Locked gate"]
 }
 
-type Rethink =
-  | drop(Middle)
-  | restore(Middle)
-  | move(Middle, Middle)
-  | time(Middle)
-  | set_off(Middle)
+// These are the edits that change which stops a leg goes by.
+type Reroute = Edit where it is :drop(_) | :restore(_) | :move(_, _) | :time(_, _) | :set_off(_)
 
 test "if the timetable counts the walk to a stop, her helpers hear of its dangers, once" (
-  rethinks: List<Rethink>,
+  reroutes: List<Reroute>,
 ) {
   now = Moment.from_ms(1_000_000_000)
   var trip = sample.walked()
   for id in toilets..=lunch { trip.change_stop(id, :note("Note {id}")) }
-  for rethink in rethinks {
-    match rethink {
-      :drop(id) => trip.drop_stop(id)
-      :restore(id) => trip.change_stop(id, :restore)
-      :move(id, before) => trip.move_stop(id, before)
-      :time(id) => trip.enter_time(id, 100)
-      :set_off(id) => trip.set_off(id, now - 1h)
-    }
-
+  for reroute in reroutes {
+    reroute.apply(edit trip, now)
     day = trip.timetable(now)
     text = message(trip, day)
     for stop in day.rows.flat_map(row => row.taken_on + [row.stop]) {

@@ -3,9 +3,9 @@ import ../helpers {
   answer, book, enter, load, open_example, saved_trip, shown, store_unheard, type_time,
 }
 import ../rules/bookings { Booking }
+import ../rules/edits { Edit }
 import ../rules/sample { Middle, lunch, pond }
 import ../rules/stops { Change }
-import ../rules/trip { Trip }
 
 test "one stall misses the bus, and each remedy does what it says" with test_tabs {
   tab = open_tab("/")
@@ -247,40 +247,11 @@ test "an offer that's out of date doesn't drop a booked stop, or lengthen a stay
   expect tab.is_visible(out_of_date)
 }
 
-type Minutes = Int where 0 <= it <= 40
 type Position = Int where 0 <= it <= 9
 
-type Meanwhile =
-  | stay(Middle, Minutes)
-  | time(Middle, Minutes)
-  | book(Middle, Minutes)
-  | note(Middle)
-  | rename(Middle)
-  | drop(Middle)
-  | delete(Middle)
-  | bus(Minutes)
-  | pause_on_way_to(Middle, Minutes)
-
-fn Meanwhile.apply(self, edit trip: Trip) {
-  start = Moment.from_ms(0)
-  match self {
-    :stay(id, minutes) => trip.change_stop(id, :stay(minutes))
-    :time(id, minutes) => trip.enter_time(id, minutes * 60)
-    :book(id, minutes) => trip.change_stop(id, :book(Booking { starts_at: 11 * 60 + minutes }))
-    :note(id) => trip.change_stop(id, :note("Mud"))
-    :rename(id) => trip.change_stop(id, :rename("Meadow {id}"))
-    :drop(id) => trip.drop_stop(id)
-    :delete(id) => {
-      trip.drop_stop(id)
-      trip.delete_stop(id)
-    }
-    :bus(minutes) => trip.bus = 12 * 60 + 15 + minutes
-    :pause_on_way_to(id, minutes) => {
-      trip.set_off(id, start)
-      trip.pause(start + 1m * minutes)
-    }
-  }
-}
+// The two tabs are read at different moments, so no stopwatch is left running. Nothing in the
+// example is dropped, so there's nothing to put back.
+type Meanwhile = Edit where it is not (:set_off(_) | :restore(_))
 
 test "whatever another tab did, an offer is carried out only if a fresh tab would show it too" (
   first: Meanwhile,
@@ -295,9 +266,10 @@ test "whatever another tab did, an offer is carried out only if a fresh tab woul
     older.bus = 12 * 60 + 40
   }
 
+  now = Moment.from_ms(1_000_000_000)
   var newer = copy older
-  first.apply(edit newer)
-  if second is some(more) { more.apply(edit newer) }
+  first.apply(edit newer, now)
+  if second is some(more) { more.apply(edit newer, now) }
   (asleep, fresh) = (open_tab("/"), open_tab("/", browser: "phone"))
   load(asleep, older)
   load(fresh, newer)
