@@ -75,7 +75,7 @@ pub fn Route.bus_home(self) -> Stop {
 
 // Her seconds for every leg but the last, which is the one to the bus home.
 pub fn Route.walk_out(self) -> Size {
-  claim result == @legs()[..@legs().size - 1].sum(leg => leg.total_seconds())
+  claim result == @legs()[..@legs().size - 1].sum(leg => leg.her_seconds_spec())
 
   all = @legs()
   all[..all.size - 1].sum(leg => Int(leg.her_seconds()))
@@ -140,7 +140,7 @@ pub proof fn an_unflagged_walk_stands_alone(route: Route, leg: Leg) {
   }
 
   (above, from) = (route.above(leg.stop.id), route.before(leg.stop.id)?.id)
-  prove every n in 0..=above.size { legs.goes_by(above[..n], from).is_empty() }
+  prove every n in 0..=above.size { legs.walks_taken_on_spec(above[..n], from).is_empty() }
 }
 
 // Whether each walk was timed from the stop just above it, dropped or not.

@@ -25,11 +25,11 @@ pub spec fn Cost.is_for(self, stop: Stop, hers: Int, pace: Pace) -> Bool {
 
 pub fn cost_of(leg: Leg, pace: Pace, set_off: Size) -> Cost {
   // Her seconds are added up first, and then stretched to the class's pace and rounded once.
-  claim result.is_for(leg.stop, leg.total_seconds(), pace)
+  claim result.is_for(leg.stop, leg.her_seconds_spec(), pace)
 
   // There's time to count every child, and the class is never quicker than she was.
   claim result.head_count * 60 >= pace.children * pace.head_count
-  claim result.walk * 60 >= leg.total_seconds()
+  claim result.walk * 60 >= leg.her_seconds_spec()
 
   walk = pace.walk_minutes(leg.her_seconds())
   Cost {
@@ -114,7 +114,7 @@ pub type Timetable {
 pub spec fn Row.is_for(self, leg: Leg, pace: Pace) -> Bool {
   identical(@stop, leg.stop)
     and identical(@taken_on, leg.taken_on)
-    and @her_seconds == leg.total_seconds()
+    and @her_seconds == leg.her_seconds_spec()
     and @cost == cost_of(leg, pace, @set_off)
 }
 

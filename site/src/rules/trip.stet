@@ -2,7 +2,7 @@
 // of date, since another tab can change the trip, so a step that no longer applies does nothing.
 import json { Json }
 import ./bookings { MinuteOfDay }
-import ./legs { Leg, goes_by, seconds_of, taken_on }
+import ./legs { Leg, walks_taken_on_spec, seconds_of, walks_taken_on }
 import ./pace { Pace, WalkSeconds }
 import ./route { Route, drop_off_id }
 import ./stops { Change, Kind, Stop, StopId, Timing }
@@ -300,10 +300,10 @@ pub spec fn Trip.is_replanned(self, was: Trip, route: Route, bus: MinuteOfDay) -
 // Her seconds for the leg that's under way, if she were to arrive now. The stopwatch has the whole
 // of it, unless it was started at a stop that has since been dropped.
 pub fn Trip.so_far(self, watch: Stopwatch, now: Moment) -> Size {
-  spec passed = goes_by(@route.above(watch.to), watch.from)
-  claim result == watch.seconds(now) + passed.sum(stop => Int(stop.her_seconds()))
+  spec taken_on = walks_taken_on_spec(@route.above(watch.to), watch.from)
+  claim result == watch.seconds(now) + taken_on.sum(stop => Int(stop.her_seconds()))
 
-  watch.seconds(now) + seconds_of(taken_on(@route.above(watch.to), watch.from))
+  watch.seconds(now) + seconds_of(walks_taken_on(@route.above(watch.to), watch.from))
 }
 
 // A leg that's under way counts for as long as it was expected to take, or has taken if that's
@@ -326,7 +326,7 @@ pub fn Trip.timetable(self, now: Moment) -> Timetable {
   claim every i in 0..planned.size {
     (stop, row) = (planned[i].stop, result.rows[i])
     if @stopwatch is some(watch) and watch.to == stop.id {
-      row.her_seconds == max(planned[i].total_seconds(), @so_far(watch, now))
+      row.her_seconds == max(planned[i].her_seconds_spec(), @so_far(watch, now))
         and identical(row.stop, Stop { ..stop, guess: row.stop.guess, timing: row.stop.timing })
     }
   }
@@ -342,7 +342,7 @@ pub fn Trip.timetable(self, now: Moment) -> Timetable {
       and @so_far(watch, now) > leg.her_seconds() {
     own = watch.seconds(now)
     if edit leg.stop.timing is some(timing) { timing.seconds = own } else { leg.stop.guess = own }
-    leg.taken_on = taken_on(@route.above(watch.to), watch.from)
+    leg.taken_on = walks_taken_on(@route.above(watch.to), watch.from)
   }
 
   prove every later in 0..planned.size {
@@ -351,7 +351,7 @@ pub fn Trip.timetable(self, now: Moment) -> Timetable {
 
   prove every i in 0..all.size {
     if @stopwatch is some(watch) and watch.to == planned[i].stop.id {
-      all[i].total_seconds() == max(planned[i].total_seconds(), @so_far(watch, now))
+      all[i].her_seconds_spec() == max(planned[i].her_seconds_spec(), @so_far(watch, now))
     }
   }
 
@@ -361,10 +361,10 @@ pub fn Trip.timetable(self, now: Moment) -> Timetable {
 // What a leg and its stop add to the day, apart from any waiting.
 pub spec fn Trip.minutes_for(self, leg: Leg, now: Moment) -> Int {
   hers = if @stopwatch is some(watch) and watch.to == leg.stop.id {
-    passed = goes_by(@route.above(watch.to), watch.from)
-    max(leg.total_seconds(), watch.seconds(now) + passed.sum(stop => Int(stop.her_seconds())))
+    taken_on = walks_taken_on_spec(@route.above(watch.to), watch.from)
+    max(leg.her_seconds_spec(), watch.seconds(now) + taken_on.sum(stop => Int(stop.her_seconds())))
   } else {
-    leg.total_seconds()
+    leg.her_seconds_spec()
   }
 
   (hers * @pace.stretch_percent).ceil_div(60 * 100)
@@ -395,7 +395,7 @@ pub proof fn no_drop_loses_her_walking(trip: Trip, now: Moment) {
   claim trip.timetable(now).rows.sum(row => Int(row.her_seconds)) == walked
 
   (all, rows) = (trip.route.legs(), trip.timetable(now).rows)
-  prove every i in 0..rows.size { rows[i].her_seconds == all[i].total_seconds() }
+  prove every i in 0..rows.size { rows[i].her_seconds == all[i].her_seconds_spec() }
   walking_is_counted_or_carried(trip.route, all, trip.route.stops.size)
 }
 
@@ -408,7 +408,7 @@ pub proof fn the_way_back_is_the_timetables_way_out(trip: Trip, now: Moment) {
   claim trip.route.walk_out() == rows[..rows.size - 1].sum(row => Int(row.her_seconds))
 
   all = trip.route.legs()
-  prove every i in 0..rows.size { rows[i].her_seconds == all[i].total_seconds() }
+  prove every i in 0..rows.size { rows[i].her_seconds == all[i].her_seconds_spec() }
 }
 
 // `turn` is the position of the last stop that's kept before the bus home.

@@ -50,7 +50,7 @@ pub fn Model.previous(self, id: Int) -> Int? {
   latest
 }
 
-// Her seconds for the dropped stops that a walk to the place at `at` goes by, if it comes from
+// Her seconds for the timed walks that a walk to the place at `at` takes on, if it comes from
 // `from`.
 fn Model.taken_on(self, at: Int, from: Int?) -> Int {
   origin = @position(from else return 0) else return 0

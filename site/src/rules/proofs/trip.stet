@@ -31,8 +31,8 @@ proof fn walking_is_counted_or_carried(route: Route, all: [Leg], n: Int) {
   require every leg in all { leg.leads_to(leg.stop, route.above(leg.stop.id)) }
 
   spec first = route.stops[..n]
-  spec counted = all[..first.count(stop => not stop.is_dropped)].sum(leg => leg.total_seconds())
-  spec carried = goes_by(first, first.last()?.id).sum(stop => Int(stop.her_seconds()))
+  spec counted = all[..first.count(stop => not stop.is_dropped)].sum(leg => leg.her_seconds_spec())
+  spec carried = walks_taken_on_spec(first, first.last()?.id).sum(stop => Int(stop.her_seconds()))
   claim counted + carried == first.sum(stop => Int(stop.her_seconds()))
 
   if n > 0 {
@@ -54,16 +54,15 @@ proof fn no_walk_is_counted_twice(route: Route, all: [Leg], n: Int, from: StopId
   require every leg in all { leg.leads_to(leg.stop, route.above(leg.stop.id)) }
 
   spec first = route.stops[..n]
-  spec counted = all[..first.count(stop => not stop.is_dropped)].sum(leg => leg.total_seconds())
-  spec carried = goes_by(first, from).sum(stop => Int(stop.her_seconds()))
+  spec counted = all[..first.count(stop => not stop.is_dropped)].sum(leg => leg.her_seconds_spec())
+  spec carried = walks_taken_on_spec(first, from).sum(stop => Int(stop.her_seconds()))
   claim counted + carried <= first.sum(stop => Int(stop.her_seconds()))
   claim counted >= first.sum(stop => if stop.is_dropped { 0 } else { Int(stop.her_seconds()) })
 
   if n > 0 {
     (stop, above) = (route.stops[n - 1], route.stops[..n - 1])
-    origin = if stop.timing is some(timing) { timing.from } else { above.last()?.id }
     no_walk_is_counted_twice(route, all, n - 1, from)
-    no_walk_is_counted_twice(route, all, n - 1, origin)
+    no_walk_is_counted_twice(route, all, n - 1, legs.origin_spec(stop, above))
     place = above.count(it => not it.is_dropped)
     prove identical(route.above(stop.id), above)
     prove stop.is_dropped or identical(all[place].stop, stop)
