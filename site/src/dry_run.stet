@@ -2,7 +2,7 @@
 import storage
 import ./rules/bookings { MinuteOfDay }
 import ./rules/pace { Children, StretchPercent, Turn, TurnSeconds, WalkSeconds }
-import ./rules/rescues { Remedy, Rescue }
+import ./rules/offers { OfferedChange, Offer }
 import ./rules/sample
 import ./rules/stops { Change, Kind, StopId }
 import ./rules/stopwatch { Stopwatch }
@@ -100,7 +100,7 @@ pub fn move_stop(id: StopId, before: StopId) { @saved.change(it => it.move_stop(
 pub fn drop_stop(id: StopId) { @saved.change(it => it.drop_stop(id)) }
 pub fn delete_stop(id: StopId) { @saved.change(it => it.delete_stop(id)) }
 
-pub fn rescue(shown: Rescue) -> Remedy? {
+pub fn carry_out(shown: Offer) -> OfferedChange? {
   moment = Clock.now()
   @saved.change(it => shown.carry_out(edit it, moment))
 }

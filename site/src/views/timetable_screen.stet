@@ -3,13 +3,13 @@ import ./cost_sum { CostSum }
 import ./day_chart { DayChart }
 import ./forecast { Forecast }
 import ./handout { Reminders, ShareButtons }
-import ./rescue_list { RescueList }
+import ./offer_list { OfferList }
 import ./times_table { TimesTable }
 
 pub view TimetableScreen() {
   <div class="timetable">
     <Forecast/>
-    <RescueList/>
+    <OfferList/>
     <section class="panel">
       <header>
         <h2>"Timetable for {dry_run.trip.pace.children.with_noun("child", "children")}"</h2>

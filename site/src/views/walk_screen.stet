@@ -1,7 +1,7 @@
 import ../dry_run
 import ./clocks_scene { ClocksScene }
 import ./forecast { Forecast }
-import ./rescue_list { RescueList }
+import ./offer_list { OfferList }
 import ./starting { Welcome }
 import ./stop_card { StopCard }
 import ./trail { Trail }
@@ -17,6 +17,6 @@ pub view WalkScreen() {
     </div>
     // Each stop has its own buttons, so the second half of a double tap can't press the next one's.
     <StopCard stop={stop} key={stop.id}/>
-    <div class="stack"><RescueList/><Welcome/></div>
+    <div class="stack"><OfferList/><Welcome/></div>
   </div>
 }

@@ -1,14 +1,14 @@
 // A plain model of the offers, which finds them by trying every change on the model of a trip.
 import random
 import ../pace { Pace }
-import ../rescues { rescues }
+import ../offers { offers_for }
 import ../sample { lunch, toilets }
 import ../trip { Trip }
 import ./dry_runs { compare }
 import ./plain { Model, Place, Visit, can_leave, is_an_end }
 import ./steps { Id, Offset, Step, take_step }
 
-data Offer { kind: Text, id: Int?, minutes: Int, spare: Int }
+data PlainOffer { kind: Text, id: Int?, minutes: Int, spare: Int }
 
 // This is none if they'd miss the bus or a booking.
 fn time_to_spare(visits: [Visit], bus: Int) -> Int? {
@@ -18,19 +18,22 @@ fn time_to_spare(visits: [Visit], bus: Int) -> Int? {
   bus - minute
 }
 
-fn best_cut(visits: [Visit], at: Int, place: Place, bus: Int) -> Offer? {
-  var tried: List<Visit> = copy visits, best: Offer? = none
+fn best_cut(visits: [Visit], at: Int, place: Place, bus: Int) -> PlainOffer? {
+  var tried: List<Visit> = copy visits, best: PlainOffer? = none
   for minutes in 1..=place.stay / 2 {
     tried[at].there -= 1
     spare = time_to_spare(tried, bus) else continue
-    if spare > (best?.spare else -1) { best = Offer { kind: "cut", id: place.id, minutes, spare } }
+    if spare > (best?.spare else -1) {
+      best = PlainOffer { kind: "cut", id: place.id, minutes, spare }
+    }
+
     if spare >= 10 { break }
   }
 
   best
 }
 
-fn nearest_rebooking(visits: [Visit], at: Int, place: Place, bus: Int) -> Offer? {
+fn nearest_rebooking(visits: [Visit], at: Int, place: Place, bus: Int) -> PlainOffer? {
   times = [place.starts_at, place.out_by].filter_map(it => it)
   if times.is_empty() { return none }
 
@@ -41,18 +44,18 @@ fn nearest_rebooking(visits: [Visit], at: Int, place: Place, bus: Int) -> Offer?
       tried[at].starts_at = place.starts_at.map(it => it + minutes)
       tried[at].out_by = place.out_by.map(it => it + minutes)
       spare = time_to_spare(tried, bus) else continue
-      return Offer { kind: "rebook", id: place.id, minutes, spare }
+      return PlainOffer { kind: "rebook", id: place.id, minutes, spare }
     }
   }
 
   none
 }
 
-fn plain_offers(model: Model, pace: Pace, bus: Int) -> List<Offer> {
+fn plain_offers(model: Model, pace: Pace, bus: Int) -> List<PlainOffer> {
   visits = model.visits(pace)
   if time_to_spare(visits, bus) is not none { return [] }
 
-  var found = List<Offer?>()
+  var found = List<PlainOffer?>()
   places = model.places.filter(place => not place.is_dropped)
   for at, place in places { found.push(best_cut(visits, at, place, bus)) }
   for place in places {
@@ -62,13 +65,13 @@ fn plain_offers(model: Model, pace: Pace, bus: Int) -> List<Offer> {
     var tried = copy model
     tried.places[model.position(place.id) else panic("there's no such place")].is_dropped = true
     spare = time_to_spare(tried.visits(pace), bus) else continue
-    found.push(Offer { kind: "drop", id: place.id, minutes: 0, spare })
+    found.push(PlainOffer { kind: "drop", id: place.id, minutes: 0, spare })
   }
 
   for at, place in places { found.push(nearest_rebooking(visits, at, place, bus)) }
   for minutes in 0..1440 by 5 {
     if time_to_spare(visits, minutes) is some(spare) and spare >= 10 {
-      found.push(Offer { kind: "bus", id: none, minutes, spare })
+      found.push(PlainOffer { kind: "bus", id: none, minutes, spare })
       break
     }
   }
@@ -76,14 +79,14 @@ fn plain_offers(model: Model, pace: Pace, bus: Int) -> List<Offer> {
   found.filter_map(it => it)
 }
 
-fn offers_for(trip: Trip, now: Moment) -> List<Offer> {
-  rescues(trip, now).map(rescue => {
-    spare = rescue.spare
-    match rescue.remedy {
-      :shorten(stop, stay) => Offer { kind: "cut", id: stop.id, minutes: stop.stay - stay, spare }
-      :drop(stop) => Offer { kind: "drop", id: stop.id, minutes: 0, spare }
-      :rebook(stop, _, minutes) => Offer { kind: "rebook", id: stop.id, minutes, spare }
-      :later_bus(minutes) => Offer { kind: "bus", id: none, minutes, spare }
+fn real_offers(trip: Trip, now: Moment) -> List<PlainOffer> {
+  offers_for(trip, now).map(offer => {
+    spare = offer.spare
+    match offer.change {
+      :cut(stop, stay) => PlainOffer { kind: "cut", id: stop.id, minutes: stop.stay - stay, spare }
+      :drop(stop) => PlainOffer { kind: "drop", id: stop.id, minutes: 0, spare }
+      :rebook(stop, _, minutes) => PlainOffer { kind: "rebook", id: stop.id, minutes, spare }
+      :move_bus(minutes) => PlainOffer { kind: "bus", id: none, minutes, spare }
     }
   })
 }
@@ -117,6 +120,6 @@ test "the offers are just those that trying every change finds" (seed: u64) {
     compare(trip, now, model)
     var hurried = copy trip
     hurried.bus = trip.timetable(now).finish + dice.below(41) - 15
-    expect offers_for(hurried, now) == plain_offers(model, trip.pace, hurried.bus)
+    expect real_offers(hurried, now) == plain_offers(model, trip.pace, hurried.bus)
   }
 }

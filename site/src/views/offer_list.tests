@@ -7,22 +7,22 @@ import ../rules/edits { Edit }
 import ../rules/sample { Middle, lunch, pond }
 import ../rules/stops { Change }
 
-test "one stall misses the bus, and each remedy does what it says" with test_tabs {
+test "one stall misses the bus, and each offer does what it says" with test_tabs {
   tab = open_tab("/")
   tab.click("Toilets: Not timed")
   answer(tab, :stalls, "1")
   expect tab.is_visible("They'd miss the bus by 9 min")
 
-  remedies = shown(tab, ".rescues span")
-  promises = shown(tab, ".rescues small")
-  expect remedies
+  labels = shown(tab, ".offers span")
+  promises = shown(tab, ".offers small")
+  expect labels
     == ["Cut Lunch to 15 min", "Drop Woodland trail", "Drop Frog pond", "Move the bus to 12:50 pm"]
   expect promises == ["6 min to spare", "25 min to spare", "20 min to spare", "11 min to spare"]
 
   chosen = each(0..4)
-  tab.click(remedies[chosen])
+  tab.click(labels[chosen])
   expect shown(tab, ".forecast p")[0].ends_with("with {promises[chosen]}")
-  expect shown(tab, ".rescues span").is_empty()
+  expect shown(tab, ".offers span").is_empty()
 }
 
 test "she's told what a cut or a later bus has done" with test_tabs {
@@ -49,10 +49,10 @@ test "two stops with the same name are each offered" with test_tabs {
   for _ in 0..2 { tab.click("Add to the route") }
   tab.click("Drop Toilets")
   tab.click("Walk")
-  expect shown(tab, ".rescues span").count(text => text == "Drop Something to see") == 2
+  expect shown(tab, ".offers span").count(text => text == "Drop Something to see") == 2
 }
 
-test "as a leg runs over, no button turns into a different remedy" with test_tabs {
+test "as a leg runs over, no button turns into a different offer" with test_tabs {
   set_time_limit(120s)
   tab = open_tab("/")
   tab.click("Toilets: Not timed")
@@ -66,7 +66,7 @@ test "as a leg runs over, no button turns into a different remedy" with test_tab
   )
   tab.focus(chosen)
   wait(6m)
-  expect shown(tab, ".rescues button:focus span").join("") == becomes
+  expect shown(tab, ".offers button:focus span").join("") == becomes
 }
 
 test "dropping the trail doesn't save the walk that still leads to the pond" with test_tabs {
@@ -95,7 +95,7 @@ test "only an offer to drop a timed stop says that a shorter way could save more
   answer(tab, :stalls, "1")
   tab.click("Woodland trail: Not timed")
   type_time(tab, 12, 0)
-  expect shown(tab, ".rescues span, .rescues .hint") == [
+  expect shown(tab, ".offers span, .offers .hint") == [
     "Cut Lunch to 15 min",
     "Drop Woodland trail",
     "A shorter way, once timed, could save more.",
@@ -106,8 +106,8 @@ test "only an offer to drop a timed stop says that a shorter way could save more
 
 const no_offer = "No single change would do it."
 
-fn offers(tab: BrowserTab) -> List<Text> {
-  shown(tab, ".rescues span, .rescues .success").chunks(2).map(pair => pair.join(": "))
+fn listed(tab: BrowserTab) -> List<Text> {
+  shown(tab, ".offers span, .offers .success").chunks(2).map(pair => pair.join(": "))
 }
 
 test "a lunch that overruns its booking is cut by just enough" with test_tabs {
@@ -116,22 +116,22 @@ test "a lunch that overruns its booking is cut by just enough" with test_tabs {
   book(tab, "Lunch", starts_at: "11:30", out_by: "12:00")
   tab.click("Timetable")
   expect tab.is_visible("Any one of these would catch the bus and keep every booking")
-  expect offers(tab) == ["Cut Lunch to 28 min: 14 min to spare"]
+  expect listed(tab) == ["Cut Lunch to 28 min: 14 min to spare"]
 
   tab.click("Cut Lunch to 28 min")
   expect shown(tab, ".latest")
     == ["9:56 am", "10:19 am", "10:53 am", "11:22 am", "12:00 pm", "12:30 pm"]
-  expect shown(tab, ".rescues, .too-late").is_empty()
+  expect shown(tab, ".offers, .too-late").is_empty()
 }
 
 test "a drop is offered only if it would get them to the talk in time" with test_tabs {
   tab = open_example(at: "Frog pond")
   book(tab, "Frog pond", starts_at: "11:00")
-  expect shown(tab, ".forecast [role=status], .forecast li, .rescues h2")
+  expect shown(tab, ".forecast [role=status], .forecast li, .offers h2")
     == ["They'd miss the bus by 7 min", "16 min late for Frog pond.", no_offer]
 
   book(tab, "Frog pond", starts_at: "11:05")
-  expect offers(tab) == ["Drop Woodland trail: 4 min to spare"] and not tab.is_visible(no_offer)
+  expect listed(tab) == ["Drop Woodland trail: 4 min to spare"] and not tab.is_visible(no_offer)
   tab.click("Drop Woodland trail")
   expect shown(tab, ".their-clock time, .booking b")
     == ["11:27 am", "Starts at 11:05 am, after a wait of 4 min"]
@@ -182,12 +182,12 @@ test "each offer around a booking leaves just the time that it says" with test_t
   book(tab, "Frog pond", starts_at: pond_starts)
   book(tab, "Lunch", starts_at: lunch_starts)
   tab.click("Walk")
-  expect offers(tab) == expected.map(((label, spare)) => "{label}: {spare} min to spare")
+  expect listed(tab) == expected.map(((label, spare)) => "{label}: {spare} min to spare")
 
   (chosen, promised) = expected[each(0..3)]
   tab.click(chosen)
   expect shown(tab, ".forecast p")[0].ends_with("with {promised} min to spare")
-  expect shown(tab, ".rescues, .forecast li").is_empty()
+  expect shown(tab, ".offers, .forecast li").is_empty()
 }
 
 fn late_lunch() -> BrowserTab {
@@ -275,11 +275,11 @@ test "whatever another tab did, an offer is carried out only if a fresh tab woul
   load(fresh, newer)
   store_unheard(asleep, newer)
 
-  offer = offers(asleep)[position % offers(asleep).size]
+  offer = listed(asleep)[position % listed(asleep).size]
   label = offer.cut(':').0
-  asleep.click(css(".rescues button", showing: label))
-  if offers(fresh).has(offer) {
-    fresh.click(css(".rescues button", showing: label))
+  asleep.click(css(".offers button", showing: label))
+  if listed(fresh).has(offer) {
+    fresh.click(css(".offers button", showing: label))
     expect saved_trip(asleep) == saved_trip(fresh) and saved_trip(asleep) != newer
     expect shown(asleep, ".toast") == shown(fresh, ".toast")
   } else {

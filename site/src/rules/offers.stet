@@ -1,23 +1,23 @@
-// Single changes that would each get a late class to every booking, and onto the bus.
+// The offers: single changes that would each get a late class to every booking, and onto the bus.
 import ./bookings { Booking, MinuteOfDay }
 import ./stops { StayMinutes, Stop }
 import ./timetable { Row, Timetable, comfortable_minutes }
 import ./trip { Trip, moving_the_bus_delays_nobody, rows_have_the_saved_plans }
 
 // `later_by` is in minutes, and is negative if the new booking is earlier.
-pub type Remedy =
-  | shorten(Stop, StayMinutes)
+pub type OfferedChange =
+  | cut(Stop, StayMinutes)
   | drop(Stop)
   | rebook(Stop, Booking, later_by: Int)
-  | later_bus(MinuteOfDay)
+  | move_bus(MinuteOfDay)
 
 // `spare` is how many minutes the class would then have in hand for the bus.
-pub data Rescue { remedy: Remedy, spare: Int }
+pub data Offer { change: OfferedChange, spare: Int }
 
-pub fn rescues(trip: Trip, now: Moment) -> List<Rescue> {
-  claim every rescue in result { rescue.spare >= 0 }
-  claim every rescue in result { try_out(rescue.remedy, trip, now)?.spare == rescue.spare }
-  claim every rescue in result { is_fair(rescue.remedy, trip, trip.timetable(now)) }
+pub fn offers_for(trip: Trip, now: Moment) -> List<Offer> {
+  claim every offer in result { offer.spare >= 0 }
+  claim every offer in result { try_out(offer.change, trip, now)?.spare == offer.spare }
+  claim every offer in result { is_fair(offer.change, trip, trip.timetable(now)) }
 
   // Only a late class is offered any. One that's late for just the bus always is, unless a later
   // bus would be tomorrow's.
@@ -29,40 +29,40 @@ pub fn rescues(trip: Trip, now: Moment) -> List<Rescue> {
   day = trip.timetable(now)
   if day.is_on_time() { return [] }
 
-  worth_trying(trip, day).filter_map(remedy => try_out(remedy, trip, now))
+  worth_trying(trip, day).filter_map(change => try_out(change, trip, now))
 }
 
-fn worth_trying(trip: Trip, day: Timetable) -> List<Remedy> {
+fn worth_trying(trip: Trip, day: Timetable) -> List<OfferedChange> {
   proved require not day.is_on_time()
-  claim every remedy in result { is_fair(remedy, trip, day) }
+  claim every change in result { is_fair(change, trip, day) }
   claim if day.keeps_bookings() and 0 <= day.finish <= 23 * 60 + 45 {
-    result.last() is some(:later_bus(bus)) and day.finish <= bus
+    result.last() is some(:move_bus(bus)) and day.finish <= bus
   }
 
-  var remedies = List<Remedy>()
+  var changes = List<OfferedChange>()
   for i, row in day.rows {
-    if shorter_stay(row, day.rows[i + 1..], day.spare_minutes()) is some(cut) { remedies.push(cut) }
+    if shorter_stay(row, day.rows[i + 1..], day.spare_minutes()) is some(cut) { changes.push(cut) }
   }
 
   for row in day.rows {
     // Nobody is told to do without the toilets, lunch or what's booked.
     is_optional = row.stop.kind is :trail | :sight | :play and row.stop.booking.is_empty()
-    if is_optional and not trip.is_timing(row.stop.id) { remedies.push(:drop(row.stop)) }
+    if is_optional and not trip.is_timing(row.stop.id) { changes.push(:drop(row.stop)) }
   }
 
   for row in day.rows {
-    if rebooking(row) is some(moved) { remedies.push(moved) }
+    if rebooking(row) is some(moved) { changes.push(moved) }
   }
 
-  if day.keeps_bookings() and later_bus(day) is some(moved) { remedies.push(moved) }
+  if day.keeps_bookings() and later_bus(day) is some(moved) { changes.push(moved) }
 
-  remedies
+  changes
 }
 
 // Whether it asks no more of the class than it should.
-spec fn is_fair(remedy: Remedy, trip: Trip, day: Timetable) -> Bool {
-  match remedy {
-    :shorten(stop, stay) => stay < stop.stay <= stay * 2
+spec fn is_fair(change: OfferedChange, trip: Trip, day: Timetable) -> Bool {
+  match change {
+    :cut(stop, stay) => stay < stop.stay <= stay * 2
       and any row in day.rows { identical(row.stop, stop) }
     :drop(stop) => stop.kind is not (:toilets | :lunch | :drop_off | :bus_home)
       and stop.booking.starts_at is none
@@ -73,17 +73,17 @@ spec fn is_fair(remedy: Remedy, trip: Trip, day: Timetable) -> Bool {
       and later_by % 5 == 0
       and later_by != 0
       and any row in day.rows { identical(row.stop, stop) }
-    :later_bus(bus) => day.keeps_bookings() and bus > day.bus and bus % 5 == 0
+    :move_bus(bus) => day.keeps_bookings() and bus > day.bus and bus % 5 == 0
   }
 }
 
-// A wait can use up what a change saves, and a drop changes the next leg too. So each remedy is
+// A wait can use up what a change saves, and a drop changes the next leg too. So each change is
 // tried out on a copy.
-fn try_out(remedy: Remedy, trip: Trip, now: Moment) -> Rescue? {
-  claim if result is some(rescue) { identical(rescue.remedy, remedy) and rescue.spare >= 0 }
+fn try_out(change: OfferedChange, trip: Trip, now: Moment) -> Offer? {
+  claim if result is some(offer) { identical(offer.change, change) and offer.spare >= 0 }
 
   // A bus that waits for them always works.
-  claim if remedy is :later_bus(bus)
+  claim if change is :move_bus(bus)
       and trip.timetable(now) returns was
       and was.finish <= bus
       and was.keeps_bookings() {
@@ -91,30 +91,30 @@ fn try_out(remedy: Remedy, trip: Trip, now: Moment) -> Rescue? {
   }
 
   var tried = copy trip
-  remedy.apply(edit tried)
+  change.apply(edit tried)
   day = tried.timetable(now)
-  if remedy is :later_bus(_) {
+  if change is :move_bus(_) {
     proof moving_the_bus_delays_nobody(trip, tried, now)
   }
 
-  if day.is_on_time() { Rescue { remedy, spare: day.spare_minutes() } } else { none }
+  if day.is_on_time() { Offer { change, spare: day.spare_minutes() } } else { none }
 }
 
 // A stay is cut by no more than half, and by no more than it takes to be comfortable.
-fn shorter_stay(row: Row, rest: [Row], spare: Int) -> Remedy? {
+fn shorter_stay(row: Row, rest: [Row], spare: Int) -> OfferedChange? {
   (least, most) = (row.leave() - (try row.latest), row.stop.stay / 2)
   if not (0 < least <= most) { return none }
 
   // With a "Starts at" still to come, any more would only be spent in waiting for it.
   is_held_up = rest.any(it => it.stop.booking.starts_at is not none)
   cut = if is_held_up { least } else { (comfortable_minutes - spare).clamp(least, most) }
-  :shorten(row.stop, row.stop.stay - cut)
+  :cut(row.stop, row.stop.stay - cut)
 }
 
 // A booking that they're late for has to move later, and one that holds them up, earlier.
-fn rebooking(row: Row) -> Remedy? {
-  claim if result is some(remedy) {
-    remedy is :rebook(stop, booking, minutes)
+fn rebooking(row: Row) -> OfferedChange? {
+  claim if result is some(change) {
+    change is :rebook(stop, booking, minutes)
       and identical(stop, row.stop)
       and booking.is_later_by(stop.booking, minutes)
       and minutes % 5 == 0
@@ -137,48 +137,46 @@ fn rebooking(row: Row) -> Remedy? {
 fn up_to_five(minutes: Int) -> Int { minutes.ceil_div(5) * 5 }
 
 // A bus is booked for a round five minutes.
-fn later_bus(day: Timetable) -> Remedy? {
-  :later_bus(try MinuteOfDay.of(up_to_five(day.finish + comfortable_minutes)))
+fn later_bus(day: Timetable) -> OfferedChange? {
+  :move_bus(try MinuteOfDay.of(up_to_five(day.finish + comfortable_minutes)))
 }
 
 // Whether it has done what it says to the trip, and nothing else.
-spec fn Remedy.turns(self, was: Trip, mended: Trip) -> Bool {
+spec fn OfferedChange.turns(self, was: Trip, mended: Trip) -> Bool {
   match self {
-    :shorten(stop, stay) => mended.route.differs_only_by(was.route, stop.id, it => Stop {
-      ..it,
-      stay,
-    }) and mended.is_replanned(was, mended.route, was.bus)
+    :cut(stop, stay) => mended.route.differs_only_by(was.route, stop.id, it => Stop { ..it, stay })
+      and mended.is_replanned(was, mended.route, was.bus)
     :drop(stop) => mended.is_after_dropping(was, stop.id)
     :rebook(stop, booking, _) => mended.route.differs_only_by(was.route, stop.id, it => Stop {
       ..it,
       booking: if it.kind.is_at_bus() { it.booking } else { booking },
     }) and mended.is_replanned(was, mended.route, was.bus)
-    :later_bus(bus) => mended.is_replanned(was, was.route, bus)
+    :move_bus(bus) => mended.is_replanned(was, was.route, bus)
   }
 }
 
-fn Remedy.apply(self, edit trip: Trip) {
+fn OfferedChange.apply(self, edit trip: Trip) {
   claim @turns(old trip, trip)
 
   match self {
-    :shorten(stop, stay) => trip.change_stop(stop.id, :stay(stay))
+    :cut(stop, stay) => trip.change_stop(stop.id, :stay(stay))
     :drop(stop) => trip.drop_stop(stop.id)
     :rebook(stop, booking, _) => trip.change_stop(stop.id, :book(booking))
-    :later_bus(bus) => trip.bus = bus
+    :move_bus(bus) => trip.bus = bus
   }
 }
 
 // Whether the two would read the same on a button. The rest of a stop, such as its note, may
 // differ.
-fn Rescue.reads_as(self, other: Rescue) -> Bool {
+fn Offer.reads_as(self, other: Offer) -> Bool {
   claim if identical(self, other) { result }
 
-  @spare == other.spare and match (@remedy, other.remedy) {
-    (:shorten(a, stay), :shorten(b, other_stay)) => is_same_stop(a, b) and stay == other_stay
+  @spare == other.spare and match (@change, other.change) {
+    (:cut(a, stay), :cut(b, other_stay)) => is_same_stop(a, b) and stay == other_stay
     (:drop(a), :drop(b)) => is_same_stop(a, b)
     (:rebook(a, _, minutes), :rebook(b, _, other_minutes)) =>
       is_same_stop(a, b) and a.booking == b.booking and minutes == other_minutes
-    (:later_bus(bus), :later_bus(other_bus)) => bus == other_bus
+    (:move_bus(bus), :move_bus(other_bus)) => bus == other_bus
     else => false
   }
 }
@@ -187,8 +185,8 @@ fn is_same_stop(a: Stop, b: Stop) -> Bool { a.id == b.id and a.name == b.name }
 
 // The trip may have changed since she was shown this, so it's carried out only if it would be
 // offered now. This returns what was done.
-pub fn Rescue.carry_out(self, edit trip: Trip, now: Moment) -> Remedy? {
-  claim (result is not none) == any offer in rescues(old trip, now) { offer.reads_as(self) }
+pub fn Offer.carry_out(self, edit trip: Trip, now: Moment) -> OfferedChange? {
+  claim (result is not none) == any offer in offers_for(old trip, now) { offer.reads_as(self) }
   claim if result is some(done) {
     done.turns(old trip, trip) and is_fair(done, old trip, (old trip).timetable(now))
   } else {
@@ -207,9 +205,9 @@ pub fn Rescue.carry_out(self, edit trip: Trip, now: Moment) -> Remedy? {
     stop.stay <= was.stay and (stop.is_dropped == was.is_dropped or was.booking.is_empty())
   }
 
-  offer = try rescues(trip, now).first_where(it => it.reads_as(self))
-  prove try_out(offer.remedy, trip, now)?.spare == offer.spare
+  offer = try offers_for(trip, now).first_where(it => it.reads_as(self))
+  prove try_out(offer.change, trip, now)?.spare == offer.spare
   proof rows_have_the_saved_plans(trip, now)
-  offer.remedy.apply(edit trip)
-  offer.remedy
+  offer.change.apply(edit trip)
+  offer.change
 }

@@ -3,7 +3,7 @@ import ./sample { pond, trail }
 
 type Lateness = Int where 1 <= it <= 60
 
-test "each rescue leaves just the time to spare that it promises" (
+test "each offer leaves just the time to spare that it promises" (
   pace: Pace,
   late: Lateness,
   is_walking: Bool,
@@ -14,10 +14,10 @@ test "each rescue leaves just the time to spare that it promises" (
   if is_walking { trip.set_off(trail, now - 20m) }
   trip.bus = (trip.timetable(now).finish - late).clamp(0, 1439)
 
-  for rescue in rescues(trip, now) {
+  for offer in offers_for(trip, now) {
     var mended = copy trip
-    expect rescue.carry_out(edit mended, now) == rescue.remedy
-    expect mended.timetable(now).spare_minutes() == rescue.spare
+    expect offer.carry_out(edit mended, now) == offer.change
+    expect mended.timetable(now).spare_minutes() == offer.spare
     expect mended.timetable(now).verdict() != :missed
   }
 }
@@ -27,11 +27,11 @@ test "the ways to make up two minutes, worked out by hand" {
   trip.add_stop("Swings", :play, 60)
   trip.bus = 12 * 60 + 28
 
-  offered = rescues(trip, Moment.from_ms(0)).map(rescue => match rescue.remedy {
-    :shorten(stop, stay) => "{stop.name} for {stay} leaves {rescue.spare}"
-    :drop(stop) => "No {stop.name} leaves {rescue.spare}"
-    :rebook(stop, _, later_by) => "{stop.name} moved by {later_by} leaves {rescue.spare}"
-    :later_bus(bus) => "A bus at {bus / 60}:{bus % 60} leaves {rescue.spare}"
+  offered = offers_for(trip, Moment.from_ms(0)).map(offer => match offer.change {
+    :cut(stop, stay) => "{stop.name} for {stay} leaves {offer.spare}"
+    :drop(stop) => "No {stop.name} leaves {offer.spare}"
+    :rebook(stop, _, later_by) => "{stop.name} moved by {later_by} leaves {offer.spare}"
+    :move_bus(bus) => "A bus at {bus / 60}:{bus % 60} leaves {offer.spare}"
   })
 
   expect offered == [
@@ -51,7 +51,7 @@ test "a booking isn't offered a move that would take it past midnight" {
   (out_by, moves) = each((23 * 60 + 54, 1), (23 * 60 + 55, 0))
   var trip = sample.unwalked()
   trip.change_stop(pond, :book(Booking { starts_at: 10 * 60 + 47, out_by }))
-  expect rescues(trip, Moment.from_ms(0)).count(it => it.remedy is :rebook(_, _, _)) == moves
+  expect offers_for(trip, Moment.from_ms(0)).count(it => it.change is :rebook(_, _, _)) == moves
 }
 
 test "an offer isn't carried out once a leg has run on too long for it" {
@@ -59,6 +59,6 @@ test "an offer isn't carried out once a leg has run on too long for it" {
   var trip = sample.walked()
   trip.set_off(trail, start)
   was = copy trip
-  for offer in rescues(was, start) { expect offer.carry_out(edit trip, start + 30m) is none }
+  for offer in offers_for(was, start) { expect offer.carry_out(edit trip, start + 30m) is none }
   expect trip == was
 }

@@ -1,4 +1,4 @@
-.rescues { outline: none; }
+.offers { outline: none; }
 
 div {
   display: grid;
@@ -20,5 +20,5 @@ button {
 .hint { font-weight: 400; }
 
 @media print {
-  .rescues { display: none; }
+  .offers { display: none; }
 }
