@@ -3,21 +3,23 @@
 //
 // Here and in reminders.stet, a function's spec has its name with `_spec` added. A spec calls none
 // of the code, so that one slip can't change both.
+import ./pace { WalkSeconds }
 import ./stops { Stop, StopId }
 
-// `taken_on` has those dropped stops, in the route's order.
-pub data Leg { stop: Stop, taken_on: List<Stop> }
+// `own_seconds` is her time for this walk alone, or the guess until she has one. `Trip.timetable`
+// puts the stopwatch's reading there once a walk runs over. `taken_on` has those dropped stops, in
+// the route's order.
+pub data Leg { stop: Stop, own_seconds: WalkSeconds, taken_on: List<Stop> }
 
-// Her own time, or the guess until she has one, and all that it took on. This sum can't overflow.
+// Its own seconds, and all that it took on.
 pub spec fn Leg.her_seconds_spec(self) -> Int {
-  own = if @stop.timing is some(timing) { timing.seconds } else { @stop.guess }
-  own + @taken_on.sum(stop => Int(stop.timing?.seconds else stop.guess))
+  @own_seconds + @taken_on.sum(stop => Int(stop.timing?.seconds else stop.guess))
 }
 
 pub fn Leg.her_seconds(self) -> Size {
   claim result == @her_seconds_spec()
 
-  @stop.her_seconds() + seconds_of(@taken_on)
+  @own_seconds + seconds_of(@taken_on)
 }
 
 pub fn seconds_of(walks: [Stop]) -> Size { walks.sum(stop => Int(stop.her_seconds())) }
@@ -26,11 +28,16 @@ pub fn seconds_of(walks: [Stop]) -> Size { walks.sum(stop => Int(stop.her_second
 pub fn leg_to(stop: Stop, above: [Stop]) -> Leg {
   claim result.leads_to(stop, above)
 
-  Leg { stop, taken_on: walks_taken_on(above, origin(stop, above)) }
+  Leg {
+    stop,
+    own_seconds: stop.her_seconds(),
+    taken_on: walks_taken_on(above, origin(stop, above)),
+  }
 }
 
 pub spec fn Leg.leads_to(self, stop: Stop, above: [Stop]) -> Bool {
   identical(@stop, stop)
+    and @own_seconds == (stop.timing?.seconds else stop.guess)
     and identical(@taken_on[..], walks_taken_on_spec(above, origin_spec(stop, above)))
 }
 

@@ -2,7 +2,7 @@
 // Times are in minutes after the midnight that begins the day of the trip.
 import ./bookings { MinuteOfDay }
 import ./legs { Leg }
-import ./pace { Pace }
+import ./pace { Pace, WalkSeconds }
 import ./stops { Stop, StopId }
 
 part proofs/timetable
@@ -41,17 +41,22 @@ pub fn cost_of(leg: Leg, pace: Pace, set_off: Size) -> Cost {
   }
 }
 
-// `her_seconds` is all of her walking that it counts, with that to the dropped stops in `taken_on`.
+// `her_seconds` is all of her walking that it counts: `own_seconds`, and the walks in `taken_on`.
 // `latest` is the last time at which the class can leave this stop and still keep its "Out by",
 // every later booking and the bus. It's none if no time would do.
 pub data Row {
   stop: Stop,
+  own_seconds: WalkSeconds,
   taken_on: List<Stop>,
   her_seconds: Size,
   cost: Cost,
   set_off: Size,
   latest: Int? = none,
 }
+
+// Whether the figure for its own walk is still the guess. A stopwatch that has run over gives
+// another, except in any second when it reads just what was guessed.
+pub fn Row.counts_the_guess(self) -> Bool { @stop.timing is none and @own_seconds == @stop.guess }
 
 pub fn Row.arrive(self) -> Int { @set_off + @cost.walk }
 
@@ -113,6 +118,7 @@ pub type Timetable {
 
 pub spec fn Row.is_for(self, leg: Leg, pace: Pace) -> Bool {
   identical(@stop, leg.stop)
+    and @own_seconds == leg.own_seconds
     and identical(@taken_on, leg.taken_on)
     and @her_seconds == leg.her_seconds_spec()
     and @cost == cost_of(leg, pace, @set_off)
@@ -129,6 +135,7 @@ pub fn plan(legs: [Leg], pace: Pace, start: Size, bus: Int) -> Timetable {
     cost = cost_of(leg, pace, finish)
     rows.push(Row {
       stop: leg.stop,
+      own_seconds: leg.own_seconds,
       taken_on: leg.taken_on,
       her_seconds: leg.her_seconds(),
       cost,

@@ -318,30 +318,28 @@ pub fn Trip.timetable(self, now: Moment) -> Timetable {
     @stopwatch?.to == planned[i].stop.id or result.rows[i].is_for(planned[i], @pace)
   }
 
+  // Every row has its stop just as it's saved, so a walk that isn't finished never passes for one
+  // that has been timed, or clears a flag.
+  claim every i in 0..planned.size { identical(result.rows[i].stop, planned[i].stop) }
+
   // The leg that's under way differs only in its walk.
   claim every i in 0..planned.size {
     result.rows[i].cost.is_for(planned[i].stop, result.rows[i].her_seconds, @pace)
   }
 
   claim every i in 0..planned.size {
-    (stop, row) = (planned[i].stop, result.rows[i])
-    if @stopwatch is some(watch) and watch.to == stop.id {
-      row.her_seconds == max(planned[i].her_seconds_spec(), @so_far(watch, now))
-        and identical(row.stop, Stop { ..stop, guess: row.stop.guess, timing: row.stop.timing })
+    if @stopwatch is some(watch) and watch.to == planned[i].stop.id {
+      result.rows[i].her_seconds == max(planned[i].her_seconds_spec(), @so_far(watch, now))
     }
-  }
-
-  // A walk that isn't finished never passes for one that has been timed, or clears a flag.
-  claim every i in 0..planned.size {
-    result.rows[i].stop.timing.map(it => it.from) == planned[i].stop.timing.map(it => it.from)
   }
 
   var all = @route.legs()
   if @stopwatch is some(watch)
       and edit all.first_where(it => it.stop.id == watch.to) is some(leg)
       and @so_far(watch, now) > leg.her_seconds() {
-    own = watch.seconds(now)
-    if edit leg.stop.timing is some(timing) { timing.seconds = own } else { leg.stop.guess = own }
+    // It has run over, so it counts as it would if she arrived now. The stopwatch may have been
+    // started somewhere else than the old walk was, and then takes on other walks.
+    leg.own_seconds = watch.seconds(now)
     leg.taken_on = walks_taken_on(@route.above(watch.to), watch.from)
   }
 

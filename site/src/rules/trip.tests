@@ -54,6 +54,17 @@ test "the forecast grows once a leg runs over" {
   expect trip.timetable(at(20 * 60)).spare_minutes() == 24 - (36 - 22)
 }
 
+test "a leg that runs over counts the stopwatch's reading, and its stop stays as it's saved" {
+  is_timed = each(false, true)
+  var trip = sample.unwalked()
+  if is_timed { trip.enter_time(trail, 12 * 60) }
+  trip.set_off(trail, at(0))
+  (seconds, own) = each((60, 720), (720, 720), (721, 721))
+  row = trip.timetable(at(seconds)).row_for(trail) else panic("the trail is kept")
+  expect row.own_seconds == own and row.stop == trip.route.find(trail)
+  expect row.counts_the_guess() == (not is_timed and own == 720)
+}
+
 test "an older saved trip still opens if she was left at a dropped or deleted stop" {
   var trip = sample.unwalked()
   trip.drop_stop(toilets)

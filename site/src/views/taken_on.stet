@@ -38,15 +38,11 @@ pub view TakenOn(stop: Stop) {
   row = dry_run.day.row_for(stop.id) else return
   included = inclusion(row) else return
 
-  // A stopwatch that has run over takes the place of the guess.
-  own = row.stop.her_seconds()
-  is_guess = stop.timing is none and own == stop.guess
-
   <p class="taken-on">
     "{included}, which you dropped. That's your "
     <b>{words.stopwatch(seconds_of(row.taken_on))}</b>
-    if is_guess { ", plus a guess of " } else { ", plus " }
-    <b>{words.stopwatch(own)}</b>
+    if row.counts_the_guess() { ", plus a guess of " } else { ", plus " }
+    <b>{words.stopwatch(row.own_seconds)}</b>
     " for this leg, or {words.stopwatch(row.her_seconds)} in all."
   </p>
 }
