@@ -1,8 +1,10 @@
 // The offers: single changes that would each get a late class to every booking, and onto the bus.
 import ./bookings { Booking, MinuteOfDay }
 import ./stops { StayMinutes, Stop }
-import ./timetable { Row, Timetable, comfortable_minutes }
-import ./trip { Trip, moving_the_bus_delays_nobody, rows_have_the_saved_plans }
+import ./timetable { Row, Timetable, comfortable_minutes, longer_walks_never_help }
+import ./trip { Trip }
+
+part proofs/offers
 
 // `later_by` is in minutes, and is negative if the new booking is earlier.
 pub type OfferedChange =
