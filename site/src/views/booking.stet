@@ -1,22 +1,11 @@
-// A stop's booking: what's said of it, and where she sets it.
+// Where she sees and sets a stop's booking.
 import icons { Icon }
 import time { TimeOfDay }
 import widgets/dialog
 import ../dry_run
 import ../rules/bookings { Booking, MinuteOfDay, are_in_order }
 import ../rules/stops { Stop }
-import ../words
-
-pub fn booked_times(booking: Booking, wait: Int) -> List<Text> {
-  var lines = List<Text>()
-  if booking.starts_at is some(start) {
-    waited: Text = if wait > 0 { ", after a wait of {words.minutes(wait)}" } else { "" }
-    lines.push("Starts at {words.clock(start)}{waited}")
-  }
-
-  if booking.out_by is some(end) { lines.push("Out by {words.clock(end)}") }
-  lines
-}
+import ../wording/about_stop { booked_times }
 
 // Shows the booking, and lets her change it. This draws nothing at either end of the route.
 pub view BookingButton(stop: Stop, wait: Int = 0) {

@@ -6,17 +6,9 @@ import ../rules/reminders { reminders_for, stops_on_the_way }
 import ../rules/stops { Stop }
 import ../rules/timetable { Timetable }
 import ../rules/trip { Trip }
-import ../words
-import ./booking { booked_times }
-import ./forecast { broken_times, certainty, headline }
-import ./starting { example_notice }
+import ../wording/about_stop { reminder_heading }
+import ../wording/message { message }
 import ./stop_badge { StopBadge }
-import ./taken_on { inclusion }
-import ./times_table { mark }
-
-fn heading(stop: Stop) -> Text {
-  if stop.is_dropped { "Passing {stop.name}" } else { stop.name }
-}
 
 pub view Reminders() {
   children = dry_run.trip.pace.children
@@ -34,7 +26,7 @@ pub view Reminders() {
       <div class="reminder">
         <StopBadge kind={stop.kind}/>
         <div>
-          <h3>{heading(stop)}</h3>
+          <h3>{reminder_heading(stop)}</h3>
           for i, line in reminders_for(stop, children) key i { <p>{line}</p> }
         </div>
       </div>
@@ -57,33 +49,4 @@ action copy_message() {
   } else {
     toasts.show("This browser wouldn't copy it.", kind: :error)
   }
-}
-
-fn message(trip: Trip, day: Timetable) -> Text {
-  var lines: List<Text> = [trip.place]
-  if trip.is_example { lines.push(example_notice) }
-  lines.push("Drop-off at {words.clock(day.start)}, and the bus home at {words.clock(day.bus)}.")
-  lines.push("{headline(day)}. {certainty(trip)}")
-  lines.append(broken_times(day))
-  for stop in stops_on_the_way(trip) {
-    to_remember = reminders_for(stop, trip.pace.children)
-    row = day.row_for(stop.id) else {
-      if not to_remember.is_empty() { lines.push("\n{heading(stop)}") }
-      lines.append(to_remember)
-      continue
-    }
-
-    lines.push("\n{words.clock(row.arrive())} to {words.clock(row.leave())}: {row.stop.name}")
-    lines.push(match row.latest {
-      some(latest) => "Leave by {words.clock(latest)} at the latest."
-      none => "{words.no_time_works}."
-    })
-
-    if mark(trip.route, row.stop) is some(text) { lines.push("{text}.") }
-    if inclusion(row) is some(text) { lines.push("{text}.") }
-    for text in booked_times(row.stop.booking, row.cost.wait) { lines.push("{text}.") }
-    lines.append(to_remember)
-  }
-
-  lines.join("\n")
 }

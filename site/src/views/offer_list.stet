@@ -3,8 +3,8 @@ import widgets/toasts
 import ../dry_run
 import ../rules/offers as offers { OfferedChange, Offer }
 import ../rules/trip { Trip }
+import ../wording/about_stop { booked_times }
 import ../words
-import ./booking { booked_times }
 
 pub view OfferList() {
   live offered = offers.offers_for(dry_run.trip, dry_run.now)

@@ -3,15 +3,14 @@ import icons { Icon }
 import extra/sortable { Sortable }
 import widgets/dialog
 import ../dry_run
+import ../rules/deletion { loss_from_deleting }
 import ../rules/stops { Stop }
-import ../words
+import ../wording/about_stop { deletion_warning, route_summary }
 import ./booking { BookingButton }
 import ./forecast { Forecast }
 import ./new_stop { NewStop }
 import ./starting { StartOver }
 import ./stop_badge { StopBadge }
-import ./stop_card { progress }
-import ./taken_on { deletion_warning }
 
 pub view RouteScreen() {
   <div class="stack">
@@ -62,7 +61,7 @@ view StopRow(stop: Stop) {
         value={stop.name}
         on.change={dry_run.change_stop(stop.id, :rename(value))}
       />
-      <small class="muted">{summary(stop)}</small>
+      <small class="muted">{route_summary(dry_run.trip, stop)}</small>
     </div>
     if stop.is_dropped {
       <button aria-label="Put back {stop.name}" on.click={dry_run.change_stop(stop.id, :restore)}>
@@ -84,13 +83,6 @@ view StopRow(stop: Stop) {
   </div>
 }
 
-fn summary(stop: Stop) -> Text {
-  if dry_run.trip.is_timing(stop.id) { return "Being timed" }
-  timing = stop.timing else return "{progress(stop)} · guessing {words.stopwatch(stop.guess)}"
-  is_doubtful = not stop.is_dropped and dry_run.trip.route.was_timed_from_elsewhere(stop)
-  "{if is_doubtful { "Needs retiming" } else { progress(stop) }} · {words.stopwatch(timing.seconds)}"
-}
-
 action delete(stop: Stop) {
   skip if running
 
@@ -100,8 +92,8 @@ action delete(stop: Stop) {
     detail.add(" So will its booking.")
   }
 
-  if deletion_warning(dry_run.trip, stop.id, Clock.now()) is some(warning) {
-    detail.add(" {warning}")
+  if loss_from_deleting(dry_run.trip, stop.id, Clock.now()) is some(loss) {
+    detail.add(" {deletion_warning(loss)}")
   }
 
   is_sure = await dialog.confirm(

@@ -4,6 +4,7 @@ import ../dry_run
 import ../rules/sample
 import ../rules/trip { Trip }
 import ../screens
+import ../wording/about_day { example_notice }
 
 // This draws nothing once she's at work on a trip of her own.
 pub view Welcome() {
@@ -17,8 +18,6 @@ pub view Welcome() {
     </aside>
   }
 }
-
-pub const example_notice = "These times are only an example."
 
 pub view ExampleNotice() {
   if dry_run.trip.is_example {

@@ -4,6 +4,7 @@ import widgets/toasts
 import ../dry_run
 import ../rules/stops { Stop }
 import ../screens
+import ../wording/about_stop { progress }
 import ./booking { BookingButton }
 import ./checklist { Checklist }
 import ./leg_timer { LegTimer }
@@ -69,11 +70,4 @@ fn move_on(next: Stop, starts_here: Bool) {
 fn show_top_of_card() {
   Window.focus("stop-name")
   Window.scroll("html", 0, 0)
-}
-
-pub fn progress(stop: Stop) -> Text {
-  if stop.is_dropped { return "Dropped" }
-  if stop.is_complete() { return "Complete" }
-  if stop.timing is none { return "Not timed" }
-  "{stop.questions_left().with_noun("check", "checks")} left"
 }

@@ -1,6 +1,8 @@
 import test_tabs { BrowserTab, css, open_tab, wait }
 import ../helpers { book, column, load, open_example, saved_trip, shown, store_unheard, type_time }
+import ../rules/deletion { loss_from_deleting }
 import ../rules/sample { pond, trail }
+import ../wording/about_stop { deletion_warning }
 
 with test_tabs
 
@@ -102,7 +104,7 @@ test "she's warned of a lost walk that rounding hides, or whose place a longer o
 
   trip.enter_time(pond, 10)
   trip.drop_stop(pond)
-  expect deletion_warning(trip, pond, Moment.from_ms(0)) == walk_is_lost
+  expect loss_from_deleting(trip, pond, Moment.from_ms(0)).map(deletion_warning) == walk_is_lost
 }
 
 test "deleting a stop whose walk isn't counted brings no warning" {

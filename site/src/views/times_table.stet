@@ -3,13 +3,11 @@ import fields
 import extra/data_table
 import ../dry_run
 import ../rules/route { Route }
-import ../rules/stops { Stop, StopId }
+import ../rules/stops { StopId }
 import ../rules/timetable { Row, Timetable }
+import ../wording/about_stop { booked_times, inclusion, timetable_mark }
 import ../words
-import ./booking { booked_times }
 import ./stop_badge { StopBadge }
-import ./stop_card { progress }
-import ./taken_on { inclusion }
 
 data Line {
   id: StopId,
@@ -76,17 +74,13 @@ view StopName(row: Row) {
     <StopBadge kind={row.stop.kind}/>
     <div>
       <b>{row.stop.name}</b>
-      if mark(dry_run.trip.route, row.stop) is some(text) { <small class="warning">{text}</small> }
+      if timetable_mark(dry_run.trip.route, row.stop) is some(text) {
+        <small class="warning">{text}</small>
+      }
       if inclusion(row) is some(text) { <small class="muted">{text}</small> }
       for text in booked_times(row.stop.booking, row.cost.wait) {
         <small class="booked">{text}</small>
       }
     </div>
   </div>
-}
-
-// Why a stop's times can't be relied on yet.
-pub fn mark(route: Route, stop: Stop) -> Text? {
-  if not stop.is_complete() { return progress(stop) }
-  if route.was_timed_from_elsewhere(stop) { "Needs retiming" } else { none }
 }

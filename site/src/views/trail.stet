@@ -1,8 +1,8 @@
 // The route as a winding path, with a button for each stop.
 import icons { Icon }
 import ../dry_run
+import ../wording/about_stop { progress }
 import ./stop_badge { StopBadge }
-import ./stop_card { progress }
 
 pub view Trail() {
   live open_id = dry_run.trip.open_stop().id
