@@ -3,9 +3,10 @@ import icons { Icon }
 import time { TimeOfDay }
 import widgets/dialog
 import ../dry_run
-import ../rules/bookings { Booking, MinuteOfDay, are_in_order }
+import ../rules/bookings { Booking, are_in_order }
 import ../rules/stops { Stop }
 import ../wording/about_stop { booked_times }
+import ./time_field { minute_of_day, time_of_day }
 
 // Shows the booking, and lets her change it. This draws nothing at either end of the route.
 pub view BookingButton(stop: Stop, wait: Int = 0) {
@@ -87,9 +88,3 @@ view BookedTime(label: Str, hint: Str, edit chosen: TimeOfDay?) {
     </button>
   </li>
 }
-
-fn time_of_day(minute: MinuteOfDay) -> TimeOfDay {
-  TimeOfDay.from_ms_since_midnight(minute * 60_000)
-}
-
-fn minute_of_day(chosen: TimeOfDay) -> MinuteOfDay { chosen.hour * 60 + chosen.minute }

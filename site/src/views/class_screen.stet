@@ -7,6 +7,7 @@ import ../words
 import ./forecast { Forecast }
 import ./steady
 import ./stepper { Stepper }
+import ./time_field { minute_of_day, time_of_day }
 
 table Age | label: Str | stretch: StretchPercent {
   five    | "4–5 yrs"  | 220
@@ -71,17 +72,12 @@ view TheDay() {
 view BusTime(label: Str, minute: MinuteOfDay, on.set: MinuteOfDay) {
   fn set(chosen: TimeOfDay) {
     steady.hold()
-    on.set(chosen.hour * 60 + chosen.minute)
+    on.set(minute_of_day(chosen))
   }
 
   <li>
     <div><b>{label}</b></div>
-    <input
-      type="time"
-      aria-label={label}
-      value={TimeOfDay.from_ms_since_midnight(minute * 60_000)}
-      on.change={set(value)}
-    />
+    <input type="time" aria-label={label} value={time_of_day(minute)} on.change={set(value)}/>
   </li>
 }
 

@@ -2,9 +2,9 @@
 import widgets/toasts
 import ../dry_run
 import ../rules/offers as offers { OfferedChange, Offer }
-import ../rules/trip { Trip }
-import ../wording/about_stop { booked_times }
+import ../wording/about_offer { confirmation, describe, hint, refusal }
 import ../words
+import ./refusing { refuse }
 
 pub view OfferList() {
   live offered = offers.offers_for(dry_run.trip, dry_run.now)
@@ -14,7 +14,7 @@ pub view OfferList() {
     shown_for = dry_run.trip
     if dry_run.carry_out(shown) is some(done) { return toasts.show(confirmation(done)) }
     @refusals += 1
-    toasts.show(refusal(shown.change, shown_for), kind: :warning, duration: 10s)
+    refuse(refusal(shown.change, shown_for, dry_run.trip))
   }
 
   if not @offered.is_empty() {
@@ -57,45 +57,4 @@ fn identify(change: OfferedChange) -> Text {
     :rebook(stop, _, _) => "rebook {stop.id}"
     :move_bus(_) => "move bus"
   }
-}
-
-fn describe(change: OfferedChange) -> Text {
-  match change {
-    :cut(stop, stay) => "Cut {stop.name} to {words.minutes(stay)}"
-    :drop(stop) => "Drop {stop.name}"
-    :rebook(stop, _, later_by) => "Rebook {stop.name} {words.minutes(later_by.abs())} {if later_by > 0 { "later" } else { "earlier" }}"
-    :move_bus(bus) => "Move the bus to {words.clock(bus)}"
-  }
-}
-
-fn hint(change: OfferedChange) -> Text? {
-  if change is :rebook(_, _, _) { return "You'd have to arrange it." }
-  :drop(stop) = change else return none
-  if stop.timing is none { none } else { "A shorter way, once timed, could save more." }
-}
-
-fn confirmation(done: OfferedChange) -> Text {
-  match done {
-    :cut(stop, stay) =>
-      "{stop.name} now has {words.minutes(stay)}, down from {words.minutes(stop.stay)}."
-    :drop(stop) => "Dropped {stop.name}. You can put it back under Route."
-    :rebook(stop, moved, _) =>
-      "Remember to arrange the new booking for {stop.name}. {booked_times(moved, 0).join(". ")}."
-    :move_bus(bus) => "Remember to book the bus for {words.clock(bus)}."
-  }
-}
-
-fn refusal(change: OfferedChange, shown_for: Trip) -> Text {
-  if change is :rebook(stop, _, _) and dry_run.trip.route.find(stop.id)?.booking != stop.booking {
-    return "The booking for {stop.name} was changed in another tab, so it hasn't been moved."
-  }
-
-  // A leg that's running over can end an offer between two ticks of the clock.
-  why = if dry_run.trip == shown_for {
-    "This walk has run on"
-  } else {
-    "The trip was changed in another tab"
-  }
-
-  "{why}, so that offer no longer stands. Nothing has been done."
 }

@@ -1,10 +1,10 @@
 // Mends a slip on "Retime".
 import icons { Icon }
-import widgets/toasts
 import ../dry_run
 import ../rules/stops { Stop }
 import ../rules/trip { Retiming }
 import ../words
+import ./refusing { refuse }
 
 // This draws nothing unless she has just retimed this stop.
 pub view BackToEarlierTime(stop: Stop) {
@@ -17,9 +17,5 @@ pub view BackToEarlierTime(stop: Stop) {
 
 fn take_back(retiming: Retiming) {
   if dry_run.take_back(retiming) { return }
-  toasts.show(
-    "The trip was changed in another tab, so your earlier time hasn't been put back.",
-    kind: :warning,
-    duration: 10s,
-  )
+  refuse("The trip was changed in another tab, so your earlier time hasn't been put back.")
 }

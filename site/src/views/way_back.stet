@@ -1,9 +1,9 @@
 // For a route that goes out and back along one path, so that she needn't walk back to time it.
 import widgets/dialog
-import widgets/toasts
 import ../dry_run
 import ../rules/stops { Stop }
 import ../words
+import ./refusing { refuse }
 
 // This draws nothing but at the bus home.
 pub view SameWayBack(stop: Stop, ...button) {
@@ -41,5 +41,3 @@ action go_same_way_back() {
     refuse("The trip was changed in another tab, so the walk back hasn't been set.")
   }
 }
-
-fn refuse(why: Str) { toasts.show(why, kind: :warning, duration: 10s) }
