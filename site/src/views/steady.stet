@@ -11,7 +11,7 @@ var aimed_at: HTMLElement? = none
 // Blank room over the page, for when it would otherwise have to scroll up past its top.
 var room_above = 0.0
 
-// How far down the page can be scrolled, however short it gets.
+// The scroll position that the page can always get to, however short it becomes.
 var reach = 0.0
 
 task follow_her {
@@ -26,13 +26,13 @@ task follow_her {
 task close_up_below {
   run while @reach > 0.0
 
-  window.on_scroll(_ => if window.scroll_y < @reach { make_room(@room_above, window.scroll_y) })
+  window.on_scroll(_ => if window.scroll_y < @reach { set_reach(window.scroll_y) })
 }
 
 task close_up_above {
   restart on screens.current, dry_run.trip.opened
 
-  if @room_above > 0.0 { make_room(0.0, @reach) }
+  if @room_above > 0.0 { set_room_above(0.0) }
 }
 
 fn aim(event: Event) {
@@ -47,30 +47,47 @@ fn aim(event: Event) {
 pub action hold() {
   skip if running
 
-  make_room(@room_above, window.scroll_y)
+  keep_scroll_position()
   control = @aimed_at else return
   was = control.get_bounding_client_rect()
   await next_draw()
   if not control.is_connected { return }
 
-  // Until she turns to something else, it's over the pinned forecast, which may have grown. An
-  // offer may have changed columns too, and scrolling can't undo that.
+  box = lift_and_line_up(control, was.left)
+  scroll_down_by(box.top - was.top)
+}
+
+// If the page is about to get shorter, this stops the browser from scrolling it up.
+fn keep_scroll_position() { set_reach(window.scroll_y) }
+
+// Until she turns to something else, the control is over the pinned forecast, which may have grown.
+// An offer may have changed columns too, and scrolling can't undo that, so it's nudged back to
+// `left`. This returns where the change had put it.
+fn lift_and_line_up(control: HTMLElement, left: F64) -> browser.DOMRect {
   control.set_attribute("data-held", "")
   control.style.set_property("--nudge", "0px")
   box = control.get_bounding_client_rect()
-  control.style.set_property("--nudge", "{was.left - box.left}px")
+  control.style.set_property("--nudge", "{left - box.left}px")
+  box
+}
 
-  top = window.scroll_y - @room_above + box.top - was.top
-  make_room(max(-top, 0.0), max(top, 0.0))
+// This makes blank room at either end of the page, if it couldn't otherwise go so far.
+fn scroll_down_by(distance: F64) {
+  top = window.scroll_y - @room_above + distance
+  set_room_above(max(-top, 0.0))
+  set_reach(max(top, 0.0))
   window.scroll_to(top: @reach, behavior: :instant)
 }
 
-fn make_room(above: F64, below: F64) {
-  @room_above = above
-  @reach = below
+fn set_room_above(height: F64) {
+  @room_above = height
+  document.document_element.style.set_property("--room-above", "{height}px")
+}
+
+fn set_reach(scroll_position: F64) {
+  @reach = scroll_position
 
   // A browser rounds the page's height, which mustn't leave it just short.
-  margin = if below > 0.0 { 2.0 } else { 0.0 }
-  document.document_element.style.set_property("--room-above", "{above}px")
-  document.document_element.style.set_property("--reach", "{below + margin}px")
+  margin = if @reach > 0.0 { 2.0 } else { 0.0 }
+  document.document_element.style.set_property("--reach", "{@reach + margin}px")
 }
