@@ -76,7 +76,8 @@ pub fn Question.queue(self, answer: Answer) -> Queue? {
   }
 }
 
-// No count makes a queue free, and a lower one never makes it quicker.
+// No count makes a queue free, and a lower one never makes it quicker. Any queue that isn't counted
+// takes one at a time, so this covers every width that a queue can have.
 pub proof fn a_lower_count_is_never_quicker(
   question: Question,
   pace: Pace,

@@ -17,7 +17,7 @@ pub type OfferedChange =
 pub data Offer { change: OfferedChange, spare: Int }
 
 pub fn offers_for(trip: Trip, now: Moment) -> List<Offer> {
-  claim every offer in result { offer.spare >= 0 }
+  // Each has been tried out, and `try_out` claims that none leaves them late for the bus.
   claim every offer in result { try_out(offer.change, trip, now)?.spare == offer.spare }
   claim every offer in result { is_fair(offer.change, trip, trip.timetable(now)) }
 

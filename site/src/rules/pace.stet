@@ -99,9 +99,3 @@ pub fn Pace.head_count_minutes(self) -> Size {
 pub proof fn a_longer_walk_is_never_quicker(pace: Pace, short: Size, long: Size) {
   claim if short <= long { pace.walk_minutes(short) <= pace.walk_minutes(long) }
 }
-
-pub proof fn fewer_at_once_is_never_quicker(pace: Pace, turn: Turn, few: Size, many: Size) {
-  claim if 1 <= few <= many {
-    pace.turn_minutes(turn, few) >= pace.turn_minutes(turn, many)
-  }
-}

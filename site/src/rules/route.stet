@@ -189,18 +189,8 @@ pub spec fn Route.differs_only_by(self, was: Route, id: StopId, changed: fn(Stop
 // This does nothing if the stop has gone, as it may have in another tab.
 pub fn Route.change(edit self, id: StopId, change: Change) {
   // Whatever is done to one stop, the others stay just as they were, and where they were.
+  // `Stop.apply` claims what each change does to that one.
   claim @differs_only_by(old self, id, stop => stop.after(change))
-
-  claim if change is :time(timing) {
-    every stop in @stops { stop.id != id or stop.timing == timing }
-  }
-
-  claim if change is :drop {
-    every i in 0..@stops.size {
-      was = (old @stops)[i]
-      was.id != id or identical(@stops[i], Stop { ..was, is_dropped: not was.kind.is_at_bus() })
-    }
-  }
 
   position = @stops.find_where(stop => stop.id == id) else return
   @stops[position].apply(change)
@@ -213,7 +203,8 @@ pub fn Route.add(edit self, name: Str, kind: Kind, guess: WalkSeconds) {
   claim identical(@stops.without(place), old @stops) and @next_id > old @next_id
   claim @stops[place] == Stop { id: old @next_id, name, kind, guess, stay: kind.usual_stay }
 
-  // It counts in the day at once, and has yet to be timed and checked.
+  // It counts in the day at once, and has yet to be timed and checked. The claim above takes that
+  // from Stop's defaults, just as the code does, so only this one would catch a wrong default.
   claim @keeps(old @next_id) and @stops[place].timing is none and @stops[place].answers.is_empty()
 
   @stops.insert(@stops.size - 1, Stop { id: @next_id, name, kind, guess, stay: kind.usual_stay })

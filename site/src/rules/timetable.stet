@@ -62,6 +62,8 @@ pub fn Row.arrive(self) -> Int { @set_off + @cost.walk }
 
 pub fn Row.leave(self) -> Int {
   claim result == @set_off + @cost.walk + @cost.wait + @cost.queues + @cost.stay + @cost.head_count
+
+  // This isn't a repeat. With the one above, it's what fixes `arrive`, which other claims rely on.
   claim result == @arrive() + @cost.wait + @cost.queues + @cost.stay + @cost.head_count
 
   @set_off + @cost.total()

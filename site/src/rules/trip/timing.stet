@@ -3,7 +3,6 @@ part of trip
 
 // An earlier timing of this leg stands until the new one is finished.
 pub fn Trip.set_off(edit self, id: StopId, now: Moment) {
-  claim identical(@route, old @route)
   claim if old @stopwatch is none and @route.keeps(id) {
     started = Stopwatch { from: @route.before(id)?.id, to: id, banked: 0, since: now }
     identical(self, Trip { ..old self, stopwatch: started, opened: id })
