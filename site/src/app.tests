@@ -1,12 +1,42 @@
 import json
 import test_tabs { BrowserTab, css, open_tab, wait }
-import ./helpers { enter, load, open_example, saved_trip, shown }
+import ./helpers { answer, enter, load, open_example, saved_trip, shown }
 import ./rules/bookings { Booking }
 import ./rules/sample
 import ./rules/trip { Trip }
 import ./screens { Screen }
 
 with test_tabs
+
+test "the dry run in README.md goes as it's shown" {
+  set_time_limit(120s)
+  tab = open_tab("/")
+  expect tab.is_visible("They'd make it, with 24 min to spare")
+
+  tab.click("Type a time")
+  tab.type("Minutes", "2")
+  tab.click("Save time")
+  expect shown(tab, ".comparison dd") == ["2:00", "4 min"]
+  expect tab.is_visible("They'd make it, with 22 min to spare")
+
+  answer(tab, :curb, "Yes")
+  answer(tab, :gate, "2")
+  expect shown(tab, ".stop-card .badge") == ["Complete"]
+
+  tab.click("Toilets: Not timed")
+  answer(tab, :stalls, "1")
+  expect tab.is_visible("Waiting for a stall: 45 min")
+  expect tab.is_visible("They'd miss the bus by 11 min")
+
+  tab.click("Cut Lunch to 15 min")
+  expect tab.is_visible("It's tight, with 4 min to spare")
+
+  tab.click("Timetable")
+  expect shown(tab, ".times tbody .time-of-day")[3..6] == ["9:50 am", "10:42 am", "10:46 am"]
+
+  for label in ["Route", "Start over", "Erase it", "Show a finished example"] { tab.click(label) }
+  expect tab.is_visible("All 6 stops are timed and checked.")
+}
 
 test "every screen fits a small phone, even with a long name" {
   set_time_limit(120s)
