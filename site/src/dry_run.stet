@@ -2,7 +2,7 @@
 import storage
 import ./rules/bookings { MinuteOfDay }
 import ./rules/pace { Children, StretchPercent, Turn, TurnSeconds, WalkSeconds }
-import ./rules/offers { OfferedChange, Offer }
+import ./rules/offers { Offer, OfferedChange }
 import ./rules/sample
 import ./rules/stops { Change, Kind, StopId }
 import ./rules/stopwatch { Stopwatch }

@@ -1,8 +1,8 @@
 // The walk to a stop that's kept. Dropping a stop doesn't bring the next one any nearer, so a leg
 // takes on the timed walks of the dropped stops that it still goes by.
 //
-// Here and in reminders.stet, a function's spec has its name with `_spec` added. A spec calls none
-// of the code, so that one slip can't change both.
+// Here and in reminders.stet, a function's spec has its name with `_spec` added. The two stay
+// apart, however alike they look, so that one slip can't change both.
 import ./pace { WalkSeconds }
 import ./stops { Stop, StopId }
 

@@ -1,8 +1,6 @@
 // Whether the class would make the bus and its bookings, and how much of that is still a guess.
 import icons { Icon }
 import ../dry_run
-import ../rules/timetable { Timetable }
-import ../rules/trip { Trip }
 import ../wording/about_day { broken_times, certainty, headline }
 import ../words
 

@@ -3,9 +3,6 @@ import icons { Icon }
 import widgets/toasts
 import ../dry_run
 import ../rules/reminders { reminders_for, stops_on_the_way }
-import ../rules/stops { Stop }
-import ../rules/timetable { Timetable }
-import ../rules/trip { Trip }
 import ../wording/about_stop { reminder_heading }
 import ../wording/message { message }
 import ./stop_badge { StopBadge }

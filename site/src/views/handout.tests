@@ -3,7 +3,7 @@ import ../helpers {
   answer, copied_parts, copied_text, enter, load, open_example, shown, type_time, walk_whole_route,
 }
 import ../rules/edits { Edit }
-import ../rules/sample { Middle, lunch, pond, toilets, trail }
+import ../rules/sample { lunch, pond, toilets, trail }
 
 test "her findings are listed, and copied along with the times" with test_tabs {
   set_time_limit(120s)

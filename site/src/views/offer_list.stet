@@ -1,13 +1,13 @@
 // Ways to keep the bus and the bookings. This draws nothing unless the class would miss one.
 import widgets/toasts
 import ../dry_run
-import ../rules/offers as offers { OfferedChange, Offer }
+import ../rules/offers { Offer, OfferedChange, offers_for }
 import ../wording/about_offer { confirmation, describe, hint, refusal }
 import ../words
 import ./refusing { refuse }
 
 pub view OfferList() {
-  live offered = offers.offers_for(dry_run.trip, dry_run.now)
+  live offered = offers_for(dry_run.trip, dry_run.now)
   var refusals = 0
 
   fn choose(shown: Offer) {

@@ -4,7 +4,7 @@ import ../helpers {
 }
 import ../rules/bookings { Booking }
 import ../rules/edits { Edit }
-import ../rules/sample { Middle, lunch, pond }
+import ../rules/sample { lunch, pond }
 import ../rules/stops { Change }
 
 test "one stall misses the bus, and each offer does what it says" with test_tabs {

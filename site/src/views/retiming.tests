@@ -1,7 +1,5 @@
 import test_tabs { BrowserTab, css, open_tab, wait }
-import ../helpers {
-  enter, load, open_example, open_on, saved_trip, shown, store_unheard, type_time,
-}
+import ../helpers { enter, load, open_example, saved_trip, shown, store_unheard, type_time }
 import ../rules/sample { Middle, trail }
 
 with test_tabs

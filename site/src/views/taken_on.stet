@@ -2,8 +2,6 @@
 import ../dry_run
 import ../rules/legs { seconds_of }
 import ../rules/stops { Stop }
-import ../rules/timetable { Row, Timetable }
-import ../rules/trip { Trip }
 import ../wording/about_stop { inclusion }
 import ../words
 

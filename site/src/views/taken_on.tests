@@ -1,4 +1,4 @@
-import test_tabs { BrowserTab, css, open_tab, wait }
+import test_tabs { css, open_tab, wait }
 import ../helpers { book, column, load, open_example, saved_trip, shown, store_unheard, type_time }
 import ../rules/deletion { loss_from_deleting }
 import ../rules/sample { pond, trail }

@@ -2,7 +2,6 @@
 import fields
 import extra/data_table
 import ../dry_run
-import ../rules/route { Route }
 import ../rules/stops { StopId }
 import ../rules/timetable { Row, Timetable }
 import ../wording/about_stop { booked_times, inclusion, timetable_mark }
